@@ -1,0 +1,49 @@
+// Reads the lines that clients send. Upper and lower case are the same in all of them.
+
+const max_name_size = 16
+
+// Everyone sees a name, so it can't hold anything that a terminal would act on.
+pub type Name = Text where is_name(it)
+
+fn is_name(text: Str) -> Bool {
+  1 <= text.size <= max_name_size
+    and text.bytes.all(byte => byte is 'a'..='z' | '0'..='9' | '_' | '-')
+}
+
+// What a client sends before it can play.
+pub data Join { name: Name }
+
+pub type Command = scores | quit
+
+// A line that can't be obeyed, with what to tell the client who sent it.
+pub data Mistake { advice: Text }
+
+fn words_of(line: [u8]) -> List<Text> {
+  line.utf8_lossy().lower_ascii().words().map(word => copy word)
+}
+
+pub fn parse_join(line: [u8]) -> Join fails Mistake {
+  match words_of(line) {
+    ["join", name] => Join { name: parse_name(name) }
+    else => fail Mistake { advice: "To play, type: join NAME" }
+  }
+}
+
+fn parse_name(word: Str) -> Name {
+  Name.of(word)
+    else fail Mistake { advice: "A name has 1 to {max_name_size} letters, digits, - or _." }
+}
+
+pub fn parse(line: [u8]) -> Command fails Mistake {
+  match words_of(line) {
+    ["scores"] => :scores
+    ["quit"] => :quit
+    else => fail Mistake { advice: "That isn't a command." }
+  }
+}
+
+expect parse_join(" JOIN  Ann ") == Join { name: "ann" }
+expect parse_join("join {"a".repeat(17)}") fails Mistake { .. }
+expect parse_join([0x6a, 0x6f, 0x69, 0x6e, 0x20, 0x1b, 0xff]) fails Mistake { .. }
+expect parse("Scores") == :scores
+expect parse("scores now") fails Mistake { .. }

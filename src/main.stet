@@ -1,0 +1,28 @@
+// Hidden Hill: a server for a surveying game that's played with a plain line client.
+
+import cli
+import net
+import tasks
+import server/listener
+import ./hall
+import ./talk
+
+data Options is cli.Cli {
+  listen: net.Address,  // where players connect
+}
+
+// The exit code is 2 for a bad option, and 1 for any other failure.
+fn main() {
+  Options { listen: address } = cli.read<Options>("hidden-hill")
+  with hall.Shared = hall.new() {
+    has_listened = listener.serve(
+      address.host,
+      address.port,
+      talk.options,
+      port => Console.line("listening on {address.line_with_port(port)}"),
+      talk.handle_connection,
+      talk.send_goodbye,
+    )
+    if not has_listened { tasks.quit(1) }
+  }
+}
