@@ -1,0 +1,61 @@
+// The survey grid. Points have heights, and cells are the squares between four points.
+
+// At this size a map fits a terminal of 80 by 24.
+pub const columns = 16
+pub const rows = 10
+
+pub type Column = Int where 0 <= it < columns
+pub type Row = Int where 0 <= it < rows
+
+pub const lowest = 100
+pub const highest = 900
+
+// In metres.
+pub type Height = Int where lowest <= it <= highest
+
+pub data Point { column: Column, row: Row }
+
+// A cell has the name of its top left corner.
+pub data Cell { column: Column, row: Row } where column < columns - 1, row < rows - 1
+
+pub fn all_points() -> List<Point> {
+  List.filled_by(columns * rows, i => Point { column: i % columns, row: i / columns })
+}
+
+pub fn all_cells() -> List<Cell> { all_points().filter_map(point => point.cell()) }
+
+pub fn column_letter(column: Column) -> Char { Char(u8('A' + column)) }
+
+pub fn Point.name(self) -> Text { "{column_letter(@column)}{@row + 1}" }
+
+// Reads a name such as "C4" or "c4".
+pub fn Point.from_name(name: Str) -> Point? {
+  letter = try name.get(0)
+  column = try Column.of(Int(letter.lower_ascii()) - 'a')
+  number = try name.bytes[1..].parse_digits(10)
+  if not 1 <= number <= rows { return none }
+  Point { column, row: Int(number) - 1 }
+}
+
+// The cell that has this point's name. Points on the right and bottom edges have none.
+pub fn Point.cell(self) -> Cell? {
+  if @column == columns - 1 or @row == rows - 1 { return none }
+  Cell { column: @column, row: @row }
+}
+
+pub fn Cell.name(self) -> Text { Point { column: @column, row: @row }.name() }
+
+pub fn Cell.corners(self) -> [Point; 4] {
+  [
+    Point { column: @column, row: @row },
+    Point { column: @column + 1, row: @row },
+    Point { column: @column, row: @row + 1 },
+    Point { column: @column + 1, row: @row + 1 },
+  ]
+}
+
+// Whether the contour at `level` passes through a cell whose corners have these heights.
+// A corner that's exactly at the level counts as above it.
+pub fn is_crossed(corners: [Height; 4], level: Height) -> Bool {
+  corners.any(height => height < level) and corners.any(height => height >= level)
+}
