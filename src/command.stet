@@ -1,4 +1,5 @@
 // Reads the lines that clients send. Upper and lower case are the same in all of them.
+import ./grid { Point }
 
 const max_name_size = 16
 
@@ -13,13 +14,13 @@ fn is_name(text: Str) -> Bool {
 // What a client sends before it can play.
 pub data Join { name: Name }
 
-pub type Command = scores | quit
+pub type Command = probe(Set<Point>) | scores | quit
 
 // A line that can't be obeyed, with what to tell the client who sent it.
 pub data Mistake { advice: Text }
 
 fn words_of(line: [u8]) -> List<Text> {
-  line.utf8_lossy().lower_ascii().words().map(word => copy word)
+  line.utf8_lossy().lower_ascii().replace(",", " ").words().map(word => copy word)
 }
 
 pub fn parse_join(line: [u8]) -> Join fails Mistake {
@@ -35,11 +36,22 @@ fn parse_name(word: Str) -> Name {
 }
 
 pub fn parse(line: [u8]) -> Command fails Mistake {
-  match words_of(line) {
+  words = words_of(line)
+  match words {
+    ["probe", ..] => :probe(parse_points(words[1..]))
     ["scores"] => :scores
     ["quit"] => :quit
     else => fail Mistake { advice: "That isn't a command." }
   }
+}
+
+fn parse_points(words: [Text]) -> Set<Point> {
+  if words.is_empty() {
+    fail Mistake { advice: "Name some points, as in: probe C4 H7" }
+  }
+
+  Set.of(words.map(word => Point.from_name(word)
+    else fail Mistake { advice: "Points run from A1 to P10." }))
 }
 
 expect parse_join(" JOIN  Ann ") == Join { name: "ann" }
@@ -47,3 +59,6 @@ expect parse_join("join {"a".repeat(17)}") fails Mistake { .. }
 expect parse_join([0x6a, 0x6f, 0x69, 0x6e, 0x20, 0x1b, 0xff]) fails Mistake { .. }
 expect parse("Scores") == :scores
 expect parse("scores now") fails Mistake { .. }
+expect parse("probe b1, B1") == :probe(Set.of([Point { column: 1, row: 0 }]))
+expect parse("probe") fails Mistake { .. }
+expect parse("probe A1 Z9") fails Mistake { .. }

@@ -1,21 +1,52 @@
-// The state that all connections share: who is here, and what each of them has yet to be sent.
+// The state that all connections share: the game, who is here, and what they have yet to be sent.
 import shared_state { SharedState, Table, Tx, Visitor }
 import tasks
 import ./command { Command, Name }
+import ./game { Game }
+import ./grid { Height, Point }
+import ./journal
+import ./report
+import ./terrain { Terrain }
 
 const max_outbox_size = 256 << 10  // A client that falls further behind than this is disconnected.
+const levels: [Height] = [400, 450, 500, 550, 600]
 const output_added = tasks.Notify.new()
 
-pub shared port Shared = SharedState<Hall>
+pub shared port Venue = SharedState<Hall>
 
 // What a client has yet to be sent. If `is_last` is set, its connection ends after that.
 pub data Outbox { text: Text = "", is_last: Bool = false }
 
-pub type Hall { outboxes: Table<Text, Outbox> = Table() }
+pub type Hall {
+  game: Frozen<Game>,  // Frozen, so that only the changes that edit it have to copy it.
+  outboxes: Table<Text, Outbox> = Table(),
+  unlogged: List<journal.Entry> = [],
+}
 
 fn Hall.visit_tables(edit self, edit visitor: Visitor) { @outboxes.visit(edit visitor) }
 
-pub fn new() -> SharedState<Hall> { shared_state.new(Hall {}, Hall.visit_tables) }
+pub fn new() -> SharedState<Hall> {
+  first_round = Game(random_terrain(), random_level())
+  shared_state.new(Hall { game: Frozen.of(first_round) }, Hall.visit_tables)
+}
+
+fn random_terrain() -> Terrain { Terrain(Random.bytes(8).le64(0) else panic("8 bytes")) }
+
+fn random_level() -> Height { levels[Random.below(levels.size)] }
+
+// Makes a change that may affect the game, and logs what it did once it has been committed.
+pub fn change<E>(action: pure fn(edit Hall, edit Tx) fails E) fails E {
+  entries = shared_state.change(Venue, (hall, tx) => {
+    action(edit hall, edit tx)
+    replace(edit hall.unlogged, [])
+  })
+
+  for entry in entries { journal.log(entry) }
+}
+
+fn Hall.record(edit self, take event: journal.Event) {
+  @unlogged.push(journal.Entry { round: @game.round, event })
+}
 
 // What wakes a player's connection when there's something to send.
 pub fn doorbell(name: Str) -> tasks.Notify { output_added.derive_from_text(name) }
@@ -23,7 +54,8 @@ pub fn doorbell(name: Str) -> tasks.Notify { output_added.derive_from_text(name)
 pub type JoinRefusal = name_taken
 
 pub fn Hall.join(edit self, edit tx: Tx, name: Name) fails JoinRefusal {
-  if @outboxes.has(name) { fail JoinRefusal.name_taken }
+  if @game.players.has(name) { fail JoinRefusal.name_taken }
+  @game.edit_value(state => state.add_player(name))
   @outboxes.put(name, Outbox {})
   @tell(edit tx, name, "Welcome, {name}.")
 }
@@ -31,13 +63,22 @@ pub fn Hall.join(edit self, edit tx: Tx, name: Name) fails JoinRefusal {
 pub fn Hall.leave(edit self, name: Str) { @outboxes.remove(name) }
 
 pub fn Hall.obey(edit self, edit tx: Tx, name: Str, order: Command) {
-  match order {
-    :scores => @tell(edit tx, name, @outboxes.keys().sorted().join("\n"))
-    :quit => {
-      @tell(edit tx, name, "Goodbye.")
-      @outboxes.at_to_edit(name).is_last = true
-    }
+  reply = match order {
+    :probe(points) => @probe(name, points)
+    :scores => report.scores(@game.value)
+    :quit => "Goodbye."
+  } catch reason {
+    report.refusal(reason, @game.players[name])
   }
+
+  @tell(edit tx, name, reply)
+  if order is :quit { @outboxes.at_to_edit(name).is_last = true }
+}
+
+fn Hall.probe(edit self, name: Str, points: Set<Point>) -> Text {
+  receipt = @game.edit_value(state => state.probe(name, points))
+  if receipt.count > 0 { @record(:probed(name, receipt)) }
+  report.heights(points, receipt, @game.players[name])
 }
 
 pub fn Hall.has_output(self, name: Str) -> Bool { @outboxes.at(name).text != "" }

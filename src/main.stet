@@ -14,7 +14,7 @@ data Options is cli.Cli {
 // The exit code is 2 for a bad option, and 1 for any other failure.
 fn main() {
   Options { listen: address } = cli.read<Options>("hidden-hill")
-  with hall.Shared = hall.new() {
+  with hall.Venue = hall.new() {
     has_listened = listener.serve(
       address.host,
       address.port,

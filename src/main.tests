@@ -27,11 +27,39 @@ test "a client has to join before it can play" with scenarios {
   })
 }
 
-test "scores lists everyone" with scenarios {
+test "scores ranks everyone, and ties share a place" with scenarios {
   with_server(() => {
-    _ = join("bob")
+    for name in ["cy", "bob", "ann"] { _ = join(name) }
+    _ = say("ann", "probe A1")
+    expect say("bob", "scores") == """
+      Scores:
+         1. bob                150
+         1. cy                 150
+         3. ann                148
+
+      """
+  })
+}
+
+test "a point is paid for once, logged once, and is the same for everyone" with scenarios {
+  with_server(() => {
+    for name in ["ann", "bob"] { _ = join(name) }
+    since = checkpoint()
+    first = say("ann", "probe c4")
+    reading = first.lines()[0]
+    expect reading.starts_with("  C4 is ")
+    expect first == "{reading}\nYou paid 2 coins, and have 148.\n"
+    expect say("ann", "probe C4") == "{reading}\nYou paid 0 coins, and have 148.\n"
+    expect since.log_lines() == ["info: bought points player=\"ann\" count=1 price=2 round=1"]
+    expect say("bob", "probe C4") == first
+  })
+}
+
+test "a probe with one bad point buys nothing" with scenarios {
+  with_server(() => {
     _ = join("ann")
-    expect say("bob", "scores") == "ann\nbob\n"
+    expect say("ann", "probe A1 Z9") == "Points run from A1 to P10.\n"
+    expect say("ann", "probe A1").ends_with("You paid 2 coins, and have 148.\n")
   })
 }
 

@@ -3,7 +3,7 @@ import net
 import shared_state
 import server/listener
 import ./command
-import ./hall { Shared }
+import ./hall { Venue }
 
 const max_line_size = 1024
 
@@ -17,7 +17,7 @@ pub const options: listener.Options = listener.Options {
 // However a connection ends, even in a panic, its Presence is dropped, and the player leaves.
 unique type Presence { name: Text } cleanup leave(name)
 
-fn leave(name: Str) { shared_state.change(Shared, (state, _) => state.leave(name)) }
+fn leave(name: Str) { shared_state.change(Venue, (state, _) => state.leave(name)) }
 
 pub fn handle_connection(edit connection: listener.Connection) {
   send(edit connection, "Hidden Hill. To play, type: join NAME\n")
@@ -29,7 +29,7 @@ pub fn handle_connection(edit connection: listener.Connection) {
       continue
     }
 
-    shared_state.change(Shared, (state, tx) => state.join(edit tx, request.name)) catch _ {
+    hall.change((state, tx) => state.join(edit tx, request.name)) catch _ {
       send(edit connection, "That name is taken.\n")
       continue
     }
@@ -42,7 +42,7 @@ pub fn handle_connection(edit connection: listener.Connection) {
 fn play(edit connection: listener.Connection, name: Str) {
   connection.idle_timeout = forever  // A player may only watch. TCP keepalive drops a dead one.
   loop {
-    output = shared_state.change(Shared, (state, _) => state.take_output(name))
+    output = shared_state.change(Venue, (state, _) => state.take_output(name))
     send(edit connection, output.text)
     if output.is_last { return }
 
@@ -50,16 +50,16 @@ fn play(edit connection: listener.Connection, name: Str) {
     line = connection.read_line_or(
       max_line_size,
       hall.doorbell(name),
-      () => shared_state.read(Shared, state => state.has_output(name)),
+      () => shared_state.read(Venue, state => state.has_output(name)),
     ) else continue
     if line.trim().is_empty() { continue }
 
     order = command.parse(line) catch mistake {
-      shared_state.change(Shared, (state, tx) => state.tell(edit tx, name, mistake.advice))
+      hall.change((state, tx) => state.tell(edit tx, name, mistake.advice))
       continue
     }
 
-    shared_state.change(Shared, (state, tx) => state.obey(edit tx, name, order))
+    hall.change((state, tx) => state.obey(edit tx, name, order))
   }
 }
 
