@@ -65,6 +65,7 @@ pub fn Hall.leave(edit self, name: Str) { @outboxes.remove(name) }
 pub fn Hall.obey(edit self, edit tx: Tx, name: Str, order: Command) {
   reply = match order {
     :probe(points) => @probe(name, points)
+    :map => report.map(@game.players[name], @game.level)
     :scores => report.scores(@game.value)
     :quit => "Goodbye."
   } catch reason {

@@ -63,6 +63,18 @@ test "a probe with one bad point buys nothing" with scenarios {
   })
 }
 
+test "a map shows a player's own points, and nobody else's" with scenarios {
+  with_server(() => {
+    for name in ["ann", "bob"] { _ = join(name) }
+    blank = say("bob", "map")
+    expect blank.count("  ?") == 160
+
+    height = say("ann", "probe A1").words().get(2) else panic("no height")
+    expect say("ann", "map").lines()[2].starts_with(" 1 {height} ")
+    expect say("bob", "map") == blank
+  })
+}
+
 test "of the clients that ask for a name at once, only one gets it" with scenarios {
   with_server(() => {
     replies = simulate(only: [], () => tasks.map_index(3, i => say("client-{i}", "join ann")))

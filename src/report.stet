@@ -1,6 +1,7 @@
 // The words that players read. None of these texts ends with a newline.
+import ./chart
 import ./game { Game, Player, Receipt, Refusal }
-import ./grid { Point }
+import ./grid { Height, Point }
 
 const line_width = 78
 
@@ -25,6 +26,11 @@ fn payment(receipt: Receipt, player: Player) -> Text {
 pub fn heights(points: Set<Point>, receipt: Receipt, player: Player) -> Text {
   readings = points.map(point => "{point.name()} is {player.survey[point]} m")
   "{listing(readings)}\n{payment(receipt, player)}"
+}
+
+pub fn map(player: Player, level: Height) -> Text {
+  source = player.survey.size.with_noun("point", "points")
+  "The {level} m contour, guessed from {source}:\n{chart.draw(player.survey, level)}"
 }
 
 pub fn refusal(reason: Refusal, player: Player) -> Text {
