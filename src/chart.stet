@@ -8,7 +8,7 @@ pub type Survey = Map<Point, Height>
 const nearest_weight = 1 << 32  // This keeps the weight of the farthest point well above 0.
 const close_margin = 100  // In metres. Ground that's this close to the level gets its own shade.
 
-const legend = ". far below  - just below  + just above  ^ far above  ~~~ contour?"
+const legend = ". far below  - just below  + just above  ^ far above  ~~~ contour?  $ bet"
 
 // Averages the spot heights, with weights that fall off as the fourth power of their distance.
 // That's steep enough that many far points don't drown a near one.
@@ -30,8 +30,8 @@ pub fn estimate(survey: Survey, at: Point) -> Height {
 }
 
 // Points are on the numbered lines, under their letters, and cells are in the gaps between them.
-pub fn draw(survey: Survey, level: Height) -> Text {
-  sheet = Sheet { survey, level, estimates: estimates(survey) }
+pub fn draw(survey: Survey, level: Height, bets: Set<Cell>) -> Text {
+  sheet = Sheet { survey, level, bets, estimates: estimates(survey) }
   letters = List.filled_by(grid.columns, column => " {grid.column_letter(column)} ")
   var lines: List<Text> = ["   {letters.join(" ")}"]
   for row in 0..grid.rows {
@@ -49,7 +49,7 @@ fn estimates(survey: Survey) -> Survey {
   Map.of(grid.all_points(), point => (point, estimate(survey, point)))
 }
 
-type Sheet { survey: read Survey, level: Height, estimates: Survey }
+type Sheet { survey: read Survey, level: Height, bets: read Set<Cell>, estimates: Survey }
 
 fn Sheet.point_line(self, row: Row) -> Text {
   marks = List.filled_by(grid.columns, column => @point_mark(Point { column, row }))
@@ -69,7 +69,8 @@ fn Sheet.point_mark(self, point: Point) -> Text {
 }
 
 fn Sheet.cell_mark(self, cell: Cell) -> Text {
-  if @looks_crossed(cell) { "~~~" } else { "   " }
+  fill = if @looks_crossed(cell) { "~" } else { " " }
+  "{fill}{if @bets.has(cell) { "$" } else { fill }}{fill}"
 }
 
 fn Sheet.looks_crossed(self, cell: Cell) -> Bool {

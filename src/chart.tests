@@ -20,22 +20,24 @@ test "an estimate is exact where surveyed, and between the readings elsewhere" (
 }
 
 test "any map fits a terminal" (readings: List<(Point, Height)>, level: Height) {
-  lines = draw(Map.of_pairs(readings), level).lines()
+  lines = draw(Map.of_pairs(readings), level, Set()).lines()
   expect lines.size == 21 and lines.all(line => line.size < 80)
 }
 
 test "an empty map guesses nothing" {
-  lines = draw(Map(), 500).lines()
+  lines = draw(Map(), 500, Set()).lines()
   expect lines[1] == " 1  ?   ?   ?   ?   ?   ?   ?   ?   ?   ?   ?   ?   ?   ?   ?   ?"
   expect lines[2] == ""
 }
 
-test "a map shows the readings, the lie of the land and the likely contour" {
-  lines = draw(survey_of([("A1", 300), ("H1", 700)]), 500).lines()
-  expect lines[..4].join("\n") == """
+test "a map shows the readings, the lie of the land, the likely contour and the bets" {
+  bets = Set.of([Cell { column: 0, row: 0 }, Cell { column: 3, row: 1 }])
+  lines = draw(survey_of([("A1", 300), ("H1", 700)]), 500, bets).lines()
+  expect lines[..5].join("\n") == """
         A   B   C   D   E   F   G   H   I   J   K   L   M   N   O   P
      1 300  .   .   .   ^   ^   ^  700  ^   ^   ^   ^   ^   ^   ^   ^
-                     ~~~
+          $          ~~~
      2  .   .   .   -   +   ^   ^   ^   ^   ^   ^   ^   ^   ^   ^   ^
+                     ~$~
     """
 }

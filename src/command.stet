@@ -1,5 +1,5 @@
 // Reads the lines that clients send. Upper and lower case are the same in all of them.
-import ./grid { Point }
+import ./grid { Cell, Point }
 
 const max_name_size = 16
 
@@ -14,7 +14,7 @@ fn is_name(text: Str) -> Bool {
 // What a client sends before it can play.
 pub data Join { name: Name }
 
-pub type Command = probe(Set<Point>) | map | scores | quit
+pub type Command = probe(Set<Point>) | bet(Set<Cell>) | map | scores | quit
 
 // A line that can't be obeyed, with what to tell the client who sent it.
 pub data Mistake { advice: Text }
@@ -39,6 +39,7 @@ pub fn parse(line: [u8]) -> Command fails Mistake {
   words = words_of(line)
   match words {
     ["probe", ..] => :probe(parse_points(words[1..]))
+    ["bet", ..] => :bet(parse_cells(words[1..]))
     ["map"] => :map
     ["scores"] => :scores
     ["quit"] => :quit
@@ -47,12 +48,15 @@ pub fn parse(line: [u8]) -> Command fails Mistake {
 }
 
 fn parse_points(words: [Text]) -> Set<Point> {
-  if words.is_empty() {
-    fail Mistake { advice: "Name some points, as in: probe C4 H7" }
-  }
+  mistake = Mistake { advice: "Name points from A1 to P10, as in: probe C4 H7" }
+  if words.is_empty() { fail mistake }
+  Set.of(words.map(word => Point.from_name(word) else fail mistake))
+}
 
-  Set.of(words.map(word => Point.from_name(word)
-    else fail Mistake { advice: "Points run from A1 to P10." }))
+fn parse_cells(words: [Text]) -> Set<Cell> {
+  mistake = Mistake { advice: "Name cells by their top left corners, A1 to O9, as in: bet C4 D4" }
+  if words.is_empty() { fail mistake }
+  Set.of(words.map(word => Point.from_name(word)?.cell() else fail mistake))
 }
 
 expect parse_join(" JOIN  Ann ") == Join { name: "ann" }
@@ -63,3 +67,5 @@ expect parse("scores now") fails Mistake { .. }
 expect parse("probe b1, B1") == :probe(Set.of([Point { column: 1, row: 0 }]))
 expect parse("probe") fails Mistake { .. }
 expect parse("probe A1 Z9") fails Mistake { .. }
+expect parse("bet o9") == :bet(Set.of([Cell { column: 14, row: 8 }]))
+expect parse(each("bet", "bet P1", "bet A1 A10")) fails Mistake { .. }

@@ -1,13 +1,15 @@
 // The rules of the game: who has which coins, points and bets. Nothing here uses a port.
-import ./grid { Height, Point }
+import ./grid { Cell, Height, Point }
 import ./terrain { Terrain }
 
 pub const starting_coins = 150
 pub const probe_price = 2
+pub const stake = 5
 
 pub type Player {
   pub readonly coins: Int,
   pub readonly survey: Map<Point, Height> = Map(),  // The points that they've bought in this round.
+  pub readonly bets: Set<Cell> = Set(),             // The bets that have yet to be settled.
 }
   claim @coins >= 0
 
@@ -46,6 +48,18 @@ pub fn Game.probe(edit self, name: Str, points: Set<Point>) -> Receipt fails Ref
   price = count * probe_price
   player.pay(price)
   for point in points { player.survey[point] = @terrain.height_at(point) }
+  Receipt { count, price }
+}
+
+// Places a bet on each cell that the player hasn't already bet on.
+pub fn Game.bet(edit self, name: Str, cells: Set<Cell>) -> Receipt fails Refusal {
+  require @players.has(name)
+
+  edit player = @players[name]
+  count = cells.count(cell => not player.bets.has(cell))
+  price = count * stake
+  player.pay(price)
+  player.bets.add_all(cells)
   Receipt { count, price }
 }
 

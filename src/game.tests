@@ -28,3 +28,15 @@ test "a probe that costs too much buys nothing, and the last coin can be spent" 
   expect game.probe("ann", first_points(75)).price == 0
   expect game.probe("ann", points("P10")) fails :cannot_pay(2)
 }
+
+fn cells(names: Str) -> Set<Cell> {
+  Set.of(points(names).map(point => point.cell() else panic("no cell {point.name()}")))
+}
+
+test "a cell is staked once, and bets that cost too much are all refused" {
+  var game = game_with(["ann"])
+  expect game.bet("ann", cells("A1 B1")) == Receipt { count: 2, price: 10 }
+  expect game.bet("ann", cells("B1 C1")) == Receipt { count: 1, price: 5 }
+  expect game.bet("ann", Set.of(grid.all_cells().first_items(31))) fails :cannot_pay(140)
+  expect game.players["ann"] == Player { coins: 135, bets: cells("A1 B1 C1") }
+}

@@ -3,7 +3,7 @@ import shared_state { SharedState, Table, Tx, Visitor }
 import tasks
 import ./command { Command, Name }
 import ./game { Game }
-import ./grid { Height, Point }
+import ./grid { Cell, Height, Point }
 import ./journal
 import ./report
 import ./terrain { Terrain }
@@ -65,6 +65,7 @@ pub fn Hall.leave(edit self, name: Str) { @outboxes.remove(name) }
 pub fn Hall.obey(edit self, edit tx: Tx, name: Str, order: Command) {
   reply = match order {
     :probe(points) => @probe(name, points)
+    :bet(cells) => @bet(name, cells)
     :map => report.map(@game.players[name], @game.level)
     :scores => report.scores(@game.value)
     :quit => "Goodbye."
@@ -80,6 +81,12 @@ fn Hall.probe(edit self, name: Str, points: Set<Point>) -> Text {
   receipt = @game.edit_value(state => state.probe(name, points))
   if receipt.count > 0 { @record(:probed(name, receipt)) }
   report.heights(points, receipt, @game.players[name])
+}
+
+fn Hall.bet(edit self, name: Str, cells: Set<Cell>) -> Text {
+  receipt = @game.edit_value(state => state.bet(name, cells))
+  if receipt.count > 0 { @record(:bet(name, receipt)) }
+  report.bets_placed(receipt, @game.players[name])
 }
 
 pub fn Hall.has_output(self, name: Str) -> Bool { @outboxes.at(name).text != "" }

@@ -3,7 +3,7 @@
 import logging
 import ./game { Receipt }
 
-pub type Event = probed(player: Text, receipt: Receipt)
+pub type Event = probed(player: Text, receipt: Receipt) | bet(player: Text, receipt: Receipt)
 
 pub data Entry { round: Int, event: Event }
 
@@ -11,6 +11,7 @@ pub fn log(entry: Entry) {
   with Log = logging.ExtraFields { numbers: [("round", entry.round)] } {
     match entry.event {
       :probed(player, receipt) => log_purchase("bought points", player, receipt)
+      :bet(player, receipt) => log_purchase("placed bets", player, receipt)
     }
   }
 }

@@ -2,6 +2,7 @@
 // race can be repeated.
 import tasks
 import server/scenarios { checkpoint, send_sigterm, write_bytes }
+import ./grid
 
 fn with_server(scenario: fn()) {
   scenarios.run(main, settings: ["--listen", "127.0.0.1:8090"], scenario)
@@ -58,7 +59,7 @@ test "a point is paid for once, logged once, and is the same for everyone" with 
 test "a probe with one bad point buys nothing" with scenarios {
   with_server(() => {
     _ = join("ann")
-    expect say("ann", "probe A1 Z9") == "Points run from A1 to P10.\n"
+    expect say("ann", "probe A1 Z9") == "Name points from A1 to P10, as in: probe C4 H7\n"
     expect say("ann", "probe A1").ends_with("You paid 2 coins, and have 148.\n")
   })
 }
@@ -72,6 +73,19 @@ test "a map shows a player's own points, and nobody else's" with scenarios {
     height = say("ann", "probe A1").words().get(2) else panic("no height")
     expect say("ann", "map").lines()[2].starts_with(" 1 {height} ")
     expect say("bob", "map") == blank
+  })
+}
+
+test "bets are paid for and marked on the map, or refused whole" with scenarios {
+  with_server(() => {
+    _ = join("ann")
+    expect say("ann", "bet A1 C1") == "2 new bets. You paid 10 coins, and have 140.\n"
+    marked = say("ann", "map")
+    expect marked.lines()[3] == "      $       $"
+
+    too_many = grid.all_cells().first_items(31).map(cell => cell.name()).join(" ")
+    expect say("ann", "bet {too_many}") == "Refused: that costs 145 coins, and you have 140.\n"
+    expect say("ann", "map") == marked
   })
 }
 

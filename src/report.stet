@@ -28,9 +28,14 @@ pub fn heights(points: Set<Point>, receipt: Receipt, player: Player) -> Text {
   "{listing(readings)}\n{payment(receipt, player)}"
 }
 
+pub fn bets_placed(receipt: Receipt, player: Player) -> Text {
+  "{receipt.count.with_noun("new bet", "new bets")}. {payment(receipt, player)}"
+}
+
 pub fn map(player: Player, level: Height) -> Text {
   source = player.survey.size.with_noun("point", "points")
-  "The {level} m contour, guessed from {source}:\n{chart.draw(player.survey, level)}"
+  drawing = chart.draw(player.survey, level, player.bets)
+  "The {level} m contour, guessed from {source}:\n{drawing}"
 }
 
 pub fn refusal(reason: Refusal, player: Player) -> Text {
