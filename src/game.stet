@@ -6,6 +6,12 @@ pub const starting_coins = 150
 pub const probe_price = 2
 pub const stake = 5
 
+// What a winning bet returns. A contour crosses about 27% of the cells, so guessing loses money.
+pub const payout = 15
+
+// Nobody begins a round with less than this, so that one bad round doesn't end their game.
+pub const allowance = 50
+
 pub type Player {
   pub readonly coins: Int,
   pub readonly survey: Map<Point, Height> = Map(),  // The points that they've bought in this round.
@@ -17,19 +23,29 @@ pub type Game {
   terrain: Terrain,
   pub readonly round: Int = 1,
   pub readonly level: Height,
+  pub readonly is_open: Bool = true,
   pub readonly players: Map<Text, Player> = Map(),
 }
   // Every height that a player holds is the true one.
   claim every _, player in @players { is_true_to(player.survey, @terrain) }
 
+  // No bet outlasts its round.
+  claim @is_open or every _, player in @players { player.bets.is_empty() }
+
 spec fn is_true_to(survey: Map<Point, Height>, terrain: Terrain) -> Bool {
   every point, height in survey { height == terrain.height_at(point) }
 }
 
-pub type Refusal = cannot_pay(price: Int)
+pub type Refusal = cannot_pay(price: Int) | round_closed
 
 // How many new things a player got, and what they paid for them all.
 pub data Receipt { count: Int, price: Int }
+
+// What became of one player's bets.
+pub data Settlement { won: Set<Cell>, lost: Set<Cell>, winnings: Int }
+
+// Players who made no bets have no settlement.
+pub data Results { contour: List<Cell>, settlements: Map<Text, Settlement> }
 
 pub fn Game.new(take terrain: Terrain, level: Height) -> Game { Game { terrain, level } }
 
@@ -43,6 +59,7 @@ pub fn Game.add_player(edit self, name: Str) {
 pub fn Game.probe(edit self, name: Str, points: Set<Point>) -> Receipt fails Refusal {
   require @players.has(name)
 
+  if not @is_open { fail Refusal.round_closed }
   edit player = @players[name]
   count = points.count(point => not player.survey.has(point))
   price = count * probe_price
@@ -55,6 +72,7 @@ pub fn Game.probe(edit self, name: Str, points: Set<Point>) -> Receipt fails Ref
 pub fn Game.bet(edit self, name: Str, cells: Set<Cell>) -> Receipt fails Refusal {
   require @players.has(name)
 
+  if not @is_open { fail Refusal.round_closed }
   edit player = @players[name]
   count = cells.count(cell => not player.bets.has(cell))
   price = count * stake
@@ -66,4 +84,36 @@ pub fn Game.bet(edit self, name: Str, cells: Set<Cell>) -> Receipt fails Refusal
 fn Player.pay(edit self, price: Int) fails Refusal {
   if price > @coins { fail Refusal.cannot_pay(price) }
   @coins -= price
+}
+
+// Closes the round, and settles every bet against the true surface.
+pub fn Game.close(edit self) -> Results {
+  require @is_open
+
+  var settlements = Map<Text, Settlement>()
+  for name, edit player in @players {
+    if not player.bets.is_empty() { settlements[name] = player.settle(@terrain, @level) }
+  }
+
+  @is_open = false
+  Results { contour: @terrain.contour(@level), settlements }
+}
+
+fn Player.settle(edit self, terrain: Terrain, level: Height) -> Settlement {
+  won = @bets.filter(cell => terrain.is_crossed(cell, level))
+  lost = @bets.difference(won)
+  winnings = won.size * payout
+  @coins += winnings
+  @bets.clear()
+  Settlement { won, lost, winnings }
+}
+
+pub fn Game.open_next_round(edit self, take terrain: Terrain, level: Height) {
+  require not @is_open
+
+  for _, edit player in @players { player = Player { coins: max(player.coins, allowance) } }
+  @terrain = terrain
+  @level = level
+  @round += 1
+  @is_open = true
 }

@@ -41,6 +41,7 @@ pub fn map(player: Player, level: Height) -> Text {
 pub fn refusal(reason: Refusal, player: Player) -> Text {
   match reason {
     :cannot_pay(price) => "Refused: that costs {coins(price)}, and you have {player.coins}."
+    :round_closed => "Refused: this round has closed. The next one starts soon."
   }
 }
 
