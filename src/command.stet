@@ -14,7 +14,7 @@ fn is_name(text: Str) -> Bool {
 // What a client sends before it can play.
 pub data Join { name: Name }
 
-pub type Command = probe(Set<Point>) | bet(Set<Cell>) | map | scores | quit
+pub type Command = probe(Set<Point>) | bet(Set<Cell>) | map | status | scores | quit
 
 // A line that can't be obeyed, with what to tell the client who sent it.
 pub data Mistake { advice: Text }
@@ -41,6 +41,7 @@ pub fn parse(line: [u8]) -> Command fails Mistake {
     ["probe", ..] => :probe(parse_points(words[1..]))
     ["bet", ..] => :bet(parse_cells(words[1..]))
     ["map"] => :map
+    ["status"] => :status
     ["scores"] => :scores
     ["quit"] => :quit
     else => fail Mistake { advice: "That isn't a command." }

@@ -1,22 +1,40 @@
-// What the log says about each round. It never holds a seed or a height, since the server's screen
-// may be in view of the players.
+// What the log says about each round. It never holds a seed, a height or a cell, since the server's
+// screen may be in view of the players.
 import logging
-import ./game { Receipt }
+import ./game { Receipt, Settlement }
+import ./grid { Height }
 
-pub type Event = probed(player: Text, receipt: Receipt) | bet(player: Text, receipt: Receipt)
+pub type Event =
+  | opened(level: Height)
+  | probed(player: Text, receipt: Receipt)
+  | bet(player: Text, receipt: Receipt)
+  | closed
+  | settled(player: Text, settlement: Settlement)
 
 pub data Entry { round: Int, event: Event }
 
 pub fn log(entry: Entry) {
   with Log = logging.ExtraFields { numbers: [("round", entry.round)] } {
     match entry.event {
+      :opened(level) => logging.log(:info, "round opened", numbers: [("contour", level)])
       :probed(player, receipt) => log_purchase("bought points", player, receipt)
       :bet(player, receipt) => log_purchase("placed bets", player, receipt)
+      :closed => logging.info("round closed")
+      :settled(player, Settlement { won, lost, winnings }) => {
+        log_for(player, "settled bets", [
+          ("won", won.size),
+          ("lost", lost.size),
+          ("paid", winnings),
+        ])
+      }
     }
   }
 }
 
 fn log_purchase(message: LogLine, player: Str, receipt: Receipt) {
-  numbers: List<(LogLine, Int)> = [("count", receipt.count), ("price", receipt.price)]
+  log_for(player, message, [("count", receipt.count), ("price", receipt.price)])
+}
+
+fn log_for(player: Str, message: LogLine, numbers: [(LogLine, Int)]) {
   logging.log(:info, message, [("player", "{player}")], numbers)
 }

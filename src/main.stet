@@ -5,16 +5,23 @@ import net
 import tasks
 import server/listener
 import ./hall
+import ./schedule
 import ./talk
 
 data Options is cli.Cli {
-  listen: net.Address,  // where players connect
+  listen: net.Address,    // where players connect
+  round: Duration = 3m,   // how long betting stays open
+  pause: Duration = 20s,  // the time between rounds
 }
 
 // The exit code is 2 for a bad option, and 1 for any other failure.
 fn main() {
-  Options { listen: address } = cli.read<Options>("hidden-hill")
-  with hall.Venue = hall.new() {
+  Options { listen: address, round, pause } = cli.read<Options>("hidden-hill")
+  if round < 1s or pause < 1s {
+    fail cli.invalid("hidden-hill", "--round and --pause have to be at least 1s")
+  }
+
+  with hall.Venue = hall.new(schedule.Timing { round, pause }) {
     has_listened = listener.serve(
       address.host,
       address.port,
@@ -22,6 +29,7 @@ fn main() {
       port => Console.line("listening on {address.line_with_port(port)}"),
       talk.handle_connection,
       talk.send_goodbye,
+      background: hall.keep_time,
     )
     if not has_listened { tasks.quit(1) }
   }

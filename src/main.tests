@@ -1,7 +1,7 @@
 // These tests run the real main on a simulated network and clock, so a wait takes no time and a
 // race can be repeated.
 import tasks
-import server/scenarios { checkpoint, send_sigterm, write_bytes }
+import server/scenarios { checkpoint, send_sigterm, wait, write_bytes }
 import ./grid
 
 fn with_server(scenario: fn()) {
@@ -86,6 +86,78 @@ test "bets are paid for and marked on the map, or refused whole" with scenarios 
     too_many = grid.all_cells().first_items(31).map(cell => cell.name()).join(" ")
     expect say("ann", "bet {too_many}") == "Refused: that costs 145 coins, and you have 140.\n"
     expect say("ann", "map") == marked
+  })
+}
+
+fn receive(connection: Str) -> Text { send(connection, "") }
+
+fn word_after(text: Str, before: Str) -> Text {
+  rest = text.cut_text(before).1 else panic("no \"{before}\" in {text}")
+  copy (rest.words().first() else panic("nothing after \"{before}\""))
+}
+
+fn number_after(text: Str, before: Str) -> Int {
+  word_after(text, before).trim_suffix(".").to_int() else panic("no number after \"{before}\"")
+}
+
+// Works out from spot heights alone how many of the cells from A1 to O1 the contour crosses.
+fn crossings_in_top_row(name: Str) -> Int {
+  level = number_after(say(name, "status"), "find the ")
+  readings = say(name, "probe {grid.all_points().first_items(32).map(p => p.name()).join(" ")}")
+  "ABCDEFGHIJKLMNO".bytes.count(left => {
+    corners = ["{Char(left)}1", "{Char(left)}2", "{Char(left + 1)}1", "{Char(left + 1)}2"]
+    0 < corners.count(corner => number_after(readings, " {corner} is ") < level) < 4
+  })
+}
+
+const top_row = "A1 B1 C1 D1 E1 F1 G1 H1 I1 J1 K1 L1 M1 N1 O1"
+
+test "a round warns, closes on time, settles once and gives way to the next" with scenarios {
+  with_server(() => {
+    expect join("ann").contains("m contour. 3:00 left. You have 150 coins.\n")
+    wins = crossings_in_top_row("ann")
+    expect wins > 0
+    expect say("ann", "bet {top_row}") == "15 new bets. You paid 75 coins, and have 11.\n"
+    since = checkpoint()
+
+    wait(147s)
+    expect receive("ann") == ""
+    wait(2s)
+    expect receive("ann") == "Betting closes in 0:30.\n"
+    wait(30s)
+    results = receive("ann")
+    expect results.starts_with("Round 1 has closed.")
+    expect results.contains("Your bets paid {wins * 15} coins.\nScores:\n")
+    expect results.ends_with("Round 2 starts in 0:20. You have {11 + wins * 15} coins.\n")
+    expect say("ann", "bet A2") == "Refused: this round has closed. The next one starts soon.\n"
+
+    wait(20s)
+    expect receive("ann").starts_with("Round 2: find the ")
+    expect say("ann", "map").count("  ?") == 160
+    wait(3m)
+    expect receive("ann").contains("You made no bets.")
+    expect since.log_lines().filter(line => line.contains("settled"))
+      == ["info: settled bets player=\"ann\" won={wins} lost={15 - wins} paid={wins * 15} round=1"]
+  })
+}
+
+test "a player who has left is still settled, and an empty hall stops the clock" with scenarios {
+  with_server(() => {
+    wait(1h)
+    expect join("ann").contains("Round 1: ")
+    wins = crossings_in_top_row("ann")
+    _ = say("ann", "bet {top_row}\nquit")
+    wait(1h)
+    welcome = join("bob")
+    expect welcome.contains("Round 2: ") and welcome.contains("3:00 left")
+    expect number_after(say("bob", "scores"), "ann") == max(11 + wins * 15, 50)
+  })
+}
+
+test "a round that's too short is a bad option" with scenarios {
+  scenarios.run(main, autostart: false, () => {
+    option = each("--round", "--pause")
+    expect scenarios.run_command("--listen 127.0.0.1:8090 {option} 0s").exit_code == 2
   })
 }
 

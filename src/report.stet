@@ -1,7 +1,7 @@
 // The words that players read. None of these texts ends with a newline.
 import ./chart
-import ./game { Game, Player, Receipt, Refusal }
-import ./grid { Height, Point }
+import ./game { Game, Player, Receipt, Refusal, Settlement }
+import ./grid { Cell, Height, Point }
 
 const line_width = 78
 
@@ -43,6 +43,45 @@ pub fn refusal(reason: Refusal, player: Player) -> Text {
     :cannot_pay(price) => "Refused: that costs {coins(price)}, and you have {player.coins}."
     :round_closed => "Refused: this round has closed. The next one starts soon."
   }
+}
+
+// Rounds up, so that there's never "0:00 left" while bets are still taken.
+fn minutes_and_seconds(time: Duration) -> Text {
+  seconds = time.micros().ceil_div(1_000_000)
+  "{seconds / 60}:{(seconds % 60).zero_pad(2)}"
+}
+
+pub fn status(state: Game, player: Player, time_left: Duration) -> Text {
+  time = minutes_and_seconds(time_left)
+  purse = "You have {coins(player.coins)}."
+  if not state.is_open { return "Round {state.round + 1} starts in {time}. {purse}" }
+  "Round {state.round}: find the {state.level} m contour. {time} left. {purse}"
+}
+
+pub fn warning(time_left: Duration) -> Text {
+  "Betting closes in {minutes_and_seconds(time_left)}."
+}
+
+fn cell_listing(cells: [Cell]) -> Text { listing(cells.map(cell => cell.name())) }
+
+pub fn closing(state: Game, contour: [Cell]) -> Text {
+  heading = "Round {state.round} has closed. The {state.level} m contour ran through:"
+  "{heading}\n{cell_listing(contour)}"
+}
+
+pub fn settlement(outcome: read Settlement?) -> Text {
+  Settlement { won, lost, winnings } = outcome else return "You made no bets."
+  var lines: List<Text> = []
+  if not won.is_empty() {
+    lines.push("You were right about:\n{cell_listing(won.keys())}")
+  }
+
+  if not lost.is_empty() {
+    lines.push("You were wrong about:\n{cell_listing(lost.keys())}")
+  }
+
+  lines.push("Your bets paid {coins(winnings)}.")
+  lines.join("\n")
 }
 
 // Players with the same number of coins share a place.

@@ -1,0 +1,34 @@
+// When rounds close and open.
+
+const warning_time = 30s
+
+pub data Timing { round: Duration, pause: Duration }
+
+pub type Phase =
+  | waiting  // A round is ready, and its clock starts when somebody is there to play it.
+  | betting(closes_at: MonotonicTime)
+  | closing(closes_at: MonotonicTime)  // The last moments of betting, after the warning.
+  | paused(until: MonotonicTime)
+
+// A round that's too short for a warning doesn't get one.
+pub fn Timing.start_round(self, now: MonotonicTime) -> Phase {
+  if @round > warning_time { :betting(now + @round) } else { :closing(now + @round) }
+}
+
+// When the next phase is due, or none if it's a player who will bring it on.
+pub fn Phase.end(self) -> MonotonicTime? {
+  match self {
+    :waiting => none
+    :betting(closes_at) => closes_at - warning_time
+    :closing(closes_at) => closes_at
+    :paused(until) => until
+  }
+}
+
+// How long it is until betting closes, or during a pause, until it opens again.
+pub fn Phase.time_left(self, now: MonotonicTime) -> Duration {
+  match self {
+    :waiting => forever
+    :betting(time) | :closing(time) | :paused(time) => time - now
+  }
+}
