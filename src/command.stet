@@ -11,8 +11,8 @@ fn is_name(text: Str) -> Bool {
     and text.bytes.all(byte => byte is 'a'..='z' | '0'..='9' | '_' | '-')
 }
 
-// What a client sends before it can play.
-pub data Join { name: Name }
+// What a client sends before it can play. A player who is coming back gives their key.
+pub data Join { name: Name, key: Text? = none }
 
 pub type Command = probe(Set<Point>) | bet(Set<Cell>) | map | status | scores | quit
 
@@ -26,6 +26,7 @@ fn words_of(line: [u8]) -> List<Text> {
 pub fn parse_join(line: [u8]) -> Join fails Mistake {
   match words_of(line) {
     ["join", name] => Join { name: parse_name(name) }
+    ["join", name, key] => Join { name: parse_name(name), key }
     else => fail Mistake { advice: "To play, type: join NAME" }
   }
 }
@@ -61,6 +62,7 @@ fn parse_cells(words: [Text]) -> Set<Cell> {
 }
 
 expect parse_join(" JOIN  Ann ") == Join { name: "ann" }
+expect parse_join("join ann 0F") == Join { name: "ann", key: "0f" }
 expect parse_join("join {"a".repeat(17)}") fails Mistake { .. }
 expect parse_join([0x6a, 0x6f, 0x69, 0x6e, 0x20, 0x1b, 0xff]) fails Mistake { .. }
 expect parse("Scores") == :scores

@@ -55,6 +55,15 @@ pub fn Game.add_player(edit self, name: Str) {
   @players[name] = Player { coins: starting_coins }
 }
 
+// Whether a player has nothing at stake in this round.
+pub fn Player.is_idle(self) -> Bool { @survey.is_empty() and @bets.is_empty() }
+
+pub fn Game.remove_player(edit self, name: Str) {
+  require @players.has(name) and @players[name].is_idle()
+
+  @players.swap_remove(name)
+}
+
 // Buys the heights of points. Those that the player already has are free.
 pub fn Game.probe(edit self, name: Str, points: Set<Point>) -> Receipt fails Refusal {
   require @players.has(name)

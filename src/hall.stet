@@ -1,34 +1,37 @@
-// The state that all connections share: the game, who is here, and what they have yet to be sent.
+// The state that all connections share: the game, its clock, and who is playing it.
+import codec
+import sha256
 import shared_state { SharedState, Table, Tx, Visitor }
 import tasks
-import ./command { Command, Name }
+import ./command { Command, Join }
 import ./game { Game }
 import ./grid { Cell, Height, Point }
 import ./journal
 import ./report
 import ./schedule { Phase, Timing }
+import ./seats { Outbox, Seats, Ticket }
 import ./terrain { Terrain }
 
-const max_outbox_size = 256 << 10  // A client that falls further behind than this is disconnected.
+const max_players = 500
 const levels: [Height] = [400, 450, 500, 550, 600]
-const output_added = tasks.Notify.new()
 const phase_changed = tasks.Notify.new()
 
 pub shared port Venue = SharedState<Hall>
-
-// What a client has yet to be sent. If `is_last` is set, its connection ends after that.
-pub data Outbox { text: Text = "", is_last: Bool = false }
 
 pub type Hall {
   game: Frozen<Game>,  // Frozen, so that only the changes that edit it have to copy it.
   timing: Timing,
   phase: Phase = :waiting,
-  now: MonotonicTime,  // The time of the change that's being made.
-  outboxes: Table<Text, Outbox> = Table(),
+  now: MonotonicTime,                 // The time of the change that's being made.
+  keys: Table<Text, Text> = Table(),  // What each of the game's players shows to come back.
+  seats: Seats = Seats(),
   unlogged: List<journal.Entry> = [],
 }
 
-fn Hall.visit_tables(edit self, edit visitor: Visitor) { @outboxes.visit(edit visitor) }
+fn Hall.visit_tables(edit self, edit visitor: Visitor) {
+  @keys.visit(edit visitor)
+  @seats.visit_tables(edit visitor)
+}
 
 pub fn new(timing: Timing) -> SharedState<Hall> {
   first_round = Game(random_terrain(), random_level())
@@ -43,15 +46,16 @@ fn random_terrain() -> Terrain { Terrain(Random.bytes(8).le64(0) else panic("8 b
 fn random_level() -> Height { levels[Random.below(levels.size)] }
 
 // Makes a change that may affect the game, and logs what it did once it has been committed.
-pub fn change<E>(action: pure fn(edit Hall, edit Tx) fails E) fails E {
-  entries = shared_state.change(Venue, (hall, tx) => {
+pub fn change<R: Owned, E>(action: fn(edit Hall, edit Tx) -> R fails E) -> R fails E {
+  (answer, entries) = shared_state.change(Venue, (hall, tx) => {
     // This comes first so that a late bet is refused even if `keep_time` hasn't woken yet.
     hall.catch_up(edit tx, Clock.monotonic())
-    action(edit hall, edit tx)
-    replace(edit hall.unlogged, [])
+    outcome = action(edit hall, edit tx)
+    (outcome, replace(edit hall.unlogged, []))
   })
 
   for entry in entries { journal.log(entry) }
+  answer
 }
 
 // Moves the rounds along while nobody is typing.
@@ -75,12 +79,14 @@ fn Hall.catch_up(edit self, edit tx: Tx, now: MonotonicTime) {
       :waiting => never
       :betting(closes_at) => {
         @enter(edit tx, :closing(closes_at))
-        if now < closes_at { @tell_everyone(edit tx, report.warning(closes_at - now)) }
+        if now < closes_at {
+          @seats.tell_everyone(edit tx, report.warning(closes_at - now))
+        }
       }
       :closing(_) => @close_round(edit tx)
       :paused(_) => {
         @game.edit_value(state => state.open_next_round(random_terrain(), random_level()))
-        if @outboxes.is_empty() { @enter(edit tx, :waiting) } else { @start_round(edit tx) }
+        if @seats.is_empty() { @enter(edit tx, :waiting) } else { @start_round(edit tx) }
       }
     }
   }
@@ -94,7 +100,7 @@ fn Hall.enter(edit self, edit tx: Tx, phase: Phase) {
 fn Hall.start_round(edit self, edit tx: Tx) {
   @enter(edit tx, @timing.start_round(@now))
   @record(:opened(@game.level))
-  for name in @outboxes.keys() { @tell(edit tx, name, @status(name)) }
+  for name in @seats.names() { @seats.tell(edit tx, name, @status(name)) }
 }
 
 fn Hall.close_round(edit self, edit tx: Tx) {
@@ -105,9 +111,9 @@ fn Hall.close_round(edit self, edit tx: Tx) {
 
   announcement = report.closing(@game.value, results.contour)
   scores = report.scores(@game.value)
-  for name in @outboxes.keys() {
+  for name in @seats.names() {
     outcome = report.settlement(results.settlements.get(name))
-    @tell(edit tx, name, [announcement, outcome, scores, @status(name)].join("\n"))
+    @seats.tell(edit tx, name, [announcement, scores, outcome, @status(name)].join("\n"))
   }
 }
 
@@ -119,35 +125,71 @@ fn Hall.record(edit self, take event: journal.Event) {
   @unlogged.push(journal.Entry { round: @game.round, event })
 }
 
-// What wakes a player's connection when there's something to send.
-pub fn doorbell(name: Str) -> tasks.Notify { output_added.derive_from_text(name) }
+pub type JoinRefusal = name_taken | wrong_key | full
 
-pub type JoinRefusal = name_taken
+// The only way to get a ticket: with a name that's new, or with the key that was given for it.
+pub fn Hall.join(edit self, edit tx: Tx, request: Join) -> Ticket fails JoinRefusal {
+  Join { name, key } = request
+  greeting = if key is some(offered) {
+    if not @is_key(name, offered) { fail JoinRefusal.wrong_key }
+    "Welcome back, {name}."
+  } else {
+    report.welcome(name, @enroll(name))
+  }
 
-pub fn Hall.join(edit self, edit tx: Tx, name: Name) fails JoinRefusal {
-  if @game.players.has(name) { fail JoinRefusal.name_taken }
-  @game.edit_value(state => state.add_player(name))
-  @outboxes.put(name, Outbox {})
-  @tell(edit tx, name, "Welcome, {name}.")
-  if @phase is :waiting { @start_round(edit tx) } else { @tell(edit tx, name, @status(name)) }
+  ticket = @seats.sit(edit tx, name)
+  @seats.tell(edit tx, name, greeting)
+  if @phase is :waiting { @start_round(edit tx) } else { @seats.tell(edit tx, name, @status(name)) }
+  ticket
 }
 
-pub fn Hall.leave(edit self, name: Str) { @outboxes.remove(name) }
+fn Hall.is_key(self, name: Str, offered: Str) -> Bool {
+  @keys.get(name) is some(key) and sha256.constant_time_eq(key, offered)
+}
 
-pub fn Hall.obey(edit self, edit tx: Tx, name: Str, order: Command) {
-  reply = match order {
+// Adds a new player, and returns their key.
+fn Hall.enroll(edit self, name: Str) -> Text {
+  if @keys.has(name) { fail JoinRefusal.name_taken }
+  if @keys.size() >= max_players { @make_room() }
+  key = codec.hex(Random.bytes(16))
+  @keys.put(name, key)
+  @game.edit_value(state => state.add_player(name))
+  key
+}
+
+// Forgets the absent player who has the least to lose.
+fn Hall.make_room(edit self) {
+  candidates = @game.players.filter((name, player) => player.is_idle() and not @seats.has(name))
+  name = candidates.keys().min_by(name => candidates[name].coins) else fail JoinRefusal.full
+  @keys.remove(name)
+  @game.edit_value(state => state.remove_player(name))
+}
+
+pub fn Hall.leave(edit self, ticket: Ticket) { @seats.leave(ticket) }
+
+pub fn Hall.has_output(self, ticket: Ticket) -> Bool { @seats.has_output(ticket) }
+
+pub fn Hall.take_output(edit self, ticket: Ticket) -> Outbox { @seats.take_output(ticket) }
+
+// Answers a line from a player.
+pub fn Hall.hear(edit self, edit tx: Tx, ticket: Ticket, line: [u8]) {
+  if not @seats.is_valid(ticket) { return }
+  name = ticket.name
+  order = command.parse(line) catch mistake { return @seats.tell(edit tx, name, mistake.advice) }
+  reply = @obey(name, order) catch reason { report.refusal(reason, @game.players[name]) }
+  @seats.tell(edit tx, name, reply)
+  if order is :quit { @seats.dismiss(name) }
+}
+
+fn Hall.obey(edit self, name: Str, order: Command) -> Text {
+  match order {
     :probe(points) => @probe(name, points)
     :bet(cells) => @bet(name, cells)
     :map => report.map(@game.players[name], @game.level)
     :status => @status(name)
     :scores => report.scores(@game.value)
     :quit => "Goodbye."
-  } catch reason {
-    report.refusal(reason, @game.players[name])
   }
-
-  @tell(edit tx, name, reply)
-  if order is :quit { @outboxes.at_to_edit(name).is_last = true }
 }
 
 fn Hall.probe(edit self, name: Str, points: Set<Point>) -> Text {
@@ -160,23 +202,4 @@ fn Hall.bet(edit self, name: Str, cells: Set<Cell>) -> Text {
   receipt = @game.edit_value(state => state.bet(name, cells))
   if receipt.count > 0 { @record(:bet(name, receipt)) }
   report.bets_placed(receipt, @game.players[name])
-}
-
-pub fn Hall.has_output(self, name: Str) -> Bool { @outboxes.at(name).text != "" }
-
-pub fn Hall.take_output(edit self, name: Str) -> Outbox {
-  replace(edit @outboxes.at_to_edit(name), Outbox {})
-}
-
-// Replies and notices share one outbox, so that a player reads them in the order they happened.
-pub fn Hall.tell(edit self, edit tx: Tx, name: Str, message: Str) {
-  edit outbox = @outboxes.at_to_edit(name)
-  if outbox.is_last { return }
-  outbox.is_last = outbox.text.size + message.size > max_outbox_size
-  outbox.text.add(if outbox.is_last { "You fell too far behind.\n" } else { "{message}\n" })
-  tx.wake_all(doorbell(name))
-}
-
-fn Hall.tell_everyone(edit self, edit tx: Tx, message: Str) {
-  for name in @outboxes.keys() { @tell(edit tx, name, message) }
 }

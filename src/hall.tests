@@ -1,22 +1,69 @@
-fn hall_with(names: [Name]) -> Hall {
+fn empty_hall() -> Hall {
   game = Frozen.of(Game(Terrain(7), 500))
-  var hall = Hall { game, timing: Timing { round: 3m, pause: 20s }, now: Clock.monotonic() }
+  Hall { game, timing: Timing { round: 3m, pause: 20s }, now: Clock.monotonic() }
+}
+
+fn Hall.admit(edit self, line: Str) -> Ticket {
   var tx = Tx.for_test()
-  for name in names { hall.join(edit tx, name) }
-  hall
+  @join(edit tx, command.parse_join("join {line}"))
+}
+
+fn Hall.say(edit self, ticket: Ticket, line: Str) {
+  var tx = Tx.for_test()
+  @hear(edit tx, ticket, line)
+}
+
+fn Hall.pass_time(edit self, time: Duration) {
+  var tx = Tx.for_test()
+  @catch_up(edit tx, @now + time)
 }
 
 test "a bet counts up to the deadline, and not at it" {
   is_late = each(false, true)
-  var hall = hall_with(["ann"]), tx = Tx.for_test()
-  hall.catch_up(edit tx, hall.now + if is_late { 3m } else { 3m - 1us })
-  hall.obey(edit tx, "ann", command.parse("bet A1"))
+  var hall = empty_hall()
+  ann = hall.admit("ann")
+  hall.pass_time(if is_late { 3m } else { 3m - 1us })
+  hall.say(ann, "bet A1")
   expect hall.game.players["ann"].coins == if is_late { 150 } else { 145 }
 }
 
 test "a server that was stalled for days closes just the one round" {
-  var hall = hall_with(["ann"]), tx = Tx.for_test()
-  hall.catch_up(edit tx, hall.now + 100h)
+  var hall = empty_hall()
+  ann = hall.admit("ann")
+  hall.pass_time(100h)
   expect hall.game.round == 1 and hall.phase == :paused(hall.now + 20s)
-  expect not hall.take_output("ann").text.contains("Betting closes")
+  expect not hall.take_output(ann).text.contains("Betting closes")
+}
+
+test "a lapsed ticket can neither spend coins nor unseat the player" {
+  var hall = empty_hall()
+  lapsed = hall.admit("ann")
+  current = hall.admit("ann {hall.keys.at("ann")}")
+  hall.say(lapsed, "bet A1")
+  hall.leave(lapsed)
+  expect hall.game.players["ann"].coins == 150 and hall.seats.is_valid(current)
+}
+
+test "a full game forgets only a player who is absent and has nothing at stake" {
+  var hall = empty_hall()
+  tickets = List.filled_by(max_players, i => hall.admit("p{i}"))
+  hall.say(tickets[0], "bet A1")
+  hall.say(tickets[1], "probe A1")
+  for ticket in tickets[..2] { hall.leave(ticket) }
+  expect hall.admit("late") fails JoinRefusal.full
+
+  forgotten_key = copy hall.keys.at("p2")
+  hall.leave(tickets[2])
+  _ = hall.admit("late")
+  expect hall.game.players.size == max_players and not hall.game.players.has("p2")
+  expect hall.admit("p2 {forgotten_key}") fails JoinRefusal.wrong_key
+}
+
+test "a client that never reads is cut off, and doesn't fill the memory" {
+  var hall = empty_hall()
+  ann = hall.admit("ann")
+  for _ in 0..400 { hall.say(ann, "map") }
+  output = hall.take_output(ann)
+  expect output.is_last and output.text.ends_with("You fell too far behind.\n")
+  expect output.text.size < 257 << 10
 }

@@ -127,7 +127,8 @@ test "a round warns, closes on time, settles once and gives way to the next" wit
     wait(30s)
     results = receive("ann")
     expect results.starts_with("Round 1 has closed.")
-    expect results.contains("Your bets paid {wins * 15} coins.\nScores:\n")
+    expect results.contains("Your bets paid {wins * 15} coins.\n")
+      and results.contains("\nScores:\n")
     expect results.ends_with("Round 2 starts in 0:20. You have {11 + wins * 15} coins.\n")
     expect say("ann", "bet A2") == "Refused: this round has closed. The next one starts soon.\n"
 
@@ -166,6 +167,32 @@ test "of the clients that ask for a name at once, only one gets it" with scenari
     replies = simulate(only: [], () => tasks.map_index(3, i => say("client-{i}", "join ann")))
     expect replies.count(reply => reply.contains("Welcome, ann.")) == 1
     expect replies.count(reply => reply.contains("That name is taken.")) == 2
+  })
+}
+
+test "only its key gets a name back, with its coins and its points" with scenarios {
+  with_server(() => {
+    key = word_after(join("ann"), "  join ann ")
+    others_key = word_after(join("bob"), "  join bob ")
+    reading = say("ann", "probe C4").lines()[0] + "\n"
+    scenarios.close("ann")
+
+    expect say("thief", "join ann").contains("That name is taken.")
+    refusal = write_bytes("thief", "join ann {others_key}\nbet A1\n", 1s)
+    expect refusal.bytes().starts_with("That isn't the key") and refusal.is_closed()
+
+    expect say("again", "join ann {key}").contains("Welcome back, ann.")
+    expect say("again", "probe C4") == "{reading}You paid 0 coins, and have 148.\n"
+  })
+}
+
+test "a player's new connection takes over from the old one" with scenarios {
+  with_server(() => {
+    key = word_after(join("ann"), "  join ann ")
+    _ = say("again", "join ann {key}")
+    old_one = write_bytes("ann", "", 1s)
+    expect old_one.bytes() == "You've joined elsewhere.\r\n" and old_one.is_closed()
+    expect say("again", "status").ends_with("You have 150 coins.\n")
   })
 }
 

@@ -19,6 +19,10 @@ fn listing(items: [Text]) -> Text {
   lines.join("\n")
 }
 
+pub fn welcome(name: Str, key: Str) -> Text {
+  "Welcome, {name}. If you're cut off, come back with:\n  join {name} {key}"
+}
+
 fn payment(receipt: Receipt, player: Player) -> Text {
   "You paid {coins(receipt.price)}, and have {player.coins}."
 }

@@ -4,6 +4,7 @@ import shared_state
 import server/listener
 import ./command
 import ./hall { Venue }
+import ./seats { Ticket }
 
 const max_line_size = 1024
 
@@ -15,9 +16,9 @@ pub const options: listener.Options = listener.Options {
 }
 
 // However a connection ends, even in a panic, its Presence is dropped, and the player leaves.
-unique type Presence { name: Text } cleanup leave(name)
+unique type Presence { ticket: Ticket } cleanup leave(ticket)
 
-fn leave(name: Str) { shared_state.change(Venue, (state, _) => state.leave(name)) }
+fn leave(ticket: Ticket) { hall.change((state, _) => state.leave(ticket)) }
 
 pub fn handle_connection(edit connection: listener.Connection) {
   send(edit connection, "Hidden Hill. To play, type: join NAME\n")
@@ -29,37 +30,39 @@ pub fn handle_connection(edit connection: listener.Connection) {
       continue
     }
 
-    hall.change((state, tx) => state.join(edit tx, request.name)) catch _ {
-      send(edit connection, "That name is taken.\n")
-      continue
+    ticket = hall.change((state, tx) => state.join(edit tx, request)) catch reason {
+      send(edit connection, "{explain(reason)}\n")
+      if reason is :name_taken { continue }
+      return
     }
 
-    presence = Presence { name: request.name }
-    return play(edit connection, presence.name)
+    presence = Presence { ticket }
+    return play(edit connection, presence.ticket)
   }
 }
 
-fn play(edit connection: listener.Connection, name: Str) {
+table explain(reason: hall.JoinRefusal) -> Str {
+  :name_taken => "That name is taken. If it's yours, type: join NAME KEY"
+  :wrong_key  => "That isn't the key for that name. A name is one word."
+  :full       => "The game is full."
+}
+
+fn play(edit connection: listener.Connection, ticket: Ticket) {
   connection.idle_timeout = forever  // A player may only watch. TCP keepalive drops a dead one.
   loop {
-    output = shared_state.change(Venue, (state, _) => state.take_output(name))
+    output = shared_state.change(Venue, (state, _) => state.take_output(ticket))
     send(edit connection, output.text)
     if output.is_last { return }
 
     connection.mark_idle()
     line = connection.read_line_or(
       max_line_size,
-      hall.doorbell(name),
-      () => shared_state.read(Venue, state => state.has_output(name)),
+      seats.doorbell(ticket.name),
+      () => shared_state.read(Venue, state => state.has_output(ticket)),
     ) else continue
-    if line.trim().is_empty() { continue }
-
-    order = command.parse(line) catch mistake {
-      hall.change((state, tx) => state.tell(edit tx, name, mistake.advice))
-      continue
+    if not line.trim().is_empty() {
+      hall.change((state, tx) => state.hear(edit tx, ticket, line))
     }
-
-    hall.change((state, tx) => state.obey(edit tx, name, order))
   }
 }
 

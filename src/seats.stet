@@ -1,0 +1,73 @@
+// Who is connected, and what each of them has yet to be sent. Replies and notices share one outbox,
+// so that a player reads them in the order they happened.
+import shared_state { Table, Tx, Visitor }
+import tasks
+
+const max_outbox_size = 256 << 10  // A client that falls further behind than this is disconnected.
+const output_added = tasks.Notify.new()
+
+// One connection's right to play as `name`. It lapses when another connection takes that seat.
+pub type Ticket { pub readonly name: Text, number: Int }
+
+// What a client has yet to be sent. If `is_last` is set, its connection ends after that.
+pub data Outbox { text: Text = "", is_last: Bool = false }
+
+type Seat { ticket_number: Int, outbox: Outbox = Outbox {} }
+
+pub type Seats { taken: Table<Text, Seat> = Table(), tickets_issued: Int = 0 }
+
+pub fn Seats.new() -> Seats { Seats {} }
+
+pub fn Seats.visit_tables(edit self, edit visitor: Visitor) { @taken.visit(edit visitor) }
+
+// What wakes a player's connection when there's something to send.
+pub fn doorbell(name: Str) -> tasks.Notify { output_added.derive_from_text(name) }
+
+pub fn Seats.names(self) -> List<Text> { @taken.keys() }
+
+pub fn Seats.has(self, name: Str) -> Bool { @taken.has(name) }
+
+pub fn Seats.is_empty(self) -> Bool { @taken.is_empty() }
+
+pub fn Seats.is_valid(self, ticket: Ticket) -> Bool {
+  @taken.get(ticket.name)?.ticket_number == ticket.number
+}
+
+// An earlier connection loses the seat, since it may be dead without the server knowing.
+pub fn Seats.sit(edit self, edit tx: Tx, name: Str) -> Ticket {
+  @tickets_issued += 1
+  @taken.put(name, Seat { ticket_number: @tickets_issued })
+  tx.wake_all(doorbell(name))
+  Ticket { name, number: @tickets_issued }
+}
+
+pub fn Seats.leave(edit self, ticket: Ticket) {
+  if @is_valid(ticket) { @taken.remove(ticket.name) }
+}
+
+pub fn Seats.has_output(self, ticket: Ticket) -> Bool {
+  not @is_valid(ticket) or @taken.at(ticket.name).outbox.text != ""
+}
+
+pub fn Seats.take_output(edit self, ticket: Ticket) -> Outbox {
+  if not @is_valid(ticket) {
+    return Outbox { text: "You've joined elsewhere.\n", is_last: true }
+  }
+
+  replace(edit @taken.at_to_edit(ticket.name).outbox, Outbox {})
+}
+
+pub fn Seats.tell(edit self, edit tx: Tx, name: Str, message: Str) {
+  edit outbox = @taken.at_to_edit(name).outbox
+  if outbox.is_last { return }
+  outbox.is_last = outbox.text.size + message.size > max_outbox_size
+  outbox.text.add(if outbox.is_last { "You fell too far behind.\n" } else { "{message}\n" })
+  tx.wake_all(doorbell(name))
+}
+
+pub fn Seats.tell_everyone(edit self, edit tx: Tx, message: Str) {
+  for name in @names() { @tell(edit tx, name, message) }
+}
+
+// Ends a player's connection, once it has been sent what it has been told.
+pub fn Seats.dismiss(edit self, name: Str) { @taken.at_to_edit(name).outbox.is_last = true }
