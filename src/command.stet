@@ -14,7 +14,15 @@ fn is_name(text: Str) -> Bool {
 // What a client sends before it can play. A player who is coming back gives their key.
 pub data Join { name: Name, key: Text? = none }
 
-pub type Command = probe(Set<Point>) | bet(Set<Cell>) | map | status | scores | quit
+pub type Command =
+  | probe(Set<Point>)
+  | quote_shared
+  | buy_shared(offer: Int)
+  | bet(Set<Cell>)
+  | map
+  | status
+  | scores
+  | quit
 
 // A line that can't be obeyed, with what to tell the client who sent it.
 pub data Mistake { advice: Text }
@@ -40,6 +48,8 @@ pub fn parse(line: [u8]) -> Command fails Mistake {
   words = words_of(line)
   match words {
     ["probe", ..] => :probe(parse_points(words[1..]))
+    ["shared"] => :quote_shared
+    ["shared", offer] => :buy_shared(parse_offer(offer))
     ["bet", ..] => :bet(parse_cells(words[1..]))
     ["map"] => :map
     ["status"] => :status
@@ -53,6 +63,11 @@ fn parse_points(words: [Text]) -> Set<Point> {
   mistake = Mistake { advice: "Name points from A1 to P10, as in: probe C4 H7" }
   if words.is_empty() { fail mistake }
   Set.of(words.map(word => Point.from_name(word) else fail mistake))
+}
+
+fn parse_offer(word: Str) -> Int {
+  if word.to_int() is some(offer) and offer >= 0 { return offer }
+  fail Mistake { advice: "Give the most that you'll pay, as in: shared 20" }
 }
 
 fn parse_cells(words: [Text]) -> Set<Cell> {
@@ -72,3 +87,5 @@ expect parse("probe") fails Mistake { .. }
 expect parse("probe A1 Z9") fails Mistake { .. }
 expect parse("bet o9") == :bet(Set.of([Cell { column: 14, row: 8 }]))
 expect parse(each("bet", "bet P1", "bet A1 A10")) fails Mistake { .. }
+expect parse("shared 20") == :buy_shared(20)
+expect parse(each("shared -1", "shared map", "shared 99999999999999999999")) fails Mistake { .. }

@@ -4,6 +4,7 @@ import ./terrain { Terrain }
 
 pub const starting_coins = 150
 pub const probe_price = 2
+pub const shared_price = 1  // For each point of the shared map that's new to its buyer.
 pub const stake = 5
 
 // What a winning bet returns. A contour crosses about 27% of the cells, so guessing loses money.
@@ -36,7 +37,7 @@ spec fn is_true_to(survey: Map<Point, Height>, terrain: Terrain) -> Bool {
   every point, height in survey { height == terrain.height_at(point) }
 }
 
-pub type Refusal = cannot_pay(price: Int) | round_closed
+pub type Refusal = cannot_pay(price: Int) | over_offer(price: Int) | round_closed
 
 // How many new things a player got, and what they paid for them all.
 pub data Receipt { count: Int, price: Int }
@@ -69,12 +70,43 @@ pub fn Game.probe(edit self, name: Str, points: Set<Point>) -> Receipt fails Ref
   require @players.has(name)
 
   if not @is_open { fail Refusal.round_closed }
-  edit player = @players[name]
-  count = points.count(point => not player.survey.has(point))
-  price = count * probe_price
-  player.pay(price)
-  for point in points { player.survey[point] = @terrain.height_at(point) }
-  Receipt { count, price }
+  @players[name].buy(points, probe_price, @terrain)
+}
+
+// The points that anyone has bought in this round.
+fn Game.shared_points(self) -> Set<Point> {
+  Set.of(grid.all_points().filter(point => @players.any((_, player) => player.survey.has(point))))
+}
+
+// What the shared map would give and cost a player now.
+pub fn Game.quote_shared(self, name: Str) -> Receipt fails Refusal {
+  require @players.has(name)
+
+  if not @is_open { fail Refusal.round_closed }
+  @players[name].quote(@shared_points(), shared_price)
+}
+
+// Reveals the shared map's points to a player. Its price rises as others probe, so the player says
+// the most that they'll pay.
+pub fn Game.buy_shared(edit self, name: Str, offer: Int) -> Receipt fails Refusal {
+  require @players.has(name)
+
+  price = @quote_shared(name).price
+  if price > offer { fail Refusal.over_offer(price) }
+  points = @shared_points()
+  @players[name].buy(points, shared_price, @terrain)
+}
+
+fn Player.quote(self, points: Set<Point>, unit_price: Int) -> Receipt {
+  count = points.count(point => not @survey.has(point))
+  Receipt { count, price: count * unit_price }
+}
+
+fn Player.buy(edit self, points: Set<Point>, unit_price: Int, terrain: Terrain) -> Receipt {
+  receipt = @quote(points, unit_price)
+  @pay(receipt.price)
+  for point in points { @survey[point] = terrain.height_at(point) }
+  receipt
 }
 
 // Places a bet on each cell that the player hasn't already bet on.

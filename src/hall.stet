@@ -184,6 +184,8 @@ pub fn Hall.hear(edit self, edit tx: Tx, ticket: Ticket, line: [u8]) {
 fn Hall.obey(edit self, name: Str, order: Command) -> Text {
   match order {
     :probe(points) => @probe(name, points)
+    :quote_shared => report.quote(@game.quote_shared(name))
+    :buy_shared(offer) => @buy_shared(name, offer)
     :bet(cells) => @bet(name, cells)
     :map => report.map(@game.players[name], @game.level)
     :status => @status(name)
@@ -196,6 +198,12 @@ fn Hall.probe(edit self, name: Str, points: Set<Point>) -> Text {
   receipt = @game.edit_value(state => state.probe(name, points))
   if receipt.count > 0 { @record(:probed(name, receipt)) }
   report.heights(points, receipt, @game.players[name])
+}
+
+fn Hall.buy_shared(edit self, name: Str, offer: Int) -> Text {
+  receipt = @game.edit_value(state => state.buy_shared(name, offer))
+  if receipt.count > 0 { @record(:bought_shared(name, receipt)) }
+  report.shared_map(receipt, @game.players[name], @game.level)
 }
 
 fn Hall.bet(edit self, name: Str, cells: Set<Cell>) -> Text {

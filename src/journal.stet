@@ -7,6 +7,7 @@ import ./grid { Height }
 pub type Event =
   | opened(level: Height)
   | probed(player: Text, receipt: Receipt)
+  | bought_shared(player: Text, receipt: Receipt)
   | bet(player: Text, receipt: Receipt)
   | closed
   | settled(player: Text, settlement: Settlement)
@@ -18,6 +19,7 @@ pub fn log(entry: Entry) {
     match entry.event {
       :opened(level) => logging.log(:info, "round opened", numbers: [("contour", level)])
       :probed(player, receipt) => log_purchase("bought points", player, receipt)
+      :bought_shared(player, receipt) => log_purchase("bought the shared map", player, receipt)
       :bet(player, receipt) => log_purchase("placed bets", player, receipt)
       :closed => logging.info("round closed")
       :settled(player, Settlement { won, lost, winnings }) => {

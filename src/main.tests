@@ -89,6 +89,23 @@ test "bets are paid for and marked on the map, or refused whole" with scenarios 
   })
 }
 
+test "the shared map is quoted, and never costs more than the offer" with scenarios {
+  with_server(() => {
+    for name in ["ann", "bob"] { _ = join(name) }
+    expect say("bob", "shared") == "The shared map has no points that are new to you.\n"
+    _ = say("ann", "probe A1 H5")
+    expect say("bob", "shared")
+      == "The shared map adds 2 points to yours, for 2 coins. To buy it: shared 2\n"
+    _ = say("ann", "probe P10")
+    expect say("bob", "shared 2") == "Refused: the shared map now costs 3 coins.\n"
+
+    since = checkpoint()
+    expect say("bob", "shared 9")
+      == say("ann", "map") + "3 new points. You paid 3 coins, and have 147.\n"
+    expect since.was_logged("bought the shared map player=\"bob\" count=3 price=3 round=1")
+  })
+}
+
 fn receive(connection: Str) -> Text { send(connection, "") }
 
 fn word_after(text: Str, before: Str) -> Text {

@@ -42,9 +42,22 @@ pub fn map(player: Player, level: Height) -> Text {
   "The {level} m contour, guessed from {source}:\n{drawing}"
 }
 
+pub fn quote(terms: Receipt) -> Text {
+  Receipt { count, price } = terms
+  if count == 0 { return "The shared map has no points that are new to you." }
+  news = count.with_noun("point", "points")
+  "The shared map adds {news} to yours, for {coins(price)}. To buy it: shared {price}"
+}
+
+pub fn shared_map(receipt: Receipt, player: Player, level: Height) -> Text {
+  news = receipt.count.with_noun("new point", "new points")
+  "{map(player, level)}\n{news}. {payment(receipt, player)}"
+}
+
 pub fn refusal(reason: Refusal, player: Player) -> Text {
   match reason {
     :cannot_pay(price) => "Refused: that costs {coins(price)}, and you have {player.coins}."
+    :over_offer(price) => "Refused: the shared map now costs {coins(price)}."
     :round_closed => "Refused: this round has closed. The next one starts soon."
   }
 }
