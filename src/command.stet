@@ -20,8 +20,10 @@ pub type Command =
   | buy_shared(offer: Int)
   | bet(Set<Cell>)
   | map
+  | done
   | status
   | scores
+  | help
   | quit
 
 // A line that can't be obeyed, with what to tell the client who sent it.
@@ -52,10 +54,12 @@ pub fn parse(line: [u8]) -> Command fails Mistake {
     ["shared", offer] => :buy_shared(parse_offer(offer))
     ["bet", ..] => :bet(parse_cells(words[1..]))
     ["map"] => :map
+    ["done"] => :done
     ["status"] => :status
     ["scores"] => :scores
+    ["help"] => :help
     ["quit"] => :quit
-    else => fail Mistake { advice: "That isn't a command." }
+    else => fail Mistake { advice: "That isn't a command. For the list, type: help" }
   }
 }
 

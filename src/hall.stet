@@ -25,6 +25,7 @@ pub type Hall {
   now: MonotonicTime,                 // The time of the change that's being made.
   keys: Table<Text, Text> = Table(),  // What each of the game's players shows to come back.
   seats: Seats = Seats(),
+  finished: Set<Text> = Set(),  // The players who are ready for this round to close.
   unlogged: List<journal.Entry> = [],
 }
 
@@ -106,6 +107,7 @@ fn Hall.start_round(edit self, edit tx: Tx) {
 fn Hall.close_round(edit self, edit tx: Tx) {
   results = @game.edit_value(state => state.close())
   @enter(edit tx, :paused(@now + @timing.pause))
+  @finished.clear()
   @record(:closed)
   for name, settlement in results.settlements { @record(:settled(name, settlement)) }
 
@@ -115,6 +117,13 @@ fn Hall.close_round(edit self, edit tx: Tx) {
     outcome = report.settlement(results.settlements.get(name))
     @seats.tell(edit tx, name, [announcement, scores, outcome, @status(name)].join("\n"))
   }
+}
+
+fn Hall.unfinished_count(self) -> Int { @seats.names().count(name => not @finished.has(name)) }
+
+// With nobody here the round runs on, so that a lone player who's cut off can come back to it.
+fn Hall.close_if_all_finished(edit self, edit tx: Tx) {
+  if @game.is_open and not @seats.is_empty() and @unfinished_count() == 0 { @close_round(edit tx) }
 }
 
 fn Hall.status(self, name: Str) -> Text {
@@ -162,10 +171,14 @@ fn Hall.make_room(edit self) {
   candidates = @game.players.filter((name, player) => player.is_idle() and not @seats.has(name))
   name = candidates.keys().min_by(name => candidates[name].coins) else fail JoinRefusal.full
   @keys.remove(name)
+  @finished.swap_remove(name)
   @game.edit_value(state => state.remove_player(name))
 }
 
-pub fn Hall.leave(edit self, ticket: Ticket) { @seats.leave(ticket) }
+pub fn Hall.leave(edit self, edit tx: Tx, ticket: Ticket) {
+  @seats.leave(ticket)
+  @close_if_all_finished(edit tx)
+}
 
 pub fn Hall.has_output(self, ticket: Ticket) -> Bool { @seats.has_output(ticket) }
 
@@ -179,6 +192,7 @@ pub fn Hall.hear(edit self, edit tx: Tx, ticket: Ticket, line: [u8]) {
   reply = @obey(name, order) catch reason { report.refusal(reason, @game.players[name]) }
   @seats.tell(edit tx, name, reply)
   if order is :quit { @seats.dismiss(name) }
+  @close_if_all_finished(edit tx)
 }
 
 fn Hall.obey(edit self, name: Str, order: Command) -> Text {
@@ -188,8 +202,10 @@ fn Hall.obey(edit self, name: Str, order: Command) -> Text {
     :buy_shared(offer) => @buy_shared(name, offer)
     :bet(cells) => @bet(name, cells)
     :map => report.map(@game.players[name], @game.level)
+    :done => @finish(name)
     :status => @status(name)
     :scores => report.scores(@game.value)
+    :help => report.help()
     :quit => "Goodbye."
   }
 }
@@ -210,4 +226,10 @@ fn Hall.bet(edit self, name: Str, cells: Set<Cell>) -> Text {
   receipt = @game.edit_value(state => state.bet(name, cells))
   if receipt.count > 0 { @record(:bet(name, receipt)) }
   report.bets_placed(receipt, @game.players[name])
+}
+
+fn Hall.finish(edit self, name: Str) -> Text {
+  if not @game.is_open { fail game.Refusal.round_closed }
+  @finished.add(name)
+  report.finished(@unfinished_count())
 }

@@ -13,6 +13,11 @@ fn Hall.say(edit self, ticket: Ticket, line: Str) {
   @hear(edit tx, ticket, line)
 }
 
+fn Hall.hang_up(edit self, ticket: Ticket) {
+  var tx = Tx.for_test()
+  @leave(edit tx, ticket)
+}
+
 fn Hall.pass_time(edit self, time: Duration) {
   var tx = Tx.for_test()
   @catch_up(edit tx, @now + time)
@@ -40,7 +45,7 @@ test "a lapsed ticket can neither spend coins nor unseat the player" {
   lapsed = hall.admit("ann")
   current = hall.admit("ann {hall.keys.at("ann")}")
   hall.say(lapsed, "bet A1")
-  hall.leave(lapsed)
+  hall.hang_up(lapsed)
   expect hall.game.players["ann"].coins == 150 and hall.seats.is_valid(current)
 }
 
@@ -49,11 +54,11 @@ test "a full game forgets only a player who is absent and has nothing at stake" 
   tickets = List.filled_by(max_players, i => hall.admit("p{i}"))
   hall.say(tickets[0], "bet A1")
   hall.say(tickets[1], "probe A1")
-  for ticket in tickets[..2] { hall.leave(ticket) }
+  for ticket in tickets[..2] { hall.hang_up(ticket) }
   expect hall.admit("late") fails JoinRefusal.full
 
   forgotten_key = copy hall.keys.at("p2")
-  hall.leave(tickets[2])
+  hall.hang_up(tickets[2])
   _ = hall.admit("late")
   expect hall.game.players.size == max_players and not hall.game.players.has("p2")
   expect hall.admit("p2 {forgotten_key}") fails JoinRefusal.wrong_key
@@ -66,4 +71,15 @@ test "a client that never reads is cut off, and doesn't fill the memory" {
   output = hall.take_output(ann)
   expect output.is_last and output.text.ends_with("You fell too far behind.\n")
   expect output.text.size < 257 << 10
+}
+
+test "a round closes when the last unfinished player leaves, but not when the hall empties" {
+  is_ann_done = each(false, true)
+  var hall = empty_hall()
+  ann = hall.admit("ann")
+  bob = hall.admit("bob")
+  if is_ann_done { hall.say(ann, "done") }
+  hall.hang_up(bob)
+  hall.hang_up(ann)
+  expect hall.game.is_open == not is_ann_done
 }

@@ -172,6 +172,51 @@ test "a player who has left is still settled, and an empty hall stops the clock"
   })
 }
 
+test "a round closes early once everyone is done, and the next starts afresh" with scenarios {
+  with_server(() => {
+    for name in ["ann", "bob"] { _ = join(name) }
+    expect say("ann", "done") == "Waiting for 1 more player.\n"
+    expect say("bob", "done").starts_with("Everyone is done.\nRound 1 has closed.")
+    expect receive("ann").starts_with("Round 1 has closed.")
+    expect say("ann", "done").starts_with("Refused: this round has closed.")
+
+    wait(20s)
+    expect receive("bob").starts_with("Round 2: ")
+    expect say("bob", "done") == "Waiting for 1 more player.\n"
+  })
+}
+
+test "players who act at once are each charged and settled once" with scenarios {
+  with_server(() => {
+    names: List<Text> = ["ann", "bob", "cy"]
+    for name in names { _ = join(name) }
+    since = checkpoint()
+    replies = simulate(only: [], () => tasks.map_index(3, i => {
+      say(names[i], "probe A{i + 1}\nshared 2\nbet {top_row}\nbet {top_row}\ndone\ndone")
+    }))
+
+    for i, name in names {
+      transcript = replies[i] + receive(name)
+      expect transcript.count("Your bets paid ") == 1
+      shared_cost =
+        number_after(transcript.cut_text("new point").1 else panic("no map"), "You paid ")
+      expect number_after(say(name, "status"), "You have ")
+        == 150 - 2 - shared_cost - 75 + number_after(transcript, "Your bets paid ")
+    }
+
+    expect since.log_lines().count(line => line.contains("settled bets")) == 3
+  })
+}
+
+test "help fits a terminal, and a new player gets it" with scenarios {
+  with_server(() => {
+    welcome = join("ann")
+    help = say("ann", "help")
+    expect help.contains("bet C4 D4") and welcome.contains(help)
+    expect welcome.lines().all(line => line.size < 80)
+  })
+}
+
 test "a round that's too short is a bad option" with scenarios {
   scenarios.run(main, autostart: false, () => {
     option = each("--round", "--pause")

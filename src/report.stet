@@ -20,7 +20,21 @@ fn listing(items: [Text]) -> Text {
 }
 
 pub fn welcome(name: Str, key: Str) -> Text {
-  "Welcome, {name}. If you're cut off, come back with:\n  join {name} {key}"
+  "Welcome, {name}. If you're cut off, come back with:\n  join {name} {key}\n\n{help()}\n"
+}
+
+pub fn help() -> Text {
+  """
+    Somewhere on a hidden landscape runs a contour. Survey it, and bet on where.
+      probe C4 H7   Buy spot heights, from A1 to P10, for {coins(game.probe_price)} each.
+      map           Draw a map from the points that you've bought.
+      shared        Price a map of everyone's points: {coins(game.shared_price)} for each new one.
+      shared 20     Buy that map, if it costs no more than 20 coins.
+      bet C4 D4     Stake {coins(game.stake)} a cell. One that the contour crosses pays {game.payout}.
+                    Cell C4 is the square whose top left corner is point C4.
+      done          The round closes early once everyone has said this.
+      status, scores, help, quit
+    """
 }
 
 fn payment(receipt: Receipt, player: Player) -> Text {
@@ -73,6 +87,11 @@ pub fn status(state: Game, player: Player, time_left: Duration) -> Text {
   purse = "You have {coins(player.coins)}."
   if not state.is_open { return "Round {state.round + 1} starts in {time}. {purse}" }
   "Round {state.round}: find the {state.level} m contour. {time} left. {purse}"
+}
+
+pub fn finished(still_playing: Int) -> Text {
+  if still_playing == 0 { return "Everyone is done." }
+  "Waiting for {still_playing.with_noun("more player", "more players")}."
 }
 
 pub fn warning(time_left: Duration) -> Text {

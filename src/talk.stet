@@ -18,7 +18,7 @@ pub const options: listener.Options = listener.Options {
 // However a connection ends, even in a panic, its Presence is dropped, and the player leaves.
 unique type Presence { ticket: Ticket } cleanup leave(ticket)
 
-fn leave(ticket: Ticket) { hall.change((state, _) => state.leave(ticket)) }
+fn leave(ticket: Ticket) { hall.change((state, tx) => state.leave(edit tx, ticket)) }
 
 pub fn handle_connection(edit connection: listener.Connection) {
   send(edit connection, "Hidden Hill. To play, type: join NAME\n")
