@@ -33,6 +33,43 @@ pub type Game {
   // No bet outlasts its round.
   claim @is_open or every _, player in @players { player.bets.is_empty() }
 
+  // While a round lasts, its landscape and level stay the same, and nobody loses a point.
+  claim every method except [open_next_round] {
+    identical(@terrain, old @terrain) and @level == old @level and keeps_points(old self, self)
+  }
+
+  // Only the close takes a bet away.
+  claim every method except [close] { keeps_bets(old self, self) }
+
+  // Only the close and the allowance pay anything out.
+  claim every method except [close, open_next_round] { pays_nobody(old self, self) }
+
+spec fn keeps_points(was: Game, now: Game) -> Bool {
+  every name, player in was.players {
+    every point, height in player.survey {
+      now.players.has(name) and now.players[name].survey.get(point) == height
+    }
+  }
+}
+
+spec fn keeps_bets(was: Game, now: Game) -> Bool {
+  every name, player in was.players {
+    every cell in player.bets { now.players.has(name) and now.players[name].bets.has(cell) }
+  }
+}
+
+spec fn pays_nobody(was: Game, now: Game) -> Bool {
+  every name, player in was.players {
+    if now.players.has(name) { now.players[name].coins <= player.coins }
+  }
+}
+
+spec fn leaves_others_alone(was: Game, now: Game, name: Str) -> Bool {
+  every other: Text {
+    other == name or identical(now.players.get(other), was.players.get(other))
+  }
+}
+
 spec fn is_true_to(survey: Map<Point, Height>, terrain: Terrain) -> Bool {
   every point, height in survey { height == terrain.height_at(point) }
 }
@@ -43,7 +80,7 @@ pub type Refusal = cannot_pay(price: Int) | over_offer(price: Int) | round_close
 pub data Receipt { count: Int, price: Int }
 
 // What became of one player's bets.
-pub data Settlement { won: Set<Cell>, lost: Set<Cell>, winnings: Int }
+pub data Settlement { won: List<Cell>, lost: List<Cell>, winnings: Int }
 
 // Players who made no bets have no settlement.
 pub data Results { contour: List<Cell>, settlements: Map<Text, Settlement> }
@@ -69,13 +106,35 @@ pub fn Game.remove_player(edit self, name: Str) {
 pub fn Game.probe(edit self, name: Str, points: Set<Point>) -> Receipt fails Refusal {
   require @players.has(name)
 
+  spec buyer = old @players[name]
+  spec cost = probe_price * points.keys().count(point => not buyer.survey.has(point))
+  claim succeeds == (@is_open and cost <= buyer.coins)
+  claim if fails { identical(self, old self) }
+  claim if succeeds {
+    result.price == cost and @players[name].coins == buyer.coins - cost
+  }
+
+  claim if succeeds {
+    every point: Point {
+      @players[name].survey.has(point) == (buyer.survey.has(point) or points.has(point))
+    }
+  }
+
+  claim leaves_others_alone(old self, self, name)
+
   if not @is_open { fail Refusal.round_closed }
   @players[name].buy(points, probe_price, @terrain)
 }
 
 // The points that anyone has bought in this round.
 fn Game.shared_points(self) -> Set<Point> {
+  claim every point: Point { result.has(point) == is_revealed(self, point) }
+
   Set.of(grid.all_points().filter(point => @players.any((_, player) => player.survey.has(point))))
+}
+
+spec fn is_revealed(game: Game, point: Point) -> Bool {
+  any _, player in game.players { player.survey.has(point) }
 }
 
 // What the shared map would give and cost a player now.
@@ -91,6 +150,23 @@ pub fn Game.quote_shared(self, name: Str) -> Receipt fails Refusal {
 pub fn Game.buy_shared(edit self, name: Str, offer: Int) -> Receipt fails Refusal {
   require @players.has(name)
 
+  spec buyer = old @players[name]
+  spec cost =
+    shared_price * (old self).shared_points().keys().count(point => not buyer.survey.has(point))
+  claim succeeds == (@is_open and cost <= offer and cost <= buyer.coins)
+  claim if fails { identical(self, old self) }
+  claim if succeeds {
+    result.price == cost and @players[name].coins == buyer.coins - cost
+  }
+
+  claim if succeeds {
+    every point: Point {
+      @players[name].survey.has(point) == is_revealed(old self, point)
+    }
+  }
+
+  claim leaves_others_alone(old self, self, name)
+
   price = @quote_shared(name).price
   if price > offer { fail Refusal.over_offer(price) }
   points = @shared_points()
@@ -98,14 +174,22 @@ pub fn Game.buy_shared(edit self, name: Str, offer: Int) -> Receipt fails Refusa
 }
 
 fn Player.quote(self, points: Set<Point>, unit_price: Int) -> Receipt {
-  count = points.count(point => not @survey.has(point))
+  count = points.keys().count(point => not @survey.has(point))
   Receipt { count, price: count * unit_price }
 }
 
 fn Player.buy(edit self, points: Set<Point>, unit_price: Int, terrain: Terrain) -> Receipt {
   receipt = @quote(points, unit_price)
   @pay(receipt.price)
-  for point in points { @survey[point] = terrain.height_at(point) }
+  for point in points {
+    invariant every other: Point {
+      @survey.has(other)
+        == ((old @survey).has(other) or (points.has(other) and not _rest.has(other)))
+    }
+
+    @survey[point] = terrain.height_at(point)
+  }
+
   receipt
 }
 
@@ -113,9 +197,25 @@ fn Player.buy(edit self, points: Set<Point>, unit_price: Int, terrain: Terrain) 
 pub fn Game.bet(edit self, name: Str, cells: Set<Cell>) -> Receipt fails Refusal {
   require @players.has(name)
 
+  spec bettor = old @players[name]
+  spec cost = stake * cells.keys().count(cell => not bettor.bets.has(cell))
+  claim succeeds == (@is_open and cost <= bettor.coins)
+  claim if fails { identical(self, old self) }
+  claim if succeeds {
+    result.price == cost and @players[name].coins == bettor.coins - cost
+  }
+
+  claim if succeeds {
+    every cell: Cell {
+      @players[name].bets.has(cell) == (bettor.bets.has(cell) or cells.has(cell))
+    }
+  }
+
+  claim leaves_others_alone(old self, self, name)
+
   if not @is_open { fail Refusal.round_closed }
   edit player = @players[name]
-  count = cells.count(cell => not player.bets.has(cell))
+  count = cells.keys().count(cell => not player.bets.has(cell))
   price = count * stake
   player.pay(price)
   player.bets.add_all(cells)
@@ -131,8 +231,22 @@ fn Player.pay(edit self, price: Int) fails Refusal {
 pub fn Game.close(edit self) -> Results {
   require @is_open
 
+  claim not @is_open
+  claim every name, player in old @players {
+    @players.has(name) and is_settled(player, @players[name], @terrain, @level)
+  }
+
   var settlements = Map<Text, Settlement>()
   for name, edit player in @players {
+    invariant every other, was in old @players {
+      @players.has(other)
+        and if _rest.has(other) {
+          identical(@players[other], was)
+        } else {
+          is_settled(was, @players[other], @terrain, @level)
+        }
+    }
+
     if not player.bets.is_empty() { settlements[name] = player.settle(@terrain, @level) }
   }
 
@@ -140,9 +254,17 @@ pub fn Game.close(edit self) -> Results {
   Results { contour: @terrain.contour(@level), settlements }
 }
 
+spec fn is_settled(was: Player, now: Player, terrain: Terrain, level: Height) -> Bool {
+  now.bets.is_empty()
+    and now.coins
+      == was.coins + payout * was.bets.keys().count(cell => terrain.is_crossed(cell, level))
+}
+
 fn Player.settle(edit self, terrain: Terrain, level: Height) -> Settlement {
-  won = @bets.filter(cell => terrain.is_crossed(cell, level))
-  lost = @bets.difference(won)
+  claim is_settled(old self, self, terrain, level) and identical(@survey, old @survey)
+
+  won = @bets.keys().filter(cell => terrain.is_crossed(cell, level))
+  lost = @bets.keys().filter(cell => not terrain.is_crossed(cell, level))
   winnings = won.size * payout
   @coins += winnings
   @bets.clear()
@@ -151,6 +273,12 @@ fn Player.settle(edit self, terrain: Terrain, level: Height) -> Settlement {
 
 pub fn Game.open_next_round(edit self, take terrain: Terrain, level: Height) {
   require not @is_open
+
+  claim every name, player in old @players {
+    @players.has(name) and @players[name].coins == max(player.coins, allowance)
+  }
+
+  claim every _, player in @players { player.is_idle() }
 
   for _, edit player in @players { player = Player { coins: max(player.coins, allowance) } }
   @terrain = terrain

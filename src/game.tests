@@ -52,7 +52,8 @@ test "the close pays for the cells that the contour crosses, and then nothing is
 
   results = game.close()
   expect results.contour == contour and results.settlements.keys() == ["ann"]
-  expect results.settlements["ann"] == Settlement { won: right, lost: wrong, winnings: 30 }
+  expect results.settlements["ann"]
+    == Settlement { won: right.keys(), lost: wrong.keys(), winnings: 30 }
   expect game.players["ann"] == Player { coins: 155 }
   expect game.bet("ann", right) fails :round_closed
   expect game.probe("ann", points("A1")) fails :round_closed

@@ -19,7 +19,11 @@ pub data Point { column: Column, row: Row }
 pub data Cell { column: Column, row: Row } where column < columns - 1, row < rows - 1
 
 pub fn all_points() -> List<Point> {
-  List.filled_by(columns * rows, i => Point { column: i % columns, row: i / columns })
+  claim every point: Point { result.has(point) }
+
+  points = List.filled_by(columns * rows, i => Point { column: i % columns, row: i / columns })
+  prove every point: Point { points[point.row * columns + point.column] == point }
+  points
 }
 
 pub fn all_cells() -> List<Cell> { all_points().filter_map(point => point.cell()) }

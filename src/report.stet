@@ -108,13 +108,9 @@ pub fn closing(state: Game, contour: [Cell]) -> Text {
 pub fn settlement(outcome: read Settlement?) -> Text {
   Settlement { won, lost, winnings } = outcome else return "You made no bets."
   var lines: List<Text> = []
-  if not won.is_empty() {
-    lines.push("You were right about:\n{cell_listing(won.keys())}")
-  }
+  if not won.is_empty() { lines.push("You were right about:\n{cell_listing(won)}") }
 
-  if not lost.is_empty() {
-    lines.push("You were wrong about:\n{cell_listing(lost.keys())}")
-  }
+  if not lost.is_empty() { lines.push("You were wrong about:\n{cell_listing(lost)}") }
 
   lines.push("Your bets paid {coins(winnings)}.")
   lines.join("\n")

@@ -38,6 +38,14 @@ pub fn Terrain.new(seed: u64) -> Terrain {
 pub fn Terrain.height_at(self, point: Point) -> Height { reveal @heights[point.row][point.column] }
 
 pub fn Terrain.is_crossed(self, cell: Cell, level: Height) -> Bool {
+  // The contour crosses a cell unless all four of its corners are on the same side of the level.
+  spec is_low = @height_at(Point { column: cell.column, row: cell.row }) < level
+  claim result == any point: Point {
+    0 <= point.column - cell.column <= 1
+      and 0 <= point.row - cell.row <= 1
+      and (@height_at(point) < level) != is_low
+  }
+
   [a, b, c, d] = cell.corners()
   grid.is_crossed([@height_at(a), @height_at(b), @height_at(c), @height_at(d)], level)
 }
