@@ -38,6 +38,9 @@ pub type Game {
     identical(@terrain, old @terrain) and @level == old @level and keeps_points(old self, self)
   }
 
+  // Only a purchase reveals a point.
+  claim every method except [probe, buy_shared] { reveals_nothing(old self, self) }
+
   // Only the close takes a bet away.
   claim every method except [close] { keeps_bets(old self, self) }
 
@@ -48,6 +51,14 @@ spec fn keeps_points(was: Game, now: Game) -> Bool {
   every name, player in was.players {
     every point, height in player.survey {
       now.players.has(name) and now.players[name].survey.get(point) == height
+    }
+  }
+}
+
+spec fn reveals_nothing(was: Game, now: Game) -> Bool {
+  every name, player in now.players {
+    every point, _ in player.survey {
+      was.players.has(name) and was.players[name].survey.has(point)
     }
   }
 }
