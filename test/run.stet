@@ -1,8 +1,11 @@
-// Tries the built server over real sockets. Tests of behavior and races are in src/main.tests.
+// Plays a round of the built server over real sockets, with as many players as it allows. Tests of
+// behavior and races are in src/main.tests.
 import exec
 import net
 import settings
 import streams
+
+const player_count = 500
 
 type Client { socket: net.Conn, lines: streams.LineReader }
 
@@ -21,6 +24,44 @@ fn Client.read_until(edit self, text: Str) -> Text {
   panic("the connection closed before \"{text}\"")
 }
 
+fn Client.number_after(edit self, text: Str) -> Int {
+  line = @read_until(text)
+  word = line.cut_text(text).1?.words().first() else panic("nothing after \"{text}\"")
+  word.trim_suffix(".").to_int() else panic("no number after \"{text}\"")
+}
+
+// Names `count` of the 160 points, beginning with the one at `start`.
+fn point_names(start: Int, count: Size) -> Text {
+  List
+    .filled_by(count, i => "{Char(u8('A' + (start + i) % 16))}{(start + i) / 16 % 10 + 1}")
+    .join(" ")
+}
+
+// Everyone spends every coin, and between them they reveal the whole grid.
+fn play_round(edit clients: List<Client>) {
+  for i, client in clients { client.say("probe {point_names(i * 60, 60)}\nmap") }
+  for edit client in clients { _ = client.read_until("guessed from 60 points") }
+  for client in clients {
+    client.say("shared 100\nbet A1 C2 E3 G4 I5 K6\nprobe P10 A1 A5 A8")
+  }
+
+  for edit client in clients {
+    _ = client.read_until("Refused: that costs 100 coins, and you have 30.")
+    _ = client.read_until("6 new bets. You paid 30 coins, and have 0.")
+    _ = client.read_until("Refused: that costs")
+  }
+
+  for client in clients { client.say("done") }
+  var payouts = Set<Int>()
+  for edit client in clients {
+    paid = client.number_after("Your bets paid ")
+    if client.number_after("You have ") != paid { panic("a player's coins aren't their winnings") }
+    payouts.add(paid)
+  }
+
+  if payouts.size != 1 { panic("the same bets paid different amounts") }
+}
+
 fn main() {
   program = Env.get("PROGRAM") else panic("PROGRAM isn't set")
   port = settings.port("PORT") else panic("PORT isn't set")
@@ -30,10 +71,18 @@ fn main() {
   if Exec.stream(server, :output)?.next() is none { panic("the server didn't start") }
 
   var clients = List<Client>()
-  for _ in 0..100 { clients.push(Client(port)) }
-  for i, client in clients { client.say("join p{i}") }
-  for edit client in clients { _ = client.read_until("Welcome") }
+  for i in 0..player_count {
+    var client = Client(port)
+    client.say("join p{i}")
+    _ = client.read_until("Round 1: ")
+    clients.push(take client)
+  }
 
+  var latecomer = Client(port)
+  latecomer.say("join late")
+  _ = latecomer.read_until("The game is full.")
+
+  play_round(edit clients)
   clients.clear()
   if exec.stop(server, :term, 10s) is not :exited(0) { panic("the server didn't stop cleanly") }
 }
