@@ -83,3 +83,50 @@ test "a round closes when the last unfinished player leaves, but not when the ha
   hall.hang_up(ann)
   expect hall.game.is_open == not is_ann_done
 }
+
+type Who = Int where 0 <= it <= 2
+
+type Step =
+  | arrive(Who)
+  | depart(Who)
+  | probe(Who, List<Point>)
+  | bet(Who, List<Cell>)
+  | shared(Who, offer: u8)
+  | done(Who)
+  | babble(Who, List<u8>)
+  | wait(seconds: u8)
+
+// Keeps each player's latest ticket, so a player who has left goes on trying a lapsed one.
+fn Hall.take_step(edit self, edit tickets: List<Ticket>, step: Step) {
+  match step {
+    :arrive(who) => tickets[who] = @admit("p{who} {@keys.at("p{who}")}")
+    :depart(who) => @hang_up(tickets[who])
+    :probe(who, points) => @say(tickets[who], "probe {points.map(p => p.name()).join(" ")}")
+    :bet(who, cells) => @say(tickets[who], "bet {cells.map(c => c.name()).join(" ")}")
+    :shared(who, offer) => @say(tickets[who], "shared {offer}")
+    :done(who) => @say(tickets[who], "done")
+    :babble(who, line) => @say(tickets[who], line.utf8_lossy())
+    :wait(seconds) => @pass_time(Duration.from_seconds(seconds))
+  }
+}
+
+test "whatever players do, the log shows each round's bets settled once" (steps: List<Step>) {
+  var hall = empty_hall()
+  var tickets = List.filled_by(3, who => hall.admit("p{who}"))
+  for step in steps {
+    hall.take_step(edit tickets, step)
+    expect hall.game.is_open == (hall.phase is not :paused(_))
+  }
+
+  hall.pass_time(3m)
+  var placed = Map<(Int, Text), Int>(), settled = Map<(Int, Text), Int>()
+  for entry in hall.unlogged {
+    if entry.event is :bet(name, receipt) {
+      placed.get_or_insert((entry.round, copy name), 0) += receipt.count
+    } else if entry.event is :settled(name, outcome) {
+      settled.get_or_insert((entry.round, copy name), 0) += outcome.won.size + outcome.lost.size
+    }
+  }
+
+  expect settled == placed
+}
