@@ -13,3 +13,24 @@
 4. Each of my bets is settled exactly once, against the true surface, when its round closes.
 5. A point that I've bought tells me the same, true height for the whole round.
 6. Nobody else can spend my coins.
+
+## Other rules
+- The game is kept in memory. Stopping the server ends it, along with its coins and its open bets.
+- Heights are whole metres, and every landscape runs from 100 to 900. The level is 400, 450, 500, 550 or 600, and is chosen without looking at the landscape.
+- The contour crosses a cell if one of its corners is below the level and another isn't. A corner that's exactly at the level counts as above it.
+- On a map, "just" below or above is from 100 m under the level to 99 m over it. With no points, every point is `?`.
+- A player has at most one bet on a cell, and can't take it back. Naming a cell or a point again costs nothing.
+- A command with one bad point or cell in it does nothing.
+- Points from the shared map stay on the buyer's own map for the round.
+- Nothing can be bought or bet between rounds, but the last round's map can still be drawn.
+- A player with fewer than 50 coins is topped up to 50 when the next round opens.
+- A round's clock doesn't start until somebody is connected, and then it runs on even if everyone leaves. A round of over 30 seconds gives a warning 30 seconds before it closes.
+- `done` can't be taken back, but the player may go on buying and betting until the close.
+- An absent player's bets are settled like anyone's. They aren't sent the results later.
+- Players with the same number of coins share a place in the scores.
+- A name has 1 to 16 letters, digits, `-` or `_`. Case doesn't matter anywhere, and commas count as spaces.
+- Joining with a key disconnects that player's earlier connection. A wrong key closes the connection. Keys travel unencrypted.
+- Anyone who can reach the server may join, and nothing stops one person from using several names.
+- The game remembers 500 players. When it's full, a newcomer replaces the poorest absent player who has no points or bets in this round, or is refused if there's none.
+- A client is disconnected if it's silent for 5 minutes before joining, sends a line of over 1,024 bytes, or stops reading what it's sent.
+- The log never shows a height, a point, a cell or a key.
