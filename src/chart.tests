@@ -41,3 +41,48 @@ test "a map shows the readings, the lie of the land, the likely contour and the 
                      ~$~
     """
 }
+
+// With one reading, every guess is that reading.
+test "each shade starts and ends where NOTES.md says" {
+  level: Height = each(400, 500, 600)
+  (offset, shade) = each((-101, "."), (-100, "-"), (-1, "-"), (0, "+"), (99, "+"), (100, "^"))
+  lines = draw(survey_of([("A1", level + offset)]), level, Set()).lines()
+  expect lines[1] == " 1 {level + offset}{"  {shade} ".repeat(15).trim_end()}"
+}
+
+// These read a drawn map as a player would, by its letters and numbers.
+fn mark_at(lines: [Str], line: Int, start: Int) -> Text {
+  copy lines[line].pad_end(80)[start..start + 3].trim()
+}
+
+fn mark_on(lines: [Str], point: Point) -> Text {
+  mark_at(lines, 1 + 2 * point.row, 3 + 4 * point.column)
+}
+
+fn mark_in(lines: [Str], cell: Cell) -> Text {
+  mark_at(lines, 2 + 2 * cell.row, 5 + 4 * cell.column)
+}
+
+// These heights are all within a metre of the level, so many guesses are exactly at it.
+type NearLevel = Int where 499 <= it <= 501
+
+test "a map's numbers, contour and bets agree with its survey and its shades" (
+  readings: List<(Point, NearLevel)>,
+  last: (Point, Height),
+  bets: List<Cell>,
+) {
+  var survey: Survey = Map.of_pairs([last])
+  for (point, height) in readings { survey[point] = height }
+  drawing = draw(survey, 500, Set.of(bets))
+  lines = drawing.lines()
+  for point in grid.all_points() { expect mark_on(lines, point).to_int() == survey.get(point) }
+  for cell in grid.all_cells() {
+    low_corners = cell.corners().count(corner => {
+      mark = mark_on(lines, corner)
+      if mark.to_int() is some(height) { height < 500 } else { mark == "." or mark == "-" }
+    })
+
+    expect mark_in(lines, cell).contains("~") == (0 < low_corners < 4)
+    expect mark_in(lines, cell).contains("$") == bets.has(cell)
+  }
+}
