@@ -247,6 +247,19 @@ pub fn Game.close(edit self) -> Results {
     @players.has(name) and is_settled(player, @players[name], @terrain, @level)
   }
 
+  claim every cell: Cell {
+    result.contour.has(cell) == @terrain.is_crossed(cell, @level)
+  }
+
+  claim every name: Text {
+    result.settlements.has(name)
+      == (old @players.get(name) is some(was) and not was.bets.is_empty())
+  }
+
+  claim every name, settlement in result.settlements {
+    is_account_of(settlement, (old @players)[name].bets, @terrain, @level)
+  }
+
   var settlements = Map<Text, Settlement>()
   for name, edit player in @players {
     invariant every other, was in old @players {
@@ -256,6 +269,17 @@ pub fn Game.close(edit self) -> Results {
         } else {
           is_settled(was, @players[other], @terrain, @level)
         }
+    }
+
+    invariant every other: Text {
+      settlements.has(other)
+        == (not _rest.has(other)
+          and (old @players).get(other) is some(was)
+          and not was.bets.is_empty())
+    }
+
+    invariant every other, settlement in settlements {
+      is_account_of(settlement, (old @players)[other].bets, @terrain, @level)
     }
 
     if not player.bets.is_empty() { settlements[name] = player.settle(@terrain, @level) }
@@ -271,8 +295,24 @@ spec fn is_settled(was: Player, now: Player, terrain: Terrain, level: Height) ->
       == was.coins + payout * was.bets.keys().count(cell => terrain.is_crossed(cell, level))
 }
 
+// Each bet is listed as won or as lost, as the true surface has it, and nothing else is listed.
+spec fn is_account_of(
+  settlement: Settlement,
+  bets: Set<Cell>,
+  terrain: Terrain,
+  level: Height,
+) -> Bool {
+  settlement.won.size + settlement.lost.size == bets.size
+    and settlement.winnings == payout * bets.keys().count(cell => terrain.is_crossed(cell, level))
+    and every cell: Cell {
+      settlement.won.has(cell) == (bets.has(cell) and terrain.is_crossed(cell, level))
+        and settlement.lost.has(cell) == (bets.has(cell) and not terrain.is_crossed(cell, level))
+    }
+}
+
 fn Player.settle(edit self, terrain: Terrain, level: Height) -> Settlement {
   claim is_settled(old self, self, terrain, level) and identical(@survey, old @survey)
+  claim is_account_of(result, old @bets, terrain, level)
 
   won = @bets.keys().filter(cell => terrain.is_crossed(cell, level))
   lost = @bets.keys().filter(cell => not terrain.is_crossed(cell, level))

@@ -26,7 +26,16 @@ pub fn all_points() -> List<Point> {
   points
 }
 
-pub fn all_cells() -> List<Cell> { all_points().filter_map(point => point.cell()) }
+pub fn all_cells() -> List<Cell> {
+  claim every cell: Cell { result.has(cell) }
+
+  cells = List.filled_by((columns - 1) * (rows - 1), i => {
+    Cell { column: i % (columns - 1), row: i / (columns - 1) }
+  })
+
+  prove every cell: Cell { cells[cell.row * (columns - 1) + cell.column] == cell }
+  cells
+}
 
 pub fn column_letter(column: Column) -> Char { Char(u8('A' + column)) }
 

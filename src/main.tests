@@ -2,7 +2,7 @@
 // race can be repeated.
 import tasks
 import server/scenarios { checkpoint, send_sigterm, wait, write_bytes }
-import ./grid
+import ./grid { Cell, Point }
 
 fn with_server(scenario: fn()) {
   scenarios.run(main, settings: ["--listen", "127.0.0.1:8090"], scenario)
@@ -156,6 +156,77 @@ test "a round warns, closes on time, settles once and gives way to the next" wit
     expect receive("ann").contains("You made no bets.")
     expect since.log_lines().filter(line => line.contains("settled"))
       == ["info: settled bets player=\"ann\" won={wins} lost={15 - wins} paid={wins * 15} round=1"]
+  })
+}
+
+// Has three new players buy every point between them and leave, and returns the heights by name.
+fn survey_everything() -> Map<Text, Int> {
+  var heights = Map<Text, Int>()
+  for i, share in grid.all_points().chunks(54).list() {
+    _ = join("surveyor{i}")
+    names = share.map(point => point.name())
+    readings = say("surveyor{i}", "probe {names.join(" ")}\nquit")
+    for name in names { heights[name] = number_after(readings, " {name} is ") }
+  }
+
+  heights
+}
+
+// Works out the names of the crossed cells from spot heights alone, in reading order.
+fn contour_from(heights: Map<Text, Int>, level: Int) -> List<Text> {
+  var crossed = List<Text>()
+  for row in 1..=9 {
+    for left in "ABCDEFGHIJKLMNO".bytes {
+      corners =
+        [Char(left), Char(left + 1)].flat_map(letter => ["{letter}{row}", "{letter}{row + 1}"])
+      if 0 < corners.count(corner => heights[corner] < level) < 4 { crossed.push(corners[0]) }
+    }
+  }
+
+  crossed
+}
+
+// The words on the indented lines that follow a heading, or none if there's no such heading.
+fn listed_under(text: Str, heading: Str) -> List<Text>? {
+  var words = List<Text>()
+  for line in (try text.cut_text("{heading}\n").1).lines() {
+    if not line.starts_with("  ") { break }
+    words.append(line.words().map(word => copy word))
+  }
+
+  words
+}
+
+test "the close lists the true contour, and tells each player of their own bets" with scenarios {
+  with_server(() => {
+    for name in ["ann", "bob", "cy"] { _ = join(name) }
+    level = number_after(say("ann", "status"), "find the ")
+    crossed = contour_from(survey_everything(), level)
+    missed = grid.all_cells().map(cell => cell.name()).filter(name => not crossed.has(name))
+    _ = say("ann", "bet {missed[0]} {crossed[0]} {missed[1]} {crossed[1]} {missed[2]}")
+    _ = say("bob", "bet {crossed[2]}")
+    _ = say("cy", "bet {missed[3]}")
+    wait(3m)
+
+    outcomes = [
+      (
+        "ann",
+        "You were right about:\n  {crossed[0]}  {crossed[1]}\nYou were wrong about:\n  {missed[..3].join("  ")}\nYour bets paid 30 coins.",
+        155,
+      ),
+      ("bob", "You were right about:\n  {crossed[2]}\nYour bets paid 15 coins.", 160),
+      ("cy", "You were wrong about:\n  {missed[3]}\nYour bets paid 0 coins.", 145),
+    ]
+    for (name, outcome, coins) in outcomes {
+      results = receive(name)
+      expect listed_under(results, "Round 1 has closed. The {level} m contour ran through:")
+        == crossed
+      expect listed_under(results, "Scores:")?.first_items(9).join(" ")
+        == "1. bob 160 2. ann 155 3. cy 145"
+      ending = "{outcome}\nRound 2 starts in 0:20. You have {coins} coins.\n"
+      expect results.ends_with(ending) and results.count("You were") == outcome.count("You were")
+      expect results.lines().all(line => line.size < 80)
+    }
   })
 }
 

@@ -51,5 +51,7 @@ pub fn Terrain.is_crossed(self, cell: Cell, level: Height) -> Bool {
 }
 
 pub fn Terrain.contour(self, level: Height) -> List<Cell> {
+  claim every cell: Cell { result.has(cell) == @is_crossed(cell, level) }
+
   grid.all_cells().filter(cell => @is_crossed(cell, level))
 }
