@@ -168,6 +168,16 @@ fn Hall.enroll(edit self, name: Str) -> Text {
 
 // Forgets the absent player who has the least to lose.
 fn Hall.make_room(edit self) {
+  spec was = old @game.players
+  claim fails == every name, player in was { @seats.has(name) or not player.is_idle() }
+  claim every name, player in was {
+    if not @game.players.has(name) {
+      not @seats.has(name) and player.is_idle() and every other, rival in was {
+        @seats.has(other) or not rival.is_idle() or player.coins <= rival.coins
+      }
+    }
+  }
+
   candidates = @game.players.filter((name, player) => player.is_idle() and not @seats.has(name))
   name = candidates.keys().min_by(name => candidates[name].coins) else fail JoinRefusal.full
   @keys.remove(name)

@@ -64,6 +64,27 @@ test "a full game forgets only a player who is absent and has nothing at stake" 
   expect hall.admit("p2 {forgotten_key}") fails JoinRefusal.wrong_key
 }
 
+test "a full game forgets its poorest absent player first" {
+  var hall = empty_hall()
+  tickets = List.filled_by(max_players, i => hall.admit("p{i}"))
+
+  // The poorest absent player is neither the first nor the last to join, and p4 is poorer but here.
+  for i, points in ["A1", "A1 A2 A3", "A1 A2", "A1", "A1 A2 A3 A4"] {
+    hall.say(tickets[i], "probe {points}")
+  }
+
+  hall.pass_time(3m)
+  hall.pass_time(20s)
+  for i in [0, 1, 2, 5] { hall.hang_up(tickets[i]) }
+  for poorest in ["p1", "p2", "p0", "p5"] {
+    before = Set.of(hall.game.players.keys())
+    _ = hall.admit("after-{poorest}")
+    expect before.difference(Set.of(hall.game.players.keys())).keys() == [poorest]
+  }
+
+  expect hall.admit("late") fails JoinRefusal.full
+}
+
 test "a client that never reads is cut off, and doesn't fill the memory" {
   var hall = empty_hall()
   ann = hall.admit("ann")
