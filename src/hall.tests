@@ -105,6 +105,32 @@ test "a round closes when the last unfinished player leaves, but not when the ha
   expect hall.game.is_open == not is_ann_done
 }
 
+// Enough heights to tell one landscape from another, bought in a copy of the game.
+fn Hall.sample_heights(self) -> List<Height> {
+  var state = copy @game.value
+  state.add_player("sampler")
+  _ = state.probe("sampler", Set.of(grid.all_points().filter(point => point.column % 4 == 0)))
+  state.players["sampler"].survey.values()
+}
+
+// The servers start at the same time, so a seed made from the clock or the round would repeat.
+test "no landscape comes twice, in one server or another, and every level comes up" {
+  var landscapes = Set<List<Height>>(), first_levels = Set<Height>(), later_levels = Set<Height>()
+  for _ in 0..40 {
+    var hall = copy shared_state.current(new(Timing { round: 3m, pause: 20s }))
+    _ = hall.admit("ann")
+    for round in 1..=3 {
+      expect hall.game.round == round and hall.game.is_open
+      expect landscapes.add(hall.sample_heights())
+      if round == 1 { first_levels.add(hall.game.level) } else { later_levels.add(hall.game.level) }
+      hall.pass_time(3m)
+      hall.pass_time(20s)
+    }
+  }
+
+  expect first_levels.keys().sorted() == [400, 450, 500, 550, 600] and later_levels == first_levels
+}
+
 type Who = Int where 0 <= it <= 2
 
 type Step =

@@ -257,6 +257,20 @@ test "a round closes early once everyone is done, and the next starts afresh" wi
   })
 }
 
+test "the same points have new heights in each round" with scenarios {
+  with_server(() => {
+    _ = join("ann")
+    var seen = Set<Text>()
+    for round in 1..=4 {
+      expect say("ann", "status").starts_with("Round {round}: ")
+      expect seen.add(say("ann", "probe A1 H1 P1 D5 L5 A10 H10 P10").cut_text("You paid").0)
+      _ = say("ann", "done")
+      wait(20s)
+      _ = receive("ann")
+    }
+  })
+}
+
 test "players who act at once are each charged and settled once" with scenarios {
   with_server(() => {
     names: List<Text> = ["ann", "bob", "cy"]
