@@ -1,5 +1,9 @@
-fn empty_hall() -> Hall {
-  game = Frozen.of(Game(Terrain(7), 500))
+import clock { FakeRandom }
+
+fn empty_hall() -> Hall { hall_on(Terrain(7)) }
+
+fn hall_on(take landscape: Terrain) -> Hall {
+  game = Frozen.of(Game(landscape, 500))
   Hall { game, timing: Timing { round: 3m, pause: 20s }, now: Clock.monotonic() }
 }
 
@@ -133,6 +137,8 @@ test "no landscape comes twice, in one server or another, and every level comes 
 
 type Who = Int where 0 <= it <= 2
 
+type Question = map | shared | status | scores | help
+
 type Step =
   | arrive(Who)
   | depart(Who)
@@ -140,6 +146,7 @@ type Step =
   | bet(Who, List<Cell>)
   | shared(Who, offer: u8)
   | done(Who)
+  | ask(Who, Question)
   | babble(Who, List<u8>)
   | wait(seconds: u8)
 
@@ -152,6 +159,7 @@ fn Hall.take_step(edit self, edit tickets: List<Ticket>, step: Step) {
     :bet(who, cells) => @say(tickets[who], "bet {cells.map(c => c.name()).join(" ")}")
     :shared(who, offer) => @say(tickets[who], "shared {offer}")
     :done(who) => @say(tickets[who], "done")
+    :ask(who, question) => @say(tickets[who], question.name)
     :babble(who, line) => @say(tickets[who], line.utf8_lossy())
     :wait(seconds) => @pass_time(Duration.from_seconds(seconds))
   }
@@ -176,4 +184,64 @@ test "whatever players do, the log shows each round's bets settled once" (steps:
   }
 
   expect settled == placed
+}
+
+// What p0 and the log were told until the round closed, and what p0 had bought by then. If it did
+// close, the last thing that p0 is told is the map that they can still draw.
+data Experience { messages: List<Text>, log: List<journal.Entry>, survey: Map<Point, Height> }
+
+fn experience_on(take landscape: Terrain, steps: [Step]) -> Experience {
+  with Random = FakeRandom {} {  // So that every landscape's players get the same keys.
+    var hall = hall_on(landscape), messages = List<Text>()
+    var tickets = List.filled_by(3, who => hall.admit("p{who}"))
+    for step in steps {
+      hall.take_step(edit tickets, step)
+      messages.push(hall.take_output(tickets[0]).text.cut_text("Round 1 has closed.").0)
+      if not hall.game.is_open { break }
+    }
+
+    ticket = hall.admit("p0 {hall.keys.at("p0")}")
+    _ = hall.take_output(ticket)
+    hall.say(ticket, "map")
+    messages.push(hall.take_output(ticket).text)
+    log = hall.unlogged.filter(entry => entry.event is not :settled(_, _))
+    Experience { messages, log, survey: hall.game.players["p0"].survey }
+  }
+}
+
+// Plays the steps again on landscapes that differ everywhere but at the points that p0 bought. Each
+// other point is low in one of them and high in another, and each cell that those points don't
+// decide is crossed in one and not in another.
+fn expect_nothing_given_away(seed: u64, steps: [Step]) {
+  real = experience_on(Terrain(seed), steps)
+  for (even, odd) in [(100, 100), (900, 900), (100, 900)] {
+    other = terrain.shaped_by(point => {
+      real.survey.get(point) else (if (point.column + point.row) % 2 == 0 { even } else { odd })
+    })
+
+    expect experience_on(other, steps) == real
+  }
+}
+
+test "whatever players do, one is told nothing of the points that they haven't bought" (
+  seed: u64,
+  steps: List<Step>,
+) {
+  expect_nothing_given_away(seed, steps)
+}
+
+test "no bet, map or other reply gives away any cell" {
+  cell = each(grid.all_cells())
+  [own, others, _, later] = cell.corners()
+  questions: List<Step> = Question.all.map(question => Step.ask(0, question))
+  steps: List<Step> = [:bet(0, [cell]), :bet(1, [cell]), :probe(1, [others]), :probe(0, [own])]
+  ending: List<Step> = [
+    :shared(0, 0),
+    :shared(0, 1),
+    :probe(2, [later]),
+    :done(0),
+    :arrive(0),
+    :wait(150),
+  ]
+  expect_nothing_given_away(7, steps + questions + ending + questions + [:wait(30)])
 }

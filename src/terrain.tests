@@ -1,3 +1,10 @@
+// For tests that choose every height.
+pub fn shaped_by(height_at: fn(Point) -> Height) -> Terrain {
+  var heights: [[Height; grid.columns]; grid.rows] = [[grid.lowest; grid.columns]; grid.rows]
+  for point in grid.all_points() { heights[point.row][point.column] = height_at(point) }
+  Terrain { heights: Hidden(heights) }
+}
+
 fn Terrain.all_heights(self) -> List<Height> { grid.all_points().map(point => @height_at(point)) }
 
 test "a seed decides the landscape" {
