@@ -75,7 +75,7 @@ spec fn pays_nobody(was: Game, now: Game) -> Bool {
   }
 }
 
-spec fn leaves_others_alone(was: Game, now: Game, name: Str) -> Bool {
+pub spec fn leaves_others_alone(was: Game, now: Game, name: Str) -> Bool {
   every other: Text {
     other == name or identical(now.players.get(other), was.players.get(other))
   }

@@ -28,6 +28,19 @@ pub type Hall {
   finished: Set<Text> = Set(),  // The players who are ready for this round to close.
   unlogged: List<journal.Entry> = [],
 }
+  // Every player's name is guarded by a key.
+  claim every name: Text { @keys.has(name) == @game.players.has(name) }
+
+  // Only a player's command costs coins.
+  claim every method except [hear, obey, probe, buy_shared, bet] {
+    every name: Text { is_not_charged(old @game, @game, name) }
+  }
+
+spec fn is_not_charged(was: Game, now: Game, name: Str) -> Bool {
+  if was.players.has(name) and now.players.has(name) {
+    now.players[name].coins >= was.players[name].coins
+  }
+}
 
 fn Hall.visit_tables(edit self, edit visitor: Visitor) {
   @keys.visit(edit visitor)
@@ -123,6 +136,8 @@ fn Hall.unfinished_count(self) -> Int { @seats.names().count(name => not @finish
 
 // With nobody here the round runs on, so that a lone player who's cut off can come back to it.
 fn Hall.close_if_all_finished(edit self, edit tx: Tx) {
+  claim if @game.is_open { identical(self, old self) }
+
   if @game.is_open and not @seats.is_empty() and @unfinished_count() == 0 { @close_round(edit tx) }
 }
 
@@ -196,6 +211,14 @@ pub fn Hall.take_output(edit self, ticket: Ticket) -> Outbox { @seats.take_outpu
 
 // Answers a line from a player.
 pub fn Hall.hear(edit self, edit tx: Tx, ticket: Ticket, line: [u8]) {
+  // It costs nobody else anything, and unless it ends the round, it changes nobody else at all.
+  claim every other: Text {
+    other == ticket.name or is_not_charged(old @game, @game, other)
+  }
+
+  claim if @game.is_open { game.leaves_others_alone(old @game, @game, ticket.name) }
+  claim if not (old @seats).is_valid(ticket) { identical(self, old self) }
+
   if not @seats.is_valid(ticket) { return }
   name = ticket.name
   order = command.parse(line) catch mistake { return @seats.tell(edit tx, name, mistake.advice) }
@@ -206,6 +229,8 @@ pub fn Hall.hear(edit self, edit tx: Tx, ticket: Ticket, line: [u8]) {
 }
 
 fn Hall.obey(edit self, name: Str, order: Command) -> Text {
+  claim game.leaves_others_alone(old @game, @game, name)
+
   match order {
     :probe(points) => @probe(name, points)
     :quote_shared => report.quote(@game.quote_shared(name))
