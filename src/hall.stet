@@ -31,6 +31,13 @@ pub type Hall {
   // Every player's name is guarded by a key.
   claim every name: Text { @keys.has(name) == @game.players.has(name) }
 
+  // A player keeps the key that they were given.
+  claim every method {
+    every name: Text {
+      if (old @keys).has(name) and @keys.has(name) { @keys.get(name) == (old @keys).get(name) }
+    }
+  }
+
   // Only a player's command costs coins.
   claim every method except [hear, obey, probe, buy_shared, bet] {
     every name: Text { is_not_charged(old @game, @game, name) }
@@ -153,6 +160,11 @@ pub type JoinRefusal = name_taken | wrong_key | full
 
 // The only way to get a ticket: with a name that's new, or with the key that was given for it.
 pub fn Hall.join(edit self, edit tx: Tx, request: Join) -> Ticket fails JoinRefusal {
+  spec is_known = (old @game).players.has(request.name)
+  spec has_key = request.key is not none and request.key == (old @keys).get(request.name)
+  claim if is_known { succeeds == has_key }
+  claim if succeeds { result.name == request.name and @seats.is_valid(result) }
+
   Join { name, key } = request
   greeting = if key is some(offered) {
     if not @is_key(name, offered) { fail JoinRefusal.wrong_key }

@@ -6,7 +6,13 @@ import tasks
 import server/listener
 import ./hall
 import ./schedule
+import ./seats
 import ./talk
+
+// The only way to get a ticket is to join, and the only way to spend coins is to show one.
+claim never uses seats.Seats.sit except [hall.Hall.join]
+claim never uses hall.Hall.obey except [hall.Hall.hear]
+claim never uses hall.Hall.hear except [talk.handle_connection]
 
 data Options is cli.Cli {
   listen: net.Address,    // where players connect

@@ -21,6 +21,10 @@ unique type Presence { ticket: Ticket } cleanup leave(ticket)
 fn leave(ticket: Ticket) { hall.change((state, tx) => state.leave(edit tx, ticket)) }
 
 pub fn handle_connection(edit connection: listener.Connection) {
+  // A connection speaks and listens only with the ticket that its own join was given.
+  claim before hall.Hall.hear(_, _, ticket, _) { is_own(ticket) }
+  claim before hall.Hall.take_output(_, ticket) { is_own(ticket) }
+
   send(edit connection, "Hidden Hill. To play, type: join NAME\n")
   loop {
     connection.mark_idle()
@@ -39,6 +43,10 @@ pub fn handle_connection(edit connection: listener.Connection) {
     presence = Presence { ticket }
     return play(edit connection, presence.ticket)
   }
+}
+
+spec fn is_own(ticket: Ticket) -> Bool {
+  any hall.Hall.join(_, _, _) returned given { identical(given, ticket) }
 }
 
 table explain(reason: hall.JoinRefusal) -> Str {
