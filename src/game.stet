@@ -47,6 +47,17 @@ pub type Game {
   // Only the close and the allowance pay anything out.
   claim every method except [close, open_next_round] { pays_nobody(old self, self) }
 
+// The landscape and everyone's points are kept, nothing is paid and no bet goes before the close,
+// and a round that has closed stays closed.
+pub spec fn is_later_in_round(was: Game, now: Game) -> Bool {
+  now.round == was.round
+    and identical(now.terrain, was.terrain)
+    and now.level == was.level
+    and keeps_points(was, now)
+    and (was.is_open or not now.is_open)
+    and if was.is_open == now.is_open { keeps_bets(was, now) and pays_nobody(was, now) }
+}
+
 spec fn keeps_points(was: Game, now: Game) -> Bool {
   every name, player in was.players {
     every point, height in player.survey {
@@ -243,10 +254,7 @@ pub fn Game.close(edit self) -> Results {
   require @is_open
 
   claim not @is_open
-  claim every name, player in old @players {
-    @players.has(name) and is_settled(player, @players[name], @terrain, @level)
-  }
-
+  claim settles_everyone(old self, self)
   claim every cell: Cell {
     result.contour.has(cell) == @terrain.is_crossed(cell, @level)
   }
@@ -287,6 +295,12 @@ pub fn Game.close(edit self) -> Results {
 
   @is_open = false
   Results { contour: @terrain.contour(@level), settlements }
+}
+
+pub spec fn settles_everyone(was: Game, now: Game) -> Bool {
+  every name, player in was.players {
+    now.players.has(name) and is_settled(player, now.players[name], now.terrain, now.level)
+  }
 }
 
 spec fn is_settled(was: Player, now: Player, terrain: Terrain, level: Height) -> Bool {

@@ -43,6 +43,10 @@ pub type Hall {
     every name: Text { is_not_charged(old @game, @game, name) }
   }
 
+  // The game's own claims are about its methods. These stop the hall from going round them, as by
+  // putting back an earlier copy of the game. Only the clock opens a round.
+  claim every method except [catch_up] { game.is_later_in_round(old @game, @game) }
+
 spec fn is_not_charged(was: Game, now: Game, name: Str) -> Bool {
   if was.players.has(name) and now.players.has(name) {
     now.players[name].coins >= was.players[name].coins
@@ -94,8 +98,12 @@ pub fn keep_time() {
 
 // Goes through the phases that have ended by `now`.
 fn Hall.catch_up(edit self, edit tx: Tx, now: MonotonicTime) {
+  claim @game.round > old @game.round or game.is_later_in_round(old @game, @game)
+
   @now = now
   while @phase.end() is some(end) and end <= now {
+    invariant @game.round > old @game.round or game.is_later_in_round(old @game, @game)
+
     match @phase {
       :waiting => never
       :betting(closes_at) => {
@@ -125,6 +133,8 @@ fn Hall.start_round(edit self, edit tx: Tx) {
 }
 
 fn Hall.close_round(edit self, edit tx: Tx) {
+  claim not @game.is_open and game.settles_everyone(old @game, @game)
+
   results = @game.edit_value(state => state.close())
   @enter(edit tx, :paused(@now + @timing.pause))
   @finished.clear()

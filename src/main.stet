@@ -4,6 +4,7 @@ import cli
 import net
 import tasks
 import server/listener
+import ./game
 import ./hall
 import ./schedule
 import ./seats
@@ -13,6 +14,9 @@ import ./talk
 claim never uses seats.Seats.sit except [hall.Hall.join]
 claim never uses hall.Hall.obey except [hall.Hall.hear]
 claim never uses hall.Hall.hear except [talk.handle_connection]
+
+// Nothing else closes a round, or a copy of one to see how it would end.
+claim never uses game.Game.close except [hall.Hall.close_round]
 
 data Options is cli.Cli {
   listen: net.Address,    // where players connect
