@@ -58,6 +58,17 @@ pub spec fn is_later_in_round(was: Game, now: Game) -> Bool {
     and if was.is_open == now.is_open { keeps_bets(was, now) and pays_nobody(was, now) }
 }
 
+// The two games agree on what this player holds, and on what's public. That includes which points
+// are on the shared map, since they set its price, but not their heights.
+pub spec fn look_alike(one: Game, other: Game, name: Str) -> Bool {
+  one.round == other.round
+    and one.level == other.level
+    and one.is_open == other.is_open
+    and identical(one.players.get(name), other.players.get(name))
+    and identical(one.balances(), other.balances())
+    and identical(one.shared_points(), other.shared_points())
+}
+
 spec fn keeps_points(was: Game, now: Game) -> Bool {
   every name, player in was.players {
     every point, height in player.survey {
@@ -115,6 +126,13 @@ pub fn Game.add_player(edit self, name: Str) {
   @players[name] = Player { coins: starting_coins }
 }
 
+// Everyone's name and coins, which is all that the scores show.
+pub fn Game.balances(self) -> List<(Text, Int)> {
+  claim result == @players.entry_list().map(entry => (entry.key, entry.value.coins))
+
+  @players.map((name, player) => (copy name, player.coins))
+}
+
 // Whether a player has nothing at stake in this round.
 pub fn Player.is_idle(self) -> Bool { @survey.is_empty() and @bets.is_empty() }
 
@@ -131,9 +149,18 @@ pub fn Game.probe(edit self, name: Str, points: Set<Point>) -> Receipt fails Ref
   spec buyer = old @players[name]
   spec cost = probe_price * points.keys().count(point => not buyer.survey.has(point))
   claim succeeds == (@is_open and cost <= buyer.coins)
+  claim if not @is_open {
+    fails :round_closed
+  } else if cost > buyer.coins {
+    fails :cannot_pay(cost)
+  }
+
   claim if fails { identical(self, old self) }
   claim if succeeds {
-    result.price == cost and @players[name].coins == buyer.coins - cost
+    result.price == cost
+      and result.count * probe_price == cost
+      and @players[name].coins == buyer.coins - cost
+      and identical(@players[name].bets, buyer.bets)
   }
 
   claim if succeeds {
@@ -176,9 +203,20 @@ pub fn Game.buy_shared(edit self, name: Str, offer: Int) -> Receipt fails Refusa
   spec cost =
     shared_price * (old self).shared_points().keys().count(point => not buyer.survey.has(point))
   claim succeeds == (@is_open and cost <= offer and cost <= buyer.coins)
+  claim if not @is_open {
+    fails :round_closed
+  } else if cost > offer {
+    fails :over_offer(cost)
+  } else if cost > buyer.coins {
+    fails :cannot_pay(cost)
+  }
+
   claim if fails { identical(self, old self) }
   claim if succeeds {
-    result.price == cost and @players[name].coins == buyer.coins - cost
+    result.price == cost
+      and result.count * shared_price == cost
+      and @players[name].coins == buyer.coins - cost
+      and identical(@players[name].bets, buyer.bets)
   }
 
   claim if succeeds {

@@ -1,4 +1,6 @@
 // The state that all connections share: the game, its clock, and who is playing it.
+part secrecy
+
 import codec
 import sha256
 import shared_state { SharedState, Table, Tx, Visitor }
@@ -39,7 +41,7 @@ pub type Hall {
   }
 
   // Only a player's command costs coins.
-  claim every method except [hear, obey, probe, buy_shared, bet] {
+  claim every method except [hear, answer, obey, probe, buy_shared, bet] {
     every name: Text { is_not_charged(old @game, @game, name) }
   }
 
@@ -142,7 +144,7 @@ fn Hall.close_round(edit self, edit tx: Tx) {
   for name, settlement in results.settlements { @record(:settled(name, settlement)) }
 
   announcement = report.closing(@game.value, results.contour)
-  scores = report.scores(@game.value)
+  scores = report.scores(@game.balances())
   for name in @seats.names() {
     outcome = report.settlement(results.settlements.get(name))
     @seats.tell(edit tx, name, [announcement, scores, outcome, @status(name)].join("\n"))
@@ -244,14 +246,23 @@ pub fn Hall.hear(edit self, edit tx: Tx, ticket: Ticket, line: [u8]) {
   if not @seats.is_valid(ticket) { return }
   name = ticket.name
   order = command.parse(line) catch mistake { return @seats.tell(edit tx, name, mistake.advice) }
-  reply = @obey(name, order) catch reason { report.refusal(reason, @game.players[name]) }
+  reply = @answer(name, order)
   @seats.tell(edit tx, name, reply)
   if order is :quit { @seats.dismiss(name) }
   @close_if_all_finished(edit tx)
 }
 
+// secrecy.stet proves that this gives no height away, so put anything new that a reply says in
+// here.
+fn Hall.answer(edit self, name: Str, order: Command) -> Text {
+  @obey(name, order) catch reason { report.refusal(reason, @game.players[name]) }
+}
+
 fn Hall.obey(edit self, name: Str, order: Command) -> Text {
   claim game.leaves_others_alone(old @game, @game, name)
+  claim if fails or order is not :probe(_) | :buy_shared(_) | :bet(_) {
+    identical(@game.value, old @game.value)
+  }
 
   match order {
     :probe(points) => @probe(name, points)
@@ -261,7 +272,7 @@ fn Hall.obey(edit self, name: Str, order: Command) -> Text {
     :map => report.map(@game.players[name], @game.level)
     :done => @finish(name)
     :status => @status(name)
-    :scores => report.scores(@game.value)
+    :scores => report.scores(@game.balances())
     :help => report.help()
     :quit => "Goodbye."
   }

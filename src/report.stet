@@ -117,8 +117,8 @@ pub fn settlement(outcome: read Settlement?) -> Text {
 }
 
 // Players with the same number of coins share a place.
-pub fn scores(state: Game) -> Text {
-  ranked = state.players.map((name, player) => (-player.coins, copy name)).sorted()
+pub fn scores(balances: [(Text, Int)]) -> Text {
+  ranked = balances.map(((name, balance)) => (-balance, copy name)).sorted()
   var lines: List<Text> = ["Scores:"], place = 1
   for i, (debt, name) in ranked {
     if i > 0 and debt != ranked[i - 1].0 { place = i + 1 }

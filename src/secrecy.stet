@@ -1,0 +1,77 @@
+// Proves that the answer to a command doesn't depend on the heights that its sender hasn't bought.
+// Nothing calls this code.
+part of hall
+
+// Two halls agree on what's public and on what this player holds. Their landscapes may differ, and
+// so may the other players' heights and bets, and any field that's added to a Hall later.
+spec fn look_alike(one: Hall, other: Hall, name: Str) -> Bool {
+  game.look_alike(one.game, other.game, name)
+    and one.phase == other.phase
+    and one.now == other.now
+    and identical(one.seats, other.seats)
+    and identical(one.finished, other.finished)
+}
+
+// Gives one command to both halls. If they looked alike, the player gets the same points in each,
+// and unless the heights there differ, the same answer too, even if that's a refusal.
+fn answers_agree(edit one: Hall, edit other: Hall, name: Str, order: Command) -> ProofOnly<Bool>
+    fails nothing {
+  spec were_alike = look_alike(one, other, name)
+  first = one.answer(name, order)
+  second = other.answer(name, order)
+  proof_only(
+    if were_alike
+        and one.game.players.get(name) is some(here)
+        and other.game.players.get(name) is some(there) {
+      (every point: Point { here.survey.has(point) == there.survey.has(point) })
+        and if identical(here.survey, there.survey) { first == second }
+    }
+  )
+}
+
+// One proof for all the commands takes too long, so each that spends coins has its own.
+pub fn probe_keeps_secret(
+  edit one: Hall,
+  edit other: Hall,
+  name: Str,
+  points: Set<Point>,
+) -> ProofOnly<Bool> {
+  claim result
+
+  answers_agree(edit one, edit other, name, :probe(points))
+}
+
+pub fn shared_map_keeps_secret(
+  edit one: Hall,
+  edit other: Hall,
+  name: Str,
+  offer: Int,
+) -> ProofOnly<Bool> {
+  claim result
+
+  answers_agree(edit one, edit other, name, :buy_shared(offer))
+}
+
+pub fn bet_keeps_secret(
+  edit one: Hall,
+  edit other: Hall,
+  name: Str,
+  cells: Set<Cell>,
+) -> ProofOnly<Bool> {
+  claim result
+
+  answers_agree(edit one, edit other, name, :bet(cells))
+}
+
+// This covers any command that's added later, too.
+pub fn the_rest_keep_secret(
+  edit one: Hall,
+  edit other: Hall,
+  name: Str,
+  order: Command,
+) -> ProofOnly<Bool> {
+  claim result by { cases order }
+
+  if order is :probe(_) | :buy_shared(_) | :bet(_) { return proof_only(true) }
+  answers_agree(edit one, edit other, name, order)
+}
