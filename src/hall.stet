@@ -243,6 +243,12 @@ pub fn Hall.hear(edit self, edit tx: Tx, ticket: Ticket, line: [u8]) {
   claim if @game.is_open { game.leaves_others_alone(old @game, @game, ticket.name) }
   claim if not (old @seats).is_valid(ticket) { identical(self, old self) }
 
+  // Until the round closes, only the sender is told anything, and it's their own answer or what was
+  // wrong with their line.
+  claim before Seats.tell(_, _, reader, message) {
+    Game.close called or (reader == ticket.name and is_reply(reader, message))
+  }
+
   if not @seats.is_valid(ticket) { return }
   name = ticket.name
   order = command.parse(line) catch mistake { return @seats.tell(edit tx, name, mistake.advice) }
@@ -250,6 +256,11 @@ pub fn Hall.hear(edit self, edit tx: Tx, ticket: Ticket, line: [u8]) {
   @seats.tell(edit tx, name, reply)
   if order is :quit { @seats.dismiss(name) }
   @close_if_all_finished(edit tx)
+}
+
+spec fn is_reply(reader: Str, message: Str) -> Bool {
+  Hall.answer(name: reader) returned message
+    or any command.parse(_) failed mistake { mistake.advice == message }
 }
 
 // secrecy.stet proves that this gives no height away, so put anything new that a reply says in

@@ -50,6 +50,13 @@ pub fn Seats.has_output(self, ticket: Ticket) -> Bool {
 }
 
 pub fn Seats.take_output(edit self, ticket: Ticket) -> Outbox {
+  // A ticket opens its own player's outbox, and only while it's valid.
+  claim if old @is_valid(ticket) {
+    result == (old @taken).at(ticket.name).outbox
+  } else {
+    result.text == "You've joined elsewhere.\n"
+  }
+
   if not @is_valid(ticket) {
     return Outbox { text: "You've joined elsewhere.\n", is_last: true }
   }
@@ -58,6 +65,10 @@ pub fn Seats.take_output(edit self, ticket: Ticket) -> Outbox {
 }
 
 pub fn Seats.tell(edit self, edit tx: Tx, name: Str, message: Str) {
+  claim every other: Text {
+    other == name or identical(@taken.get(other), (old @taken).get(other))
+  }
+
   edit outbox = @taken.at_to_edit(name).outbox
   if outbox.is_last { return }
   outbox.is_last = outbox.text.size + message.size > max_outbox_size
