@@ -25,7 +25,7 @@
 - Nothing can be bought or bet between rounds, but the last round's map can still be drawn.
 - A player with fewer than 50 coins is topped up to 50 when the next round opens.
 - A round's clock doesn't start until somebody is connected, and then it runs on even if everyone leaves. A round of over 30 seconds gives a warning 30 seconds before it closes.
-- `done` can't be taken back, but the player may go on buying and betting until the close.
+- `done` can't be taken back, even by leaving, but the player may go on buying and betting until the close. So a player who is done and comes back to an empty game closes the round.
 - An absent player's bets are settled like anyone's. They aren't sent the results later.
 - Players with the same number of coins share a place in the scores.
 - A name has 1 to 16 letters, digits, `-` or `_`. Case doesn't matter anywhere, and commas count as spaces.

@@ -129,6 +129,8 @@ fn Hall.enter(edit self, edit tx: Tx, phase: Phase) {
 }
 
 fn Hall.start_round(edit self, edit tx: Tx) {
+  claim seats.same_tickets_are_valid(old @seats, @seats)
+
   @enter(edit tx, @timing.start_round(@now))
   @record(:opened(@game.level))
   for name in @seats.names() { @seats.tell(edit tx, name, @status(name)) }
@@ -136,6 +138,7 @@ fn Hall.start_round(edit self, edit tx: Tx) {
 
 fn Hall.close_round(edit self, edit tx: Tx) {
   claim not @game.is_open and game.settles_everyone(old @game, @game)
+  claim seats.same_tickets_are_valid(old @seats, @seats)
 
   results = @game.edit_value(state => state.close())
   @enter(edit tx, :paused(@now + @timing.pause))
@@ -188,6 +191,7 @@ pub fn Hall.join(edit self, edit tx: Tx, request: Join) -> Ticket fails JoinRefu
   ticket = @seats.sit(edit tx, name)
   @seats.tell(edit tx, name, greeting)
   if @phase is :waiting { @start_round(edit tx) } else { @seats.tell(edit tx, name, @status(name)) }
+  @close_if_all_finished(edit tx)
   ticket
 }
 

@@ -109,6 +109,18 @@ test "a round closes when the last unfinished player leaves, but not when the ha
   expect hall.game.is_open == not is_ann_done
 }
 
+test "a round closes when a finished player comes back to an empty hall" {
+  var hall = empty_hall()
+  ann = hall.admit("ann")
+  bob = hall.admit("bob")
+  hall.say(ann, "done")
+  hall.hang_up(ann)
+  hall.hang_up(bob)
+  expect hall.game.is_open
+  again = hall.admit("ann {hall.keys.at("ann")}")
+  expect not hall.game.is_open and hall.take_output(again).text.contains("Round 1 has closed.")
+}
+
 // Enough heights to tell one landscape from another, bought in a copy of the game.
 fn Hall.sample_heights(self) -> List<Height> {
   var state = copy @game.value
@@ -184,6 +196,107 @@ test "whatever players do, the log shows each round's bets settled once" (steps:
   }
 
   expect settled == placed
+}
+
+// A plain model of the game, written from README.md and NOTES.md.
+data Entrant {
+  coins: Int = 150,
+  points: Set<Point> = Set(),
+  bets: Set<Cell> = Set(),
+  is_here: Bool = true,
+  is_done: Bool = false,
+}
+
+// `seconds_left` is none while a round waits for its first player.
+data Model { entrants: List<Entrant>, is_open: Bool = true, seconds_left: Int? = 180 }
+
+fn Entrant.buy(edit self, points: [Point], unit_price: Int, offer: Int) {
+  price = Set.of(points).difference(@points).size * unit_price
+  if price > min(@coins, offer) { return }
+  @coins -= price
+  @points.extend(points)
+}
+
+fn Entrant.bet(edit self, cells: [Cell]) {
+  price = Set.of(cells).difference(@bets).size * 5
+  if price > @coins { return }
+  @coins -= price
+  @bets.extend(cells)
+}
+
+fn Model.take_step(edit self, step: Step, contour: [Cell]) {
+  revealed = @entrants.flat_map(entrant => entrant.points.keys())
+  match step {
+    :arrive(who) => @entrants[who].is_here = true
+    :depart(who) => @entrants[who].is_here = false
+    :probe(who, points) if @may_play(who) => @entrants[who].buy(points, 2, Int.max_value())
+    :shared(who, offer) if @may_play(who) => @entrants[who].buy(revealed, 1, offer)
+    :bet(who, cells) if @may_play(who) => @entrants[who].bet(cells)
+    :done(who) if @may_play(who) => @entrants[who].is_done = true
+    :wait(seconds) => @seconds_left = @seconds_left.map(left => left - seconds)
+    else => {}
+  }
+
+  present = @entrants.filter(entrant => entrant.is_here)
+  is_time_up = @seconds_left is some(left) and left <= 0
+  is_everyone_done = not present.is_empty() and present.all(entrant => entrant.is_done)
+  if @is_open and (is_time_up or is_everyone_done) {
+    @close(contour)
+  } else if is_time_up {
+    @open()
+  }
+
+  if @seconds_left is none and not present.is_empty() { @seconds_left = 180 }
+}
+
+fn Model.may_play(self, who: Who) -> Bool { @is_open and @entrants[who].is_here }
+
+fn Model.close(edit self, contour: [Cell]) {
+  for edit entrant in @entrants {
+    entrant.coins += 15 * contour.count(cell => entrant.bets.has(cell))
+    entrant.bets.clear()
+  }
+
+  @is_open = false
+  @seconds_left = 20
+}
+
+fn Model.open(edit self) {
+  for edit entrant in @entrants {
+    entrant = Entrant { coins: max(entrant.coins, 50), is_here: entrant.is_here }
+  }
+
+  @is_open = true
+  @seconds_left = none
+}
+
+fn Hall.true_contour(self) -> List<Cell> {
+  var state = copy @game.value
+  if state.is_open { state.close().contour } else { [] }
+}
+
+test "the hall agrees with a plain model" (steps: List<Step>) {
+  var hall = empty_hall(), model = Model { entrants: List.filled(3, Entrant {}) }
+  var tickets = List.filled_by(3, who => hall.admit("p{who}"))
+  for step in steps {
+    // The model reads no text, so it can't follow babble that happens to be a command.
+    if step is :babble(_, line) and is_command(line.utf8_lossy()) { continue }
+    model.take_step(step, hall.true_contour())
+    hall.take_step(edit tickets, step)
+    expect hall.game.is_open == model.is_open
+    expect hall.phase.time_left(hall.now)
+      == (model.seconds_left.map(left => Duration.from_seconds(left)) else forever)
+    for who, entrant in model.entrants {
+      player = hall.game.players["p{who}"]
+      expect (player.coins, Set.of(player.survey.keys()), player.bets)
+        == (entrant.coins, entrant.points, entrant.bets)
+    }
+  }
+}
+
+fn is_command(line: Str) -> Bool {
+  _ = command.parse(line) catch _ { return false }
+  true
 }
 
 // What p0 and the log were told until the round closed, and what p0 had bought by then. If it did

@@ -16,6 +16,10 @@ type Seat { ticket_number: Int, outbox: Outbox = Outbox {} }
 
 pub type Seats { taken: Table<Text, Seat> = Table(), tickets_issued: Int = 0 }
 
+pub spec fn same_tickets_are_valid(was: Seats, now: Seats) -> Bool {
+  every ticket: Ticket { now.is_valid(ticket) == was.is_valid(ticket) }
+}
+
 pub fn Seats.new() -> Seats { Seats {} }
 
 pub fn Seats.visit_tables(edit self, edit visitor: Visitor) { @taken.visit(edit visitor) }
@@ -65,6 +69,7 @@ pub fn Seats.take_output(edit self, ticket: Ticket) -> Outbox {
 }
 
 pub fn Seats.tell(edit self, edit tx: Tx, name: Str, message: Str) {
+  claim same_tickets_are_valid(old self, self)
   claim every other: Text {
     other == name or identical(@taken.get(other), (old @taken).get(other))
   }
