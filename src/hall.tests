@@ -36,6 +36,16 @@ test "a bet counts up to the deadline, and not at it" {
   expect hall.game.players["ann"].coins == if is_late { 150 } else { 145 }
 }
 
+test "a late bet is refused even if nothing has woken to close the round" {
+  with Venue = new(Timing { round: 3m, pause: 20s }) {
+    ann = change((hall, tx) => hall.join(edit tx, Join { name: "ann" }))
+    _ = tasks.sleep(3m)
+    change((hall, tx) => hall.hear(edit tx, ann, "bet A1"))
+    expect change((hall, _) => hall.take_output(ann)).text
+      .ends_with("Refused: this round has closed. The next one starts soon.\n")
+  }
+}
+
 test "a server that was stalled for days closes just the one round" {
   var hall = empty_hall()
   ann = hall.admit("ann")
@@ -51,6 +61,17 @@ test "a lapsed ticket can neither spend coins nor unseat the player" {
   hall.say(lapsed, "bet A1")
   hall.hang_up(lapsed)
   expect hall.game.players["ann"].coins == 150 and hall.seats.is_valid(current)
+}
+
+test "a key is 16 random bytes, even for the same name at the same time" {
+  keys = List.filled_by(200, _ => {
+    var hall = empty_hall()
+    _ = hall.admit("ann")
+    codec.from_hex(hall.keys.at("ann")) else panic("a key isn't hex")
+  })
+
+  expect keys.all(key => key.size == 16) and Set.of(keys).size == 200
+  for i in 0..16 { expect Set.of(keys.map(key => key[i])).size > 100 }
 }
 
 test "a full game forgets only a player who is absent and has nothing at stake" {

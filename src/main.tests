@@ -302,6 +302,18 @@ test "help fits a terminal, and a new player gets it" with scenarios {
   })
 }
 
+test "the options set the times, and only a round of over 30 seconds warns" with scenarios {
+  seconds = each(30, 31)
+  settings: List<Text> = ["--listen", "127.0.0.1:8090", "--round", "{seconds}s", "--pause", "7s"]
+  scenarios.run(main, settings: settings, () => {
+    expect join("ann").contains("0:{seconds} left.")
+    wait(Duration.from_seconds(seconds))
+    heard = receive("ann")
+    expect heard.contains("Betting closes in 0:30.") == (seconds == 31)
+    expect heard.ends_with("Round 2 starts in 0:07. You have 150 coins.\n")
+  })
+}
+
 test "a round that's too short is a bad option" with scenarios {
   scenarios.run(main, autostart: false, () => {
     option = each("--round", "--pause")
@@ -333,6 +345,26 @@ test "only its key gets a name back, with its coins and its points" with scenari
   })
 }
 
+test "a key is sent to its owner alone, and the log shows no key, height, point or cell"
+    with scenarios {
+  with_server(() => {
+    since = checkpoint()
+    level = number_after(join("bob"), "find the ")
+    key = word_after(join("ann"), "  join ann ")
+    _ = say("again", "join ann {key}\nprobe C4 C5\nbet C4\ndone")
+    expect not say("bob", "shared 2\nscores\nstatus\ndone").contains(key)
+    paid = number_after(receive("again"), "Your bets paid ")
+    expect since.log_lines() == [
+      "info: round opened contour={level} round=1",
+      "info: bought points player=\"ann\" count=2 price=4 round=1",
+      "info: placed bets player=\"ann\" count=1 price=5 round=1",
+      "info: bought the shared map player=\"bob\" count=2 price=2 round=1",
+      "info: round closed round=1",
+      "info: settled bets player=\"ann\" won={paid / 15} lost={1 - paid / 15} paid={paid} round=1",
+    ]
+  })
+}
+
 test "a player's new connection takes over from the old one" with scenarios {
   with_server(() => {
     key = word_after(join("ann"), "  join ann ")
@@ -352,6 +384,21 @@ test "quitting or an endless line closes the connection" with scenarios {
     _ = join("bob")
     refusal = write_bytes("bob", "x".repeat(5000), 1s)
     expect refusal.bytes() == "That line is too long.\r\n" and refusal.is_closed()
+  })
+}
+
+test "five minutes of silence ends a connection, unless it has joined" with scenarios {
+  with_server(() => {
+    _ = receive("lurker")
+    _ = join("ann")
+    wait(295s)
+    expect not write_bytes("lurker", "", 1s).is_closed()
+    wait(10s)
+    goodbye = write_bytes("lurker", "", 1s)
+    expect goodbye.bytes() == "You were silent for too long.\r\n" and goodbye.is_closed()
+    wait(1h)
+    _ = receive("ann")
+    expect say("ann", "status").ends_with("You have 150 coins.\n")
   })
 }
 

@@ -33,3 +33,11 @@ test "the ground is smooth enough for a point to say something about its neighbo
 
   expect steps.sum() / steps.size < 100
 }
+
+// The claims about true heights all go through `height_at`, so they'd share a mistake in it.
+test "each point has its own height" {
+  terrain = shaped_by(point => 100 + 20 * point.row + point.column)
+  for point in grid.all_points() {
+    expect terrain.height_at(point) == 100 + 20 * point.row + point.column
+  }
+}
