@@ -182,7 +182,7 @@ fn Game.shared_points(self) -> Set<Point> {
   Set.of(grid.all_points().filter(point => @players.any((_, player) => player.survey.has(point))))
 }
 
-spec fn is_revealed(game: Game, point: Point) -> Bool {
+pub spec fn is_revealed(game: Game, point: Point) -> Bool {
   any _, player in game.players { player.survey.has(point) }
 }
 

@@ -221,8 +221,9 @@ fn Hall.make_room(edit self) {
     }
   }
 
-  candidates = @game.players.filter((name, player) => player.is_idle() and not @seats.has(name))
-  name = candidates.keys().min_by(name => candidates[name].coins) else fail JoinRefusal.full
+  players = @game.players
+  candidates = players.keys().filter(name => players[name].is_idle() and not @seats.has(name))
+  name = copy (candidates.min_by(name => players[name].coins) else fail JoinRefusal.full)
   @keys.remove(name)
   @finished.swap_remove(name)
   @game.edit_value(state => state.remove_player(name))

@@ -49,6 +49,17 @@ pub fn shared_map_keeps_secret(
 ) -> ProofOnly<Bool> {
   claim result
 
+  spec were_alike = look_alike(one, other, name)
+  spec one_was = one.game.value
+  spec other_was = other.game.value
+
+  // This step keeps the proof quick.
+  prove if were_alike {
+    every point: Point {
+      game.is_revealed(one_was, point) == game.is_revealed(other_was, point)
+    }
+  }
+
   answers_agree(edit one, edit other, name, :buy_shared(offer))
 }
 
