@@ -81,7 +81,7 @@ pub fn the_rest_keep_secret(
   name: Str,
   order: Command,
 ) -> ProofOnly<Bool> {
-  claim result by { cases order }
+  claim result
 
   if order is :probe(_) | :buy_shared(_) | :bet(_) { return proof_only(true) }
   answers_agree(edit one, edit other, name, order)
