@@ -246,7 +246,13 @@ pub fn Hall.hear(edit self, edit tx: Tx, ticket: Ticket, line: [u8]) {
   }
 
   claim if @game.is_open { game.leaves_others_alone(old @game, @game, ticket.name) }
-  claim if not (old @seats).is_valid(ticket) { identical(self, old self) }
+  claim if (old @seats).is_valid(ticket) { Seats.tell called } else { identical(self, old self) }
+
+  // It costs its sender only if it asks for something that's for sale, and isn't refused.
+  claim is_not_charged(old @game, @game, ticket.name)
+    or (command.parse(line) returns order
+      and order is :probe(_) | :buy_shared(_) | :bet(_)
+      and Hall.obey returned _)
 
   // Until the round closes, only the sender is told anything, and it's their own answer or what was
   // wrong with their line.

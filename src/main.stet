@@ -18,6 +18,9 @@ claim never uses hall.Hall.hear except [talk.handle_connection]
 // Nothing else closes a round, or a copy of one to see how it would end.
 claim never uses game.Game.close except [hall.Hall.close_round]
 
+// Nothing else forgets a player, and their coins with them.
+claim never uses game.Game.remove_player except [hall.Hall.make_room]
+
 data Options is cli.Cli {
   listen: net.Address,    // where players connect
   round: Duration = 3m,   // how long betting stays open
