@@ -13,9 +13,12 @@
 4. Each of my bets is settled exactly once, against the true surface, when its round closes.
 5. A point that I've bought tells me the same, true height for the whole round.
 6. Nobody else can spend my coins.
+7. Until a round closes, nothing that I'm told depends on a height that wasn't revealed to me.
+8. Each round has a new landscape.
 
 ## Other rules
 - The game is kept in memory. Stopping the server ends it, along with its coins and its open bets.
+- These are public: the round, its level and its clock, everyone's coins, who is here or done, and which points are on the shared map (but not their heights). A player may learn of them, as from the scores or the shared map's price.
 - Heights are whole metres, and every landscape runs from 100 to 900. The level is 400, 450, 500, 550 or 600, and is chosen without looking at the landscape.
 - The contour crosses a cell if one of its corners is below the level and another isn't. A corner that's exactly at the level counts as above it.
 - On a map, "just" below or above is from 100 m under the level to 99 m over it. With no points, every point is `?`.

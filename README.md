@@ -45,7 +45,9 @@ here on F1.
 
 ## What's proved, and what's tested
 
-These are proved of the game's rules in src/game.stet, for every call that returns:
+Each proof is about one call that returns. None says that a call can't panic, or how long it takes.
+
+### Proved of the game's rules (src/game.stet)
 
 - Coins never go below zero.
 - A purchase or a bet goes through exactly when the round is open and the player can pay (and for
@@ -57,10 +59,45 @@ These are proved of the game's rules in src/game.stet, for every call that retur
 - A bet stays until its round closes. The close pays for each bet whose cell the contour crosses,
   and leaves no bet to be settled again. Nothing else adds to a player's coins, apart from the
   top-up to 50 when a round opens.
+- The close finds just the cells that the contour crosses, and rightly lists each of a player's bets
+  as won or lost. Wording those lists, and sending each player their own, is only tested.
 
-The compiler also checks that only those rules can read the terrain. A map is drawn from a player's
-points and bets and the announced level, by code that has no access to the hidden surface.
+The true height of a point is whatever `Terrain.height_at` returns. That lookup is only tested.
 
-The rest is only tested: that each command acts for the player who sent it and draws that player's
-map, the keys, that rounds close on time, the interpolation, reading commands, and what the replies
-and the log say. That a closed round isn't closed again is checked on every call.
+### Proved of the hall, where players meet the game (src/hall.stet and src/secrecy.stet)
+
+- **No answer gives away a height that you haven't bought.** Take two games that agree on what's
+  public (NOTES.md says what that is) and on your own coins, points and bets, however else their
+  landscapes differ. Any command gets you the same points in both. If you then hold the same list
+  of heights, you get the same answer, whether that's a map, a receipt or a refusal.
+- Until the round closes, a line is answered to its sender alone, with that answer or with what was
+  wrong with the line.
+- **Only your own commands cost you coins,** and only a purchase or a bet that goes through. A line
+  changes no other player's coins, points or bets, unless it ends the round.
+- A name that the game remembers can be joined exactly when its key is given. A connection sends
+  lines and collects replies only with the ticket that it got by joining, and a ticket that has
+  lapsed can do neither.
+- Within a round, the hall never changes the landscape, takes back a point, drops a bet before the
+  close, or reopens the betting. When it closes a round, it settles every player.
+- A full game forgets only an absent player who has no points or bets, and the poorest of those. It
+  finds no room only if there's no such player.
+
+These proofs are about the hall's methods, and trust Stet's `shared_state` to keep the hall from one
+call to the next. The first is about a single command, so it leaves out what's sent unasked: the
+welcome, the start of a round, the warning and the log. Those, and whole rounds of play, are tested
+by replaying them on other landscapes that fit the points that a player bought.
+
+### Checked
+
+The compiler checks that only the game's rules can read the terrain, that only the close of a round
+can settle the game or a copy of it, that joining is the only way to get a ticket, and that only
+making room forgets a player. That a closed round isn't closed again is checked on every call.
+
+### Only tested
+
+- That each round has a new landscape, that keys are random and reach only their owners, and that a
+  ticket lapses when its player leaves or joins again.
+- That each command makes the purchase or bet that it names, and that rounds close on time or when
+  everyone is done. Generated play is compared with a plain model of the game.
+- Reading commands, the map's guesses and shades, the words of the replies and the log, the limit of
+  500 players, and getting what a player is told onto their connection.
