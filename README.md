@@ -10,9 +10,9 @@ scores are posted.
     stet release
     out/main --listen 127.0.0.1:9000 --round 3m --pause 20s
 
-To let other machines in, listen on this machine's network address. `--round` is how long betting
-stays open and `--pause` is the time between rounds. Those above are the defaults. Purchases, bets
-and settlements are logged to standard error.
+`--listen` has to be given. To let other machines in, listen on this machine's network address.
+`--round` is how long betting stays open and `--pause` is the time between rounds, and both default
+to the times above. Purchases, bets and settlements are logged to standard error.
 
 ## Playing
 
