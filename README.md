@@ -77,6 +77,8 @@ The true height of a point is whatever `Terrain.height_at` returns. That lookup 
 - A name that the game remembers can be joined exactly when its key is given. A connection sends
   lines and collects replies only with the ticket that it got by joining, and a ticket that has
   lapsed can do neither.
+- A ticket lapses when its player leaves or joins again, and is never valid afterward. Neither of
+  those unseats anyone else.
 - Within a round, the hall never changes the landscape, takes back a point, drops a bet before the
   close, or reopens the betting. When it closes a round, it settles every player.
 - A full game forgets only an absent player who has no points or bets, and the poorest of those. It
@@ -95,8 +97,7 @@ making room forgets a player. That a closed round isn't closed again is checked 
 
 ### Only tested
 
-- That each round has a new landscape, that keys are random and reach only their owners, and that a
-  ticket lapses when its player leaves or joins again.
+- That each round has a new landscape, and that keys are random and reach only their owners.
 - That each command makes the purchase or bet that it names, and that rounds close on time or when
   everyone is done. Generated play is compared with a plain model of the game.
 - Reading commands, the map's guesses and shades, the words of the replies and the log, the limit of

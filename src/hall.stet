@@ -40,6 +40,9 @@ pub type Hall {
     }
   }
 
+  // A connection that has lost its seat never gets it back, whoever has the name by then.
+  claim every method { seats.revives_no_ticket(old @seats, @seats) }
+
   // Only a player's command costs coins.
   claim every method except [hear, answer, obey, probe, buy_shared, bet] {
     every name: Text { is_not_charged(old @game, @game, name) }
@@ -180,6 +183,15 @@ pub fn Hall.join(edit self, edit tx: Tx, request: Join) -> Ticket fails JoinRefu
   claim if is_known { succeeds == has_key }
   claim if succeeds { result.name == request.name and @seats.is_valid(result) }
 
+  // It unseats that player's earlier connection, and nobody else.
+  claim if succeeds {
+    every ticket: Ticket {
+      if (old @seats).is_valid(ticket) {
+        @seats.has_lapsed(ticket) == (ticket.name == request.name)
+      }
+    }
+  }
+
   Join { name, key } = request
   greeting = if key is some(offered) {
     if not @is_key(name, offered) { fail JoinRefusal.wrong_key }
@@ -230,6 +242,10 @@ fn Hall.make_room(edit self) {
 }
 
 pub fn Hall.leave(edit self, edit tx: Tx, ticket: Ticket) {
+  claim every held: Ticket {
+    if (old @seats).is_valid(held) { @seats.has_lapsed(held) == identical(held, ticket) }
+  }
+
   @seats.leave(ticket)
   @close_if_all_finished(edit tx)
 }

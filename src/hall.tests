@@ -63,6 +63,18 @@ test "a lapsed ticket can neither spend coins nor unseat the player" {
   expect hall.game.players["ann"].coins == 150 and hall.seats.is_valid(current)
 }
 
+test "a ticket stays lapsed, however often its player comes back" {
+  leaves_first = each(false, true)
+  var hall = empty_hall()
+  var tickets: List<Ticket> = [hall.admit("ann")]
+  for i in 0..3 {
+    if leaves_first { hall.hang_up(tickets[i]) }
+    tickets.push(hall.admit("ann {hall.keys.at("ann")}"))
+  }
+
+  expect tickets.map(ticket => hall.seats.is_valid(ticket)) == [false, false, false, true]
+}
+
 test "a key is 16 random bytes, even for the same name at the same time" {
   keys = List.filled_by(200, _ => {
     var hall = empty_hall()

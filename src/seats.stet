@@ -15,6 +15,20 @@ pub data Outbox { text: Text = "", is_last: Bool = false }
 type Seat { ticket_number: Int, outbox: Outbox = Outbox {} }
 
 pub type Seats { taken: Table<Text, Seat> = Table(), tickets_issued: Int = 0 }
+  claim every name: Text {
+    if @taken.get(name) is some(seat) { seat.ticket_number <= @tickets_issued }
+  }
+
+// A ticket that hasn't been issued yet isn't valid either, but it hasn't lapsed.
+pub spec fn Seats.has_lapsed(self, ticket: Ticket) -> Bool {
+  ticket.number <= @tickets_issued and not @is_valid(ticket)
+}
+
+pub spec fn revives_no_ticket(was: Seats, now: Seats) -> Bool {
+  every ticket: Ticket {
+    if was.has_lapsed(ticket) { now.has_lapsed(ticket) }
+  }
+}
 
 pub spec fn same_tickets_are_valid(was: Seats, now: Seats) -> Bool {
   every ticket: Ticket { now.is_valid(ticket) == was.is_valid(ticket) }
