@@ -49,7 +49,7 @@ Each proof is about one call that returns. None says that a call can't panic, or
 
 ### Proved of the game's rules (src/game.stet)
 
-- Coins never go below zero.
+- A new player gets the starting coins, with no points or bets. Coins never go below zero.
 - A purchase or a bet goes through exactly when the round is open and the player can pay (and for
   the shared map, has offered enough). It then costs its price, and changes no other player.
   Otherwise it changes nothing.
@@ -57,8 +57,8 @@ Each proof is about one call that returns. None says that a call can't panic, or
 - Only a purchase reveals a point. A probe reveals just the points that it names, and the shared map
   just those that somebody has bought.
 - A bet stays until its round closes. The close pays for each bet whose cell the contour crosses,
-  and leaves no bet to be settled again. Nothing else adds to a player's coins, apart from the
-  top-up to 50 when a round opens.
+  and leaves no bet to be settled again. Nothing else adds to a player's starting coins, apart from
+  the top-up when a round opens.
 - The close finds just the cells that the contour crosses, and rightly lists each of a player's bets
   as won or lost. Wording those lists, and sending each player their own, is only tested.
 
@@ -81,8 +81,9 @@ The true height of a point is whatever `Terrain.height_at` returns. That lookup 
   those unseats anyone else.
 - Within a round, the hall never changes the landscape, takes back a point, drops a bet before the
   close, or reopens the betting. When it closes a round, it settles every player.
-- A full game forgets only an absent player who has no points or bets, and the poorest of those. It
-  finds no room only if there's no such player.
+- Nobody is forgotten unless the game is full and a newcomer joins. Then it's one absent player who
+  has no points or bets, and the poorest of those. A new name that comes without a key is refused
+  only if the game is full and there's no such player.
 
 These proofs are about the hall's methods, and trust Stet's `shared_state` to keep the hall from one
 call to the next. The first is about a single command, so it leaves out what's sent unasked: the

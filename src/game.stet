@@ -123,6 +123,9 @@ pub fn Game.new(take terrain: Terrain, level: Height) -> Game { Game { terrain, 
 pub fn Game.add_player(edit self, name: Str) {
   require not @players.has(name)
 
+  claim @players.get(name) is some(player) and player.coins == starting_coins and player.is_idle()
+  claim leaves_others_alone(old self, self, name)
+
   @players[name] = Player { coins: starting_coins }
 }
 
@@ -138,6 +141,8 @@ pub fn Player.is_idle(self) -> Bool { @survey.is_empty() and @bets.is_empty() }
 
 pub fn Game.remove_player(edit self, name: Str) {
   require @players.has(name) and @players[name].is_idle()
+
+  claim not @players.has(name) and leaves_others_alone(old self, self, name)
 
   @players.swap_remove(name)
 }

@@ -43,6 +43,9 @@ pub type Hall {
   // A connection that has lost its seat never gets it back, whoever has the name by then.
   claim every method { seats.revives_no_ticket(old @seats, @seats) }
 
+  // Only a newcomer's arrival forgets a player, and their coins with them.
+  claim every method except [join, enroll, make_room] { forgets_nobody(old @game, @game) }
+
   // Only a player's command costs coins.
   claim every method except [hear, answer, obey, probe, buy_shared, bet] {
     every name: Text { is_not_charged(old @game, @game, name) }
@@ -51,6 +54,18 @@ pub type Hall {
   // The game's own claims are about its methods. These stop the hall from going round them, as by
   // putting back an earlier copy of the game. Only the clock opens a round.
   claim every method except [catch_up] { game.is_later_in_round(old @game, @game) }
+
+spec fn forgets_nobody(was: Game, now: Game) -> Bool {
+  every name, _ in was.players { now.players.has(name) }
+}
+
+spec fn forgets_one_at_most(was: Game, now: Game) -> Bool {
+  every one, _ in was.players {
+    every other, _ in was.players {
+      one == other or now.players.has(one) or now.players.has(other)
+    }
+  }
+}
 
 spec fn is_not_charged(was: Game, now: Game, name: Str) -> Bool {
   if was.players.has(name) and now.players.has(name) {
@@ -183,6 +198,15 @@ pub fn Hall.join(edit self, edit tx: Tx, request: Join) -> Ticket fails JoinRefu
   claim if is_known { succeeds == has_key }
   claim if succeeds { result.name == request.name and @seats.is_valid(result) }
 
+  // A newcomer needs only a place. Until the game is full, nobody is forgotten to make one.
+  spec is_full = (old @keys).size() >= max_players
+  claim if not is_known {
+    fails == (request.key is not none or (is_full and (old self).can_spare_nobody()))
+  }
+
+  claim if is_known or not is_full { forgets_nobody(old @game, @game) }
+  claim forgets_one_at_most(old @game, @game)
+
   // It unseats that player's earlier connection, and nobody else.
   claim if succeeds {
     every ticket: Ticket {
@@ -221,10 +245,15 @@ fn Hall.enroll(edit self, name: Str) -> Text {
   key
 }
 
+spec fn Hall.can_spare_nobody(self) -> Bool {
+  every name, player in @game.players { @seats.has(name) or not player.is_idle() }
+}
+
 // Forgets the absent player who has the least to lose.
 fn Hall.make_room(edit self) {
   spec was = old @game.players
-  claim fails == every name, player in was { @seats.has(name) or not player.is_idle() }
+  claim fails == (old self).can_spare_nobody()
+  claim forgets_one_at_most(old @game, @game)
   claim every name, player in was {
     if not @game.players.has(name) {
       not @seats.has(name) and player.is_idle() and every other, rival in was {

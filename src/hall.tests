@@ -86,6 +86,18 @@ test "a key is 16 random bytes, even for the same name at the same time" {
   for i in 0..16 { expect Set.of(keys.map(key => key[i])).size > 100 }
 }
 
+test "while there's room, a newcomer gets in at any time with 150 coins, and nobody is forgotten" {
+  var hall = empty_hall()
+  _ = hall.admit("host")
+  for i in 0..10 {
+    hall.pass_time(if hall.game.is_open { 3m } else { 20s })
+    hall.hang_up(hall.admit("p{i}"))
+    expect hall.game.players.size == i + 2 and hall.game.players["p{i}"].coins == 150
+  }
+
+  expect hall.game.round == 6
+}
+
 test "a full game forgets only a player who is absent and has nothing at stake" {
   var hall = empty_hall()
   tickets = List.filled_by(max_players, i => hall.admit("p{i}"))
