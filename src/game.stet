@@ -195,6 +195,10 @@ pub spec fn is_revealed(game: Game, point: Point) -> Bool {
 pub fn Game.quote_shared(self, name: Str) -> Receipt fails Refusal {
   require @players.has(name)
 
+  spec count = @shared_points().keys().count(point => not @players[name].survey.has(point))
+  claim succeeds == @is_open
+  claim if succeeds { result == Receipt { count, price: shared_price * count } }
+
   if not @is_open { fail Refusal.round_closed }
   @players[name].quote(@shared_points(), shared_price)
 }
@@ -265,9 +269,17 @@ pub fn Game.bet(edit self, name: Str, cells: Set<Cell>) -> Receipt fails Refusal
   spec bettor = old @players[name]
   spec cost = stake * cells.keys().count(cell => not bettor.bets.has(cell))
   claim succeeds == (@is_open and cost <= bettor.coins)
+  claim if not @is_open {
+    fails :round_closed
+  } else if cost > bettor.coins {
+    fails :cannot_pay(cost)
+  }
+
   claim if fails { identical(self, old self) }
   claim if succeeds {
-    result.price == cost and @players[name].coins == bettor.coins - cost
+    result.price == cost
+      and result.count * stake == cost
+      and @players[name].coins == bettor.coins - cost
   }
 
   claim if succeeds {
@@ -387,6 +399,10 @@ pub fn Game.open_next_round(edit self, take terrain: Terrain, level: Height) {
   }
 
   claim every _, player in @players { player.is_idle() }
+  claim @is_open
+    and @round == old @round + 1
+    and @level == level
+    and identical(@terrain, old terrain)
 
   for _, edit player in @players { player = Player { coins: max(player.coins, allowance) } }
   @terrain = terrain

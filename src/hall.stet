@@ -299,6 +299,11 @@ pub fn Hall.hear(edit self, edit tx: Tx, ticket: Ticket, line: [u8]) {
       and order is :probe(_) | :buy_shared(_) | :bet(_)
       and Hall.obey returned _)
 
+  // What's obeyed is the command that the line gave, in its sender's name.
+  claim before Hall.obey(_, player, order) {
+    player == ticket.name and command.parse(line) returns asked and identical(asked, order)
+  }
+
   // Until the round closes, only the sender is told anything, and it's their own answer or what was
   // wrong with their line.
   claim before Seats.tell(_, _, reader, message) {
@@ -329,6 +334,26 @@ fn Hall.obey(edit self, name: Str, order: Command) -> Text {
   claim game.leaves_others_alone(old @game, @game, name)
   claim if fails or order is not :probe(_) | :buy_shared(_) | :bet(_) {
     identical(@game.value, old @game.value)
+  }
+
+  // A player gets just the points or bets that they named, and never pays more than they offered.
+  spec was = (old @game).players[name]
+  claim if succeeds and order is :probe(points) {
+    every point: Point {
+      @game.players[name].survey.has(point) == (was.survey.has(point) or points.has(point))
+    }
+  }
+
+  claim if succeeds and order is :bet(cells) {
+    every cell: Cell {
+      @game.players[name].bets.has(cell) == (was.bets.has(cell) or cells.has(cell))
+    }
+  }
+
+  claim if succeeds and order is :buy_shared(offer) {
+    was.coins - @game.players[name].coins <= offer and every point: Point {
+      @game.players[name].survey.has(point) == game.is_revealed(old @game, point)
+    }
   }
 
   match order {
