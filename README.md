@@ -65,7 +65,9 @@ Each proof is about one call that returns. None says that a call can't panic, or
 - The close finds just the cells that the contour crosses, and rightly lists each of a player's bets
   as won or lost. Wording those lists, and sending each player their own, is only tested.
 
-The true height of a point is whatever `Terrain.height_at` returns. That lookup is only tested.
+The true height of a point is whatever `Terrain.height_at` returns. That lookup is only tested, and
+so are the amounts: the claims take the prices, the payout, the starting coins and the top-up from
+the same constants as the code.
 
 ### Proved of the hall, where players meet the game (src/hall.stet and src/secrecy.stet)
 
@@ -97,9 +99,11 @@ by replaying them on other landscapes that fit the points that a player bought.
 
 ### Checked
 
-The compiler checks that only the game's rules can read the terrain, that only the close of a round
-can settle the game or a copy of it, that joining is the only way to get a ticket, and that only
-making room forgets a player. That a closed round isn't closed again is checked on every call.
+The compiler checks that only the game's rules can read the terrain, that only a player's command
+can buy heights, that only the hall's `close_round` can settle a game, that joining is the only way
+to get a ticket, and that only making room forgets a player. It doesn't stop the hall from closing a
+copy of itself to look at the result. That a closed round isn't closed again is checked on every
+call.
 
 ### Only tested
 

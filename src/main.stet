@@ -15,7 +15,12 @@ claim never uses seats.Seats.sit except [hall.Hall.join]
 claim never uses hall.Hall.obey except [hall.Hall.hear]
 claim never uses hall.Hall.hear except [talk.handle_connection]
 
-// Nothing else closes a round, or a copy of one to see how it would end.
+// Only a command buys heights, even in a copy of the game, and secrecy.stet covers its answer.
+claim never uses game.Game.probe except [hall.Hall.obey]
+claim never uses game.Game.buy_shared except [hall.Hall.obey]
+
+// Nothing else closes a game. This doesn't stop the hall from closing a copy of itself to see how
+// the round would end, so hall.tests checks what players are told unasked.
 claim never uses game.Game.close except [hall.Hall.close_round]
 
 // Nothing else forgets a player, and their coins with them.
