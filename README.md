@@ -76,7 +76,8 @@ the same constants as the code.
   landscapes differ. Any command gets you the same points in both. If you then hold the same list
   of heights, you get the same answer, whether that's a map, a receipt or a refusal.
 - Until the round closes, a line is answered to its sender alone, with that answer or with what was
-  wrong with the line.
+  wrong with the line. What a player is told is queued for them in order, unless they're leaving or
+  have fallen too far behind.
 - **Only your own commands cost you coins,** and only a purchase or a bet that goes through. A line
   changes no other player's coins, points or bets, unless it ends the round.
 - A command that goes through gets you just the points or bets that it names, and the shared map

@@ -88,6 +88,12 @@ pub fn Seats.tell(edit self, edit tx: Tx, name: Str, message: Str) {
     other == name or identical(@taken.get(other), (old @taken).get(other))
   }
 
+  // The message is queued after the earlier ones, unless its reader is leaving or too far behind.
+  spec was = (old @taken).at(name).outbox
+  claim if not was.is_last and was.text.size + message.size <= max_outbox_size {
+    @taken.at(name).outbox == Outbox { text: was.text + "{message}\n" }
+  }
+
   edit outbox = @taken.at_to_edit(name).outbox
   if outbox.is_last { return }
   outbox.is_last = outbox.text.size + message.size > max_outbox_size
