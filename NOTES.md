@@ -5,6 +5,9 @@
 - **What are "the points that everyone has revealed"?** They're taken to be the points that any player has bought in this round. Buying the shared map reveals those to its buyer, as they stand at that moment.
 - **How long does a point keep its height?** For its round, since each round has a new landscape.
 - **Do coins last from round to round?** Here they do, and they're the score.
+- **May one person use several names?** Here they may. Three spare names buy the whole grid, so a fourth bets only on sure cells. And one client can take all 500 places, which locks newcomers out and has every absent player with no points or bets in the round forgotten, even the leader. The alternative is a list of names and keys that the host hands out.
+- **Should a round wait for a player who is cut off?** Here it doesn't. If the others are done, it closes at once, and that player can't bet on the points that they paid for. The alternative is to wait until the deadline for anyone who has bought points and hasn't said `done` or `quit`.
+- **What becomes of open bets when the server stops?** Here they're lost with the rest of the game, and nobody is sent results. The alternatives are to close the round and post the scores first, or to save the game.
 
 ## Rules that must always hold
 1. My map is drawn only from points that were revealed to me, never from the hidden surface.
@@ -27,7 +30,7 @@
 - Points from the shared map stay on the buyer's own map for the round.
 - Nothing can be bought or bet between rounds, but the last round's map can still be drawn.
 - A player with fewer than 50 coins is topped up to 50 when the next round opens.
-- A round's clock doesn't start until somebody is connected, and then it runs on even if everyone leaves. A round of over 30 seconds gives a warning 30 seconds before it closes.
+- A round's clock doesn't start until somebody who has joined is connected, and then it runs on even if everyone leaves. A round of over 30 seconds gives a warning 30 seconds before it closes.
 - `done` can't be taken back, even by leaving, but the player may go on buying and betting until the close. So a player who is done and comes back to an empty game closes the round.
 - An absent player's bets are settled like anyone's. They aren't sent the results later.
 - Players with the same number of coins share a place in the scores.
