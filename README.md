@@ -52,8 +52,7 @@ Each proof is about one call that returns. None says that a call can't panic, or
 - A new player gets the starting coins, with no points or bets. Coins never go below zero.
 - A purchase or a bet goes through exactly when the round is open and the player can pay (and for
   the shared map, has offered enough). It then costs its price, and changes no other player.
-  Otherwise it changes nothing, and fails with the right reason and price. A quote for the shared
-  map is its price at that moment.
+  Otherwise it changes nothing, and fails with the right reason and price.
 - Every height that a player holds is the true one, and they keep it until the next round opens.
 - A new round has the landscape and the level that it was opened with, and nobody has a point or a
   bet in it yet.
@@ -80,8 +79,8 @@ the same constants as the code.
   have fallen too far behind.
 - **Only your own commands cost you coins,** and only a purchase or a bet that goes through. A line
   changes no other player's coins, points or bets, unless it ends the round.
-- A command that goes through gets you just the points or bets that it names, and the shared map
-  never costs more than you offered. Reading the command from the line is only tested.
+- A command can buy only the points or bets that it names, and the shared map never costs more than
+  you offered. Reading the command from the line is only tested.
 - A name that the game remembers can be joined exactly when its key is given. A connection sends
   lines and collects replies only with the ticket that it got by joining, and a ticket that has
   lapsed can do neither.
@@ -109,7 +108,8 @@ call.
 ### Only tested
 
 - That each round has a new landscape, and that keys are random and reach only their owners.
-- That the hall refuses a purchase or a bet only when the game's rules do, and that rounds close on
-  time or when everyone is done. Generated play is compared with a plain model of the game.
+- That the hall passes every purchase and bet on to the game, and that rounds close on time or when
+  everyone is done. Generated play is compared with a plain model of the game.
+- That a quote for the shared map is its price at that moment.
 - Reading commands, the map's guesses and shades, the words of the replies and the log, the limit of
   500 players, and getting what a player is told onto their connection.

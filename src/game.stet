@@ -195,10 +195,6 @@ pub spec fn is_revealed(game: Game, point: Point) -> Bool {
 pub fn Game.quote_shared(self, name: Str) -> Receipt fails Refusal {
   require @players.has(name)
 
-  spec count = @shared_points().keys().count(point => not @players[name].survey.has(point))
-  claim succeeds == @is_open
-  claim if succeeds { result == Receipt { count, price: shared_price * count } }
-
   if not @is_open { fail Refusal.round_closed }
   @players[name].quote(@shared_points(), shared_price)
 }

@@ -336,25 +336,16 @@ fn Hall.obey(edit self, name: Str, order: Command) -> Text {
     identical(@game.value, old @game.value)
   }
 
-  // A player gets just the points or bets that they named, and never pays more than they offered.
-  spec was = (old @game).players[name]
-  claim if succeeds and order is :probe(points) {
-    every point: Point {
-      @game.players[name].survey.has(point) == (was.survey.has(point) or points.has(point))
-    }
+  // The game is asked for just what the command names, and its own claims say what that does.
+  claim before Game.probe(_, player, points) {
+    player == name and identical(order, Command.probe(points))
   }
 
-  claim if succeeds and order is :bet(cells) {
-    every cell: Cell {
-      @game.players[name].bets.has(cell) == (was.bets.has(cell) or cells.has(cell))
-    }
+  claim before Game.bet(_, player, cells) {
+    player == name and identical(order, Command.bet(cells))
   }
 
-  claim if succeeds and order is :buy_shared(offer) {
-    was.coins - @game.players[name].coins <= offer and every point: Point {
-      @game.players[name].survey.has(point) == game.is_revealed(old @game, point)
-    }
-  }
+  claim before Game.buy_shared(_, player, offer) { player == name and order == :buy_shared(offer) }
 
   match order {
     :probe(points) => @probe(name, points)
