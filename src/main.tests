@@ -412,3 +412,100 @@ test "a shutdown tells the players, and doesn't wait for them" with scenarios {
     expect send("ann", "") == "The server is stopping.\n"
   })
 }
+
+const stopping = "The server is stopping.\n"
+
+fn count_logged(since: scenarios.Checkpoint, text: Str) -> Int {
+  since.log_lines().count(line => line.contains(text))
+}
+
+test "a stop closes the round, settles every bet and tells whoever is there" with scenarios {
+  with_server(() => {
+    since = checkpoint()
+    level = number_after(join("ann"), "find the ")
+    for name in ["bob", "cy"] { _ = join(name) }
+    _ = say("ann", "bet C4 D4")
+    _ = say("bob", "bet E5\nquit")
+    send_sigterm()
+
+    for name in ["ann", "cy"] {
+      results = receive(name)
+      heading = "Round 1 has closed. The {level} m contour ran through:"
+      expect results.starts_with(heading) and not results.contains("Round 2")
+      crossed = listed_under(results, heading) else panic("no contour")
+      winnings = 15 * crossed.count(cell => cell is "C4" | "D4")
+      expect number_after(results, ". ann") == 140 + winnings
+      expect number_after(results, ". bob") == if crossed.has("E5") { 160 } else { 145 }
+      expect number_after(results, ". cy") == 150
+      outcome = if name == "ann" { "Your bets paid {winnings} coins." } else { "You made no bets." }
+      expect results.ends_with("\n{outcome}\n{stopping}")
+    }
+
+    expect count_logged(since, "round closed") == 1 and count_logged(since, "settled bets") == 2
+    for name in ["ann", "bob"] {
+      expect count_logged(since, "settled bets player=\"{name}\"") == 1
+    }
+
+    expect since.exit_codes() == [0]
+  })
+}
+
+test "a stop with all but one player done tells and settles each of them once" with scenarios {
+  with_server(() => {
+    since = checkpoint()
+    names = List.filled_by(6, i => "p{i}")
+    for name in names { _ = say(name, "join {name}\nbet C4") }
+    for name in names[..5] { _ = say(name, "done") }
+    simulate(only: [], () => send_sigterm())
+
+    for name in names {
+      results = receive(name)
+      expect results.count("Your bets paid ") == 1 and results.ends_with(" coins.\n{stopping}")
+      expect not results.contains("Round 2")
+      expect count_logged(since, "settled bets player=\"{name}\"") == 1
+    }
+  })
+}
+
+test "a stop between rounds settles nothing more" with scenarios {
+  with_server(() => {
+    since = checkpoint()
+    expect say("ann", "join ann\nbet C4\ndone").contains("Your bets paid ")
+    send_sigterm()
+    expect receive("ann") == stopping
+    expect count_logged(since, "round closed") == 1 and count_logged(since, "settled bets") == 1
+  })
+}
+
+test "a stop before a round's clock has started closes nothing" with scenarios {
+  with_server(() => {
+    since = checkpoint()
+    _ = receive("lurker")
+    send_sigterm()
+    expect receive("lurker") == stopping
+    expect count_logged(since, "round=") == 0 and since.exit_codes() == [0]
+  })
+}
+
+test "a stop settles the bets of a round that everyone has left" with scenarios {
+  with_server(() => {
+    since = checkpoint()
+    _ = say("ann", "join ann\nbet C4\nquit")
+    wait(10s)
+    simulate(only: [], () => send_sigterm())
+    expect count_logged(since, "round closed") == 1 and count_logged(since, "settled bets") == 1
+  })
+}
+
+test "neither a client that isn't reading nor half a line holds up a stop" with scenarios {
+  with_server(() => {
+    _ = say("deaf", "join deaf\nbet C4")
+    _ = write_bytes("deaf", "map\n".repeat(1000), 0s)
+    _ = send("ann", "join ann\nbet C4\nbet D")
+    since = checkpoint()
+    (_, results) = tasks.all(() => send_sigterm(), () => receive("ann"))
+    expect results.contains("Your bets paid ") and results.ends_with(stopping)
+    expect count_logged(since, "settled bets") == 2
+    expect since.exit_codes() == [0] and checkpoint().at - since.at <= 4000
+  })
+}
