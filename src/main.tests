@@ -509,3 +509,134 @@ test "neither a client that isn't reading nor half a line holds up a stop" with 
     expect since.exit_codes() == [0] and checkpoint().at - since.at <= 4000
   })
 }
+
+type Guest = ann | bob | cy
+
+type Move = arrive(Guest) | bet(Guest, Cell) | done(Guest) | quit(Guest) | drop(Guest) | pass(u8)
+
+// A connection that was welcomed, and all that it has been sent.
+data Visit { guest: Guest, connection: Text, heard: Text, has_left: Bool = false }
+
+data Lesson { visits: List<Visit> = [], keys: Map<Guest, Text> = Map() }
+
+fn Lesson.make(edit self, move: Move) {
+  match move {
+    :arrive(guest) => @arrive(guest)
+    :bet(guest, cell) => @say(guest, "bet {cell.name()}")
+    :done(guest) => @say(guest, "done")
+    :quit(guest) => {
+      @say(guest, "quit")
+      for edit visit in @visits {
+        if visit.guest == guest { visit.has_left = true }
+      }
+    }
+    :drop(guest) => {
+      edit visit =
+        @visits.last_where(visit => visit.guest == guest and not visit.has_left) else return
+      scenarios.close(visit.connection)
+      visit.has_left = true
+    }
+    :pass(tenths) => wait(100ms * tenths, jumps: 1)
+  }
+}
+
+fn Lesson.arrive(edit self, guest: Guest) {
+  if @visits.any(visit => visit.guest == guest and not visit.has_left) { return }
+  connection = "{guest.name}{@visits.size}"
+  heard = say(connection, "join {guest.name} {@keys.get(guest) else ""}")
+  if not heard.contains("Welcome") { return }
+  if not @keys.has(guest) { @keys[guest] = word_after(heard, "  join {guest.name} ") }
+  @visits.push(Visit { guest, connection, heard })
+}
+
+fn Lesson.say(edit self, guest: Guest, line: Str) {
+  edit visit = @visits.last_where(visit => visit.guest == guest and not visit.has_left) else return
+  visit.heard += say(visit.connection, line)
+}
+
+// Each round that opened has closed once, and each bet that was taken is settled once, in its
+// round.
+fn expect_all_settled(log: [Text]) {
+  rounds = log.count(line => line.contains("round opened"))
+  expect log.filter(line => line.contains("round closed"))
+    == List.filled_by(rounds, i => "info: round closed round={i + 1}")
+  for round in 1..=rounds {
+    for guest in Guest.all {
+      own = log.filter(
+        line => line.contains("\"{guest.name}\"") and line.ends_with("round={round}")
+      )
+      placed = own.filter(line => line.contains("placed")).sum(line => number_after(line, "count="))
+      settled = own
+        .filter(line => line.contains("settled"))
+        .map(line => number_after(line, "won=") + number_after(line, "lost="))
+      expect if placed == 0 { settled.is_empty() } else { settled == [placed] }
+    }
+  }
+}
+
+// The results of each round that the visit saw came once, as the log has them, and then the
+// goodbye.
+fn Visit.expect_all_told(self, log: [Text]) {
+  for round in 1..=log.count(line => line.contains("round opened")) {
+    closings = @heard.split_text("Round {round} has closed.").list()[1..]
+    expect closings.size == if @heard.contains("Round {round}: ") { 1 } else { 0 }
+    results = closings.first() else continue
+    settlement = log.first_where(line => {
+      line.contains("settled bets player=\"{@guest.name}\"") and line.ends_with("round={round}")
+    })
+
+    outcome = settlement.map(line => "Your bets paid {number_after(line, "paid=")} coins.")
+    expect results.cut_text("\nRound ").0.contains(outcome else "You made no bets.")
+  }
+
+  expect @heard.ends_with(stopping) and @heard.count(stopping) == 1
+}
+
+fn Lesson.expect_nothing_lost(edit self, since: scenarios.Checkpoint) {
+  expect since.exit_codes() == [0]
+  expect_all_settled(since.log_lines())
+  for edit visit in @visits {
+    if visit.has_left { continue }
+    visit.heard += receive(visit.connection)
+    visit.expect_all_told(since.log_lines())
+  }
+}
+
+// Plays the moves, and stops the server just as the last one is made.
+fn play_and_stop(moves: [Move], last: Move) {
+  settings: List<Text> = ["--listen", "127.0.0.1:8090", "--round", "10s", "--pause", "2s"]
+  scenarios.run(main, settings: settings, () => {
+    since = checkpoint()
+    var lesson = Lesson {}
+    for guest in Guest.all { lesson.make(:arrive(guest)) }
+    for move in moves { lesson.make(move) }
+    _ = simulate(only: [], () => tasks.all(() => lesson.make(last), () => send_sigterm()))
+    lesson.expect_nothing_lost(since)
+  })
+}
+
+test "whenever the server stops, each bet is settled once and each player there is told" (
+  moves: List<Move>,
+  last: Move,
+) with scenarios {
+  play_and_stop(moves, last)
+}
+
+test "a stop just as the last player finishes closes the round once" with scenarios {
+  last: Move = each(:done(:ann), :quit(:ann), :drop(:ann), :bet(:ann, Cell { column: 1, row: 1 }))
+  bets = Guest.all.map(guest => Move.bet(guest, Cell { column: 0, row: 0 }))
+  play_and_stop(bets + [:done(:bob), :done(:cy)], last)
+}
+
+test "a stop just as a round closes or opens on time closes it once" with scenarios {
+  stop_at = each(3m, 3m + 20s) + Duration.from_ms(each(-3..=3))
+  with_server(() => {
+    since = checkpoint()
+    var lesson = Lesson {}
+    lesson.make(:arrive(:ann))
+    lesson.make(:bet(:ann, Cell { column: 0, row: 0 }))
+    wait(stop_at - Duration.from_ms(checkpoint().at - since.at))
+    simulate(only: [], () => send_sigterm())
+    lesson.expect_nothing_lost(since)
+  })
+}
