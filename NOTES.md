@@ -7,20 +7,21 @@
 - **Do coins last from round to round?** Here they do, and they're the score.
 - **May one person use several names?** Here they may. Three spare names buy the whole grid, so a fourth bets only on sure cells. And one client can take all 500 places, which locks newcomers out and has every absent player with no points or bets in the round forgotten, even the leader. The alternative is a list of names and keys that the host hands out.
 - **Should a round wait for a player who is cut off?** Here it doesn't. If the others are done, it closes at once, and that player can't bet on the points that they paid for. The alternative is to wait until the deadline for anyone who has bought points and hasn't said `done` or `quit`.
-- **What becomes of open bets when the server stops?** Here they're lost with the rest of the game, and nobody is sent results. The alternatives are to close the round and post the scores first, or to save the game.
 
 ## Rules that must always hold
 1. My map is drawn only from points that were revealed to me, never from the hidden surface.
 2. My coins never go below zero.
 3. A purchase or a bet that I can't pay for is refused whole, and costs me nothing.
-4. Each of my bets is settled exactly once, against the true surface, when its round closes.
+4. Each of my bets is settled exactly once, against the true surface, when its round closes, even if the server is stopped during that round or just as it closes.
 5. A point that I've bought tells me the same, true height for the whole round.
 6. Nobody else can spend my coins.
 7. Until a round closes, nothing that I'm told depends on a height that wasn't revealed to me.
 8. Each round has a new landscape.
+9. If I'm connected and reading when a round closes, I'm told my results.
 
 ## Other rules
-- The game is kept in memory. Stopping the server ends it, along with its coins and its open bets.
+- The game is kept in memory. Stopping the server ends it, along with its coins.
+- A stop by Ctrl-C or SIGTERM closes the round if its clock is running, and otherwise settles nothing. No next round is announced or opened, nobody else gets in, and the last thing that a client is sent is `The server is stopping.` One that isn't reading holds up nobody's results, and the server exits within 4 seconds.
 - These are public: the round, its level and its clock, everyone's coins, who is here or done, and which points are on the shared map (but not their heights). A player may learn of them, as from the scores or the shared map's price.
 - Heights are whole metres, and every landscape runs from 100 to 900. The level is 400, 450, 500, 550 or 600, and is chosen without looking at the landscape.
 - The contour crosses a cell if one of its corners is below the level and another isn't. A corner that's exactly at the level counts as above it.

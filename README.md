@@ -14,6 +14,9 @@ scores are posted.
 `--round` is how long betting stays open and `--pause` is the time between rounds, and both default
 to the times above. Purchases, bets and settlements are logged to standard error.
 
+Ctrl-C or SIGTERM stops the server. A round that's under way closes first, so its bets are settled
+and the players get their results and the final scores. The game isn't saved.
+
 ## Playing
 
 Connect with any line client, as in `nc 127.0.0.1 9000`. You start with 150 coins.
@@ -81,16 +84,18 @@ the same constants as the code.
   changes no other player's coins, points or bets, unless it ends the round.
 - A command can buy only the points or bets that it names, and the shared map never costs more than
   you offered. Reading the command from the line is only tested.
-- A name that the game remembers can be joined exactly when its key is given. A connection sends
-  lines and collects replies only with the ticket that it got by joining, and a ticket that has
-  lapsed can do neither.
+- Until the server stops, a name that the game remembers can be joined exactly when its key is
+  given. A connection sends lines and collects replies only with the ticket that it got by joining,
+  and a ticket that has lapsed can do neither.
 - A ticket lapses when its player leaves or joins again, and is never valid afterward. Neither of
   those unseats anyone else.
 - Within a round, the hall never changes the landscape, takes back a point, drops a bet before the
   close, or reopens the betting. When it closes a round, it settles every player.
+- Stopping the hall settles every player if the round's clock is running, and otherwise leaves the
+  game as it was.
 - Nobody is forgotten unless the game is full and a newcomer joins. Then it's one absent player who
   has no points or bets, and the poorest of those. A new name that comes without a key is refused
-  only if the game is full and there's no such player.
+  only if the server is stopping, or the game is full and there's no such player.
 
 These proofs are about the hall's methods, and trust Stet's `shared_state` to keep the hall from one
 call to the next. The first is about a single command, so it leaves out what's sent unasked: the
@@ -110,6 +115,8 @@ call.
 - That each round has a new landscape, and that keys are random and reach only their owners.
 - That the hall passes every purchase and bet on to the game, and that rounds close on time or when
   everyone is done. Generated play is compared with a plain model of the game.
+- That a signal stops the hall, that nothing is played after that, and that each connected player
+  gets their results first. Generated play is stopped in the middle of a move.
 - That a quote for the shared map is its price at that moment.
 - Reading commands, the map's guesses and shades, the words of the replies and the log, the limit of
   500 players, and getting what a player is told onto their connection.

@@ -2,6 +2,7 @@
 part secrecy
 
 import codec
+import net { Signal }
 import sha256
 import shared_state { SharedState, Table, Tx, Visitor }
 import tasks
@@ -103,8 +104,15 @@ pub fn change<R: Owned, E>(action: fn(edit Hall, edit Tx) -> R fails E) -> R fai
   answer
 }
 
+// Runs the game until Ctrl-C or SIGTERM, and then ends it. If nobody is connected, the listener may
+// cancel this before it sees the signal, and absent players' bets still have to be settled.
+pub fn run() {
+  _ = tasks.cancel_when(() => Signal.wait_for_term(), keep_time)
+  change((hall, tx) => hall.stop(edit tx))
+}
+
 // Moves the rounds along while nobody is typing.
-pub fn keep_time() {
+fn keep_time() {
   while not tasks.is_canceled() {
     phase = shared_state.read(Venue, hall => hall.phase)
     timeout = if phase.end() is some(end) { end - Clock.monotonic() } else { forever }
@@ -125,14 +133,14 @@ fn Hall.catch_up(edit self, edit tx: Tx, now: MonotonicTime) {
     invariant @game.round > old @game.round or game.is_later_in_round(old @game, @game)
 
     match @phase {
-      :waiting => never
+      :waiting | :stopped => never
       :betting(closes_at) => {
         @enter(edit tx, :closing(closes_at))
         if now < closes_at {
           @seats.tell_everyone(edit tx, report.warning(closes_at - now))
         }
       }
-      :closing(_) => @close_round(edit tx)
+      :closing(_) => @close_and_pause(edit tx)
       :paused(_) => {
         @game.edit_value(state => state.open_next_round(random_terrain(), random_level()))
         if @seats.is_empty() { @enter(edit tx, :waiting) } else { @start_round(edit tx) }
@@ -151,6 +159,12 @@ fn Hall.start_round(edit self, edit tx: Tx) {
 
   @enter(edit tx, @timing.start_round(@now))
   @record(:opened(@game.level))
+  @tell_status(edit tx)
+}
+
+fn Hall.tell_status(edit self, edit tx: Tx) {
+  claim seats.same_tickets_are_valid(old @seats, @seats)
+
   for name in @seats.names() { @seats.tell(edit tx, name, @status(name)) }
 }
 
@@ -159,7 +173,6 @@ fn Hall.close_round(edit self, edit tx: Tx) {
   claim seats.same_tickets_are_valid(old @seats, @seats)
 
   results = @game.edit_value(state => state.close())
-  @enter(edit tx, :paused(@now + @timing.pause))
   @finished.clear()
   @record(:closed)
   for name, settlement in results.settlements { @record(:settled(name, settlement)) }
@@ -168,8 +181,28 @@ fn Hall.close_round(edit self, edit tx: Tx) {
   scores = report.scores(@game.balances())
   for name in @seats.names() {
     outcome = report.settlement(results.settlements.get(name))
-    @seats.tell(edit tx, name, [announcement, scores, outcome, @status(name)].join("\n"))
+    @seats.tell(edit tx, name, [announcement, scores, outcome].join("\n"))
   }
+}
+
+fn Hall.close_and_pause(edit self, edit tx: Tx) {
+  @close_round(edit tx)
+  @enter(edit tx, :paused(@now + @timing.pause))
+  @tell_status(edit tx)
+}
+
+// Closes the round if its clock is running, and sends everyone away once they have their results.
+fn Hall.stop(edit self, edit tx: Tx) {
+  claim if (old @phase) is :waiting | :paused(_) | :stopped {
+    identical(@game.value, old @game.value)
+  } else {
+    not @game.is_open and game.settles_everyone(old @game, @game)
+  }
+
+  if @phase is :betting(_) | :closing(_) { @close_round(edit tx) }
+  @enter(edit tx, :stopped)
+  @seats.tell_everyone(edit tx, report.stopping)
+  for name in @seats.names() { @seats.dismiss(name) }
 }
 
 fn Hall.unfinished_count(self) -> Int { @seats.names().count(name => not @finished.has(name)) }
@@ -178,7 +211,9 @@ fn Hall.unfinished_count(self) -> Int { @seats.names().count(name => not @finish
 fn Hall.close_if_all_finished(edit self, edit tx: Tx) {
   claim if @game.is_open { identical(self, old self) }
 
-  if @game.is_open and not @seats.is_empty() and @unfinished_count() == 0 { @close_round(edit tx) }
+  if @game.is_open and not @seats.is_empty() and @unfinished_count() == 0 {
+    @close_and_pause(edit tx)
+  }
 }
 
 fn Hall.status(self, name: Str) -> Text {
@@ -189,19 +224,20 @@ fn Hall.record(edit self, take event: journal.Event) {
   @unlogged.push(journal.Entry { round: @game.round, event })
 }
 
-pub type JoinRefusal = name_taken | wrong_key | full
+pub type JoinRefusal = name_taken | wrong_key | full | stopping
 
 // The only way to get a ticket: with a name that's new, or with the key that was given for it.
 pub fn Hall.join(edit self, edit tx: Tx, request: Join) -> Ticket fails JoinRefusal {
   spec is_known = (old @game).players.has(request.name)
   spec has_key = request.key is not none and request.key == (old @keys).get(request.name)
-  claim if is_known { succeeds == has_key }
+  spec has_stopped = (old @phase) is :stopped
+  claim if is_known { succeeds == (has_key and not has_stopped) }
   claim if succeeds { result.name == request.name and @seats.is_valid(result) }
 
   // A newcomer needs only a place. Until the game is full, nobody is forgotten to make one.
   spec is_full = (old @keys).size() >= max_players
   claim if not is_known {
-    fails == (request.key is not none or (is_full and (old self).can_spare_nobody()))
+    fails == (has_stopped or request.key is not none or (is_full and (old self).can_spare_nobody()))
   }
 
   claim if is_known or not is_full { forgets_nobody(old @game, @game) }
@@ -216,6 +252,7 @@ pub fn Hall.join(edit self, edit tx: Tx, request: Join) -> Ticket fails JoinRefu
     }
   }
 
+  if @phase is :stopped { fail JoinRefusal.stopping }
   Join { name, key } = request
   greeting = if key is some(offered) {
     if not @is_key(name, offered) { fail JoinRefusal.wrong_key }

@@ -243,6 +243,35 @@ test "whatever players do, the log shows each round's bets settled once" (steps:
   expect settled == placed
 }
 
+test "once the hall has stopped, nobody gets in, and nothing is sold, opened or settled" (
+  before: List<Step>,
+  after: List<Step>,
+) {
+  var hall = empty_hall(), tx = Tx.for_test()
+  var tickets = List.filled_by(3, who => hall.admit("p{who}"))
+  for step in before { hall.take_step(edit tickets, step) }
+
+  // A player who has quit has already had their last line.
+  present = tickets.filter(ticket => not hall.take_output(ticket).is_last)
+  hall.stop(edit tx)
+  stopped = copy hall
+  for step in after + [:wait(255)] {
+    if step is :arrive(_) {
+      expect hall.take_step(edit tickets, step) fails JoinRefusal.stopping
+    } else {
+      hall.take_step(edit tickets, step)
+    }
+  }
+
+  expect hall.admit("late") fails JoinRefusal.stopping
+  expect hall.game.players == stopped.game.players and hall.unlogged == stopped.unlogged
+  for ticket in present {
+    if not hall.seats.is_valid(ticket) { continue }
+    output = hall.take_output(ticket)
+    expect output.is_last and output.text.ends_with("The server is stopping.\n")
+  }
+}
+
 // A plain model of the game, written from README.md and NOTES.md.
 data Entrant {
   coins: Int = 150,

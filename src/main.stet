@@ -47,7 +47,7 @@ fn main() {
       port => Console.line("listening on {address.line_with_port(port)}"),
       talk.handle_connection,
       talk.send_goodbye,
-      background: hall.keep_time,
+      background: hall.run,
     )
     if not has_listened { tasks.quit(1) }
   }

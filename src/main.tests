@@ -409,7 +409,7 @@ test "a shutdown tells the players, and doesn't wait for them" with scenarios {
     send_sigterm()
     expect since.exit_codes() == [0]
     expect checkpoint().at - since.at < 3000
-    expect send("ann", "") == "The server is stopping.\n"
+    expect send("ann", "").ends_with("\nYou made no bets.\nThe server is stopping.\n")
   })
 }
 

@@ -5,6 +5,8 @@ import ./grid { Cell, Height, Point }
 
 const line_width = 78
 
+pub const stopping = "The server is stopping."
+
 fn coins(amount: Int) -> Text { amount.with_noun("coin", "coins") }
 
 // Joins items into indented lines that fit a terminal.

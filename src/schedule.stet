@@ -9,16 +9,17 @@ pub type Phase =
   | betting(closes_at: MonotonicTime)
   | closing(closes_at: MonotonicTime)  // The last moments of betting, after the warning.
   | paused(until: MonotonicTime)
+  | stopped  // The server is shutting down, and no round follows.
 
 // A round that's too short for a warning doesn't get one.
 pub fn Timing.start_round(self, now: MonotonicTime) -> Phase {
   if @round > warning_time { :betting(now + @round) } else { :closing(now + @round) }
 }
 
-// When the next phase is due, or none if it's a player who will bring it on.
+// When the next phase is due, or none if it isn't the clock that will bring one on.
 pub fn Phase.end(self) -> MonotonicTime? {
   match self {
-    :waiting => none
+    :waiting | :stopped => none
     :betting(closes_at) => closes_at - warning_time
     :closing(closes_at) => closes_at
     :paused(until) => until
@@ -28,7 +29,7 @@ pub fn Phase.end(self) -> MonotonicTime? {
 // How long it is until betting closes, or during a pause, until it opens again.
 pub fn Phase.time_left(self, now: MonotonicTime) -> Duration {
   match self {
-    :waiting => forever
+    :waiting | :stopped => forever
     :betting(time) | :closing(time) | :paused(time) => time - now
   }
 }

@@ -4,6 +4,7 @@ import shared_state
 import server/listener
 import ./command
 import ./hall { Venue }
+import ./report
 import ./seats { Ticket }
 
 const max_line_size = 1024
@@ -53,8 +54,11 @@ table explain(reason: hall.JoinRefusal) -> Str {
   :name_taken => "That name is taken. If it's yours, type: join NAME KEY"
   :wrong_key  => "That isn't the key for that name. A name is one word."
   :full       => "The game is full."
+  :stopping   => report.stopping
 }
 
+// A player's connection is never marked idle, since a shutdown would then end it without waiting
+// for their results. It's the hall that sends them away.
 fn play(edit connection: listener.Connection, ticket: Ticket) {
   connection.idle_timeout = forever  // A player may only watch. TCP keepalive drops a dead one.
   loop {
@@ -62,7 +66,6 @@ fn play(edit connection: listener.Connection, ticket: Ticket) {
     send(edit connection, output.text)
     if output.is_last { return }
 
-    connection.mark_idle()
     line = connection.read_line_or(
       max_line_size,
       seats.doorbell(ticket.name),
@@ -83,7 +86,7 @@ fn send(edit connection: listener.Connection, text: Str) {
 pub fn send_goodbye(socket: net.Conn, reason: listener.EndReason) {
   goodbye = match reason {
     :full => "The server is full."
-    :draining => "The server is stopping."
+    :draining => report.stopping
     :idle => "You were silent for too long."
     :too_long => "That line is too long."
     :stopped(_) | :closed | :aborted => return

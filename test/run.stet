@@ -1,5 +1,5 @@
-// Plays a round of the built server over real sockets, with as many players as it allows. Tests of
-// behavior and races are in src/main.tests.
+// Plays a round of the built server over real sockets, with as many players as it allows, and stops
+// it during the next. Tests of behavior and races are in src/main.tests.
 import exec
 import net
 import settings
@@ -65,7 +65,7 @@ fn play_round(edit clients: List<Client>) {
 fn main() {
   program = Env.get("PROGRAM") else panic("PROGRAM isn't set")
   port = settings.port("PORT") else panic("PORT isn't set")
-  command = exec.any_program(program, ["--listen", "127.0.0.1:{port}"])
+  command = exec.any_program(program, ["--listen", "127.0.0.1:{port}", "--pause", "1s"])
   :started(server) =
     exec.start(command, exec.Start { output: :pipe }) else panic("the server didn't start")
   if Exec.stream(server, :output)?.next() is none { panic("the server didn't start") }
@@ -83,6 +83,16 @@ fn main() {
   _ = latecomer.read_until("The game is full.")
 
   play_round(edit clients)
-  clients.clear()
-  if exec.stop(server, :term, 10s) is not :exited(0) { panic("the server didn't stop cleanly") }
+  for edit client in clients {
+    _ = client.read_until("Round 2: ")
+    client.say("bet C4")
+    _ = client.read_until("1 new bet.")
+  }
+
+  if exec.stop(server, :int, 10s) is not :exited(0) { panic("the server didn't stop cleanly") }
+  for edit client in clients {
+    for text in ["Round 2 has closed.", "Your bets paid ", "The server is stopping."] {
+      _ = client.read_until(text)
+    }
+  }
 }
