@@ -640,3 +640,73 @@ test "a stop just as a round closes or opens on time closes it once" with scenar
     lesson.expect_nothing_lost(since)
   })
 }
+
+// Joins, and returns the line that brings that player back.
+fn join_for_key(name: Str) -> Text { "join {name} {word_after(join(name), "  join {name} ")}" }
+
+test "a round waits for a player who paid for points and was cut off" with scenarios {
+  with_server(() => {
+    _ = join("ann")
+    comeback = join_for_key("bob")
+    _ = say("bob", "probe A1 B1 C1 D1 E1")
+    _ = say("ann", "done")
+    scenarios.close("bob")
+    expect receive("ann") == ""
+
+    welcome = say("bob", comeback)
+    expect welcome.contains("Round 1: find the ") and welcome.ends_with("You have 140 coins.\n")
+    expect say("bob", "bet D4") == "1 new bet. You paid 5 coins, and have 135.\n"
+    expect say("bob", "done").starts_with("Everyone is done.\nRound 1 has closed.")
+  })
+}
+
+test "a round doesn't wait for a player who quit, or left with nothing at stake" with scenarios {
+  with_server(() => {
+    for name in ["ann", "cy", "di"] { _ = join(name) }
+    comeback = join_for_key("bob")
+    _ = say("bob", "bet C4")
+    scenarios.close("bob")
+    _ = say("cy", "probe A1\nquit")
+    scenarios.close("di")
+    expect receive("ann") == ""
+    expect say("ann", "done") == "Waiting for 1 more player.\n"
+
+    _ = say("bob", comeback)
+    expect say("bob", "quit") == "Goodbye.\n"
+    expect receive("ann").starts_with("Round 1 has closed.")
+  })
+}
+
+test "a player who quit, came back and was cut off is waited for" with scenarios {
+  with_server(() => {
+    _ = join("ann")
+    comeback = join_for_key("bob")
+    _ = say("bob", "probe A1\nquit")
+    _ = say("again", comeback)
+    scenarios.close("again")
+    expect receive("ann") == ""
+    expect say("ann", "done") == "Waiting for 1 more player.\n"
+
+    _ = say("again", comeback)
+    expect say("again", "done").starts_with("Everyone is done.\nRound 1 has closed.")
+  })
+}
+
+test "the wait for a missing player ends at the deadline, and doesn't carry over" with scenarios {
+  settings: List<Text> = ["--listen", "127.0.0.1:8090", "--round", "5s", "--pause", "1s"]
+  scenarios.run(main, settings: settings, () => {
+    since = checkpoint()
+    for name in ["ann", "bob"] { _ = join(name) }
+    _ = say("bob", "bet C4")
+    scenarios.close("bob")
+    expect say("ann", "done") == "Waiting for 1 more player.\n"
+    wait(4500ms - Duration.from_ms(checkpoint().at - since.at))
+    expect count_logged(since, "round closed") == 0
+    expect receive("ann").starts_with("Round 1 has closed.")
+
+    wait(1s)
+    expect receive("ann").starts_with("Round 2: ")
+    expect say("ann", "done").starts_with("Everyone is done.\nRound 2 has closed.")
+    expect count_logged(since, "settled bets player=\"bob\"") == 1
+  })
+}
