@@ -199,6 +199,7 @@ type Question = map | shared | status | scores | help
 type Step =
   | arrive(Who)
   | depart(Who)
+  | quit(Who)
   | probe(Who, List<Point>)
   | bet(Who, List<Cell>)
   | shared(Who, offer: u8)
@@ -212,6 +213,10 @@ fn Hall.take_step(edit self, edit tickets: List<Ticket>, step: Step) {
   match step {
     :arrive(who) => tickets[who] = @admit("p{who} {@keys.at("p{who}")}")
     :depart(who) => @hang_up(tickets[who])
+    :quit(who) => {
+      @say(tickets[who], "quit")
+      @hang_up(tickets[who])
+    }
     :probe(who, points) => @say(tickets[who], "probe {points.map(p => p.name()).join(" ")}")
     :bet(who, cells) => @say(tickets[who], "bet {cells.map(c => c.name()).join(" ")}")
     :shared(who, offer) => @say(tickets[who], "shared {offer}")
@@ -279,6 +284,7 @@ data Entrant {
   bets: Set<Cell> = Set(),
   is_here: Bool = true,
   is_done: Bool = false,
+  was_cut_off: Bool = false,  // Whether they last left without a `quit`.
 }
 
 // `seconds_left` is none while a round waits for its first player.
@@ -298,11 +304,24 @@ fn Entrant.bet(edit self, cells: [Cell]) {
   @bets.extend(cells)
 }
 
+fn Entrant.leave(edit self, was_cut_off: Bool) {
+  if @is_here { @was_cut_off = was_cut_off }
+  @is_here = false
+}
+
+fn Model.waiting_for(self) -> Int {
+  present = @entrants.count(entrant => entrant.is_here and not entrant.is_done)
+  missing = @entrants.filter(entrant => not entrant.is_here and entrant.was_cut_off)
+  present
+    + missing.count(entrant => entrant.points.size + entrant.bets.size > 0 and not entrant.is_done)
+}
+
 fn Model.take_step(edit self, step: Step, contour: [Cell]) {
   revealed = @entrants.flat_map(entrant => entrant.points.keys())
   match step {
     :arrive(who) => @entrants[who].is_here = true
-    :depart(who) => @entrants[who].is_here = false
+    :depart(who) => @entrants[who].leave(was_cut_off: true)
+    :quit(who) => @entrants[who].leave(was_cut_off: false)
     :probe(who, points) if @may_play(who) => @entrants[who].buy(points, 2, Int.max_value())
     :shared(who, offer) if @may_play(who) => @entrants[who].buy(revealed, 1, offer)
     :bet(who, cells) if @may_play(who) => @entrants[who].bet(cells)
@@ -313,7 +332,7 @@ fn Model.take_step(edit self, step: Step, contour: [Cell]) {
 
   present = @entrants.filter(entrant => entrant.is_here)
   is_time_up = @seconds_left is some(left) and left <= 0
-  is_everyone_done = not present.is_empty() and present.all(entrant => entrant.is_done)
+  is_everyone_done = not present.is_empty() and @waiting_for() == 0
   if @is_open and (is_time_up or is_everyone_done) {
     @close(contour)
   } else if is_time_up {
@@ -358,12 +377,36 @@ test "the hall agrees with a plain model" (steps: List<Step>) {
     model.take_step(step, hall.true_contour())
     hall.take_step(edit tickets, step)
     expect hall.game.is_open == model.is_open
+    expect not model.is_open or hall.unfinished_count() == model.waiting_for()
     expect hall.phase.time_left(hall.now)
       == (model.seconds_left.map(left => Duration.from_seconds(left)) else forever)
     for who, entrant in model.entrants {
       player = hall.game.players["p{who}"]
       expect (player.coins, Set.of(player.survey.keys()), player.bets)
         == (entrant.coins, entrant.points, entrant.bets)
+    }
+  }
+}
+
+test "nobody who has paid in a round has it closed early before they say done or quit" (
+  steps: List<Step>,
+) {
+  var hall = empty_hall(), at_risk = Set<Who>(), done = Set<Who>()
+  var tickets = List.filled_by(3, who => hall.admit("p{who}"))
+  for step in steps {
+    if step is :babble(_, line) and is_command(line.utf8_lossy()) { continue }
+    was = copy hall.game.value
+    if step is :done(who) and hall.seats.is_valid(tickets[who]) and was.is_open { done.add(who) }
+    if step is :quit(who) and hall.seats.is_valid(tickets[who]) { at_risk.swap_remove(who) }
+    hall.take_step(edit tickets, step)
+    if hall.game.is_open {
+      for who in 0..3 {
+        if hall.game.players["p{who}"].coins < was.players["p{who}"].coins { at_risk.add(who) }
+      }
+    } else {
+      expect step is :wait(_) or done.has_all(at_risk)
+      at_risk.clear()
+      done.clear()
     }
   }
 }
