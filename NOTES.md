@@ -6,7 +6,6 @@
 - **How long does a point keep its height?** For its round, since each round has a new landscape.
 - **Do coins last from round to round?** Here they do, and they're the score.
 - **May one person use several names?** Here they may. Three spare names buy the whole grid, so a fourth bets only on sure cells. And one client can take all 500 places, which locks newcomers out and has every absent player with no points or bets in the round forgotten, even the leader. The alternative is a list of names and keys that the host hands out.
-- **Should a round wait for a player who is cut off?** Here it doesn't. If the others are done, it closes at once, and that player can't bet on the points that they paid for. The alternative is to wait until the deadline for anyone who has bought points and hasn't said `done` or `quit`.
 
 ## Rules that must always hold
 1. My map is drawn only from points that were revealed to me, never from the hidden surface.
@@ -18,6 +17,7 @@
 7. Until a round closes, nothing that I'm told depends on a height that wasn't revealed to me.
 8. Each round has a new landscape.
 9. If I'm connected and reading when a round closes, I'm told my results.
+10. If I've paid for something in a round, the others can't close it early until I've said `done` or `quit`.
 
 ## Other rules
 - The game is kept in memory. Stopping the server ends it, along with its coins.
@@ -32,7 +32,8 @@
 - Nothing can be bought or bet between rounds, but the last round's map can still be drawn.
 - A player with fewer than 50 coins is topped up to 50 when the next round opens.
 - A round's clock doesn't start until somebody who has joined is connected, and then it runs on even if everyone leaves. A round of over 30 seconds gives a warning 30 seconds before it closes.
-- `done` can't be taken back, even by leaving, but the player may go on buying and betting until the close. So a player who is done and comes back to an empty game closes the round.
+- A round closes early when somebody is connected and it's waiting for nobody. It waits for each player who hasn't said `done` in it, if they're connected, or if they have a point or a bet in it and didn't last leave by `quit`. `Waiting for N more players.` counts all of those. The deadline closes the round whoever is missing, and the wait doesn't carry into the next round.
+- `done` can't be taken back, even by leaving, but the player may go on buying and betting until the close. So a player who is done and comes back to an empty game closes the round, unless it's waiting for someone who was cut off.
 - An absent player's bets are settled like anyone's. They aren't sent the results later.
 - Players with the same number of coins share a place in the scores.
 - A name has 1 to 16 letters, digits, `-` or `_`. Case doesn't matter anywhere, and commas count as spaces.

@@ -29,8 +29,11 @@ Connect with any line client, as in `nc 127.0.0.1 9000`. You start with 150 coin
 | `shared` | Ask the price of the shared map, which is 1 coin for each point that's new to you |
 | `shared 20` | Buy the shared map, if it costs no more than 20 coins |
 | `bet C4 D4` | Stake 5 coins on each cell. One that the contour crosses pays 15 |
-| `done` | Say that you're ready. The round closes early once everyone here has |
+| `done` | Say that you're ready. The round closes early once everyone has |
 | `status`, `scores`, `help`, `quit` | See the time left, the scores or the commands, or leave |
+
+If you're cut off after paying for a point or a bet, the round waits for you until its time is up.
+It doesn't wait if you've said `done`, or left by `quit`.
 
 Here's a corner of a map, in a round about the 500 m contour:
 
@@ -76,7 +79,9 @@ the same constants as the code.
 - **No answer gives away a height that you haven't bought.** Take two games that agree on what's
   public (NOTES.md says what that is) and on your own coins, points and bets, however else their
   landscapes differ. Any command gets you the same points in both. If you then hold the same list
-  of heights, you get the same answer, whether that's a map, a receipt or a refusal.
+  of heights, you get the same answer, whether that's a map, a receipt or a refusal. For `done`,
+  whose answer counts the players who were cut off, the games must also agree on who has quit and
+  on who has a point or a bet.
 - Until the round closes, a line is answered to its sender alone, with that answer or with what was
   wrong with the line. What a player is told is queued for them in order, unless they're leaving or
   have fallen too far behind.
@@ -91,6 +96,9 @@ the same constants as the code.
   those unseats anyone else.
 - Within a round, the hall never changes the landscape, takes back a point, drops a bet before the
   close, or reopens the betting. When it closes a round, it settles every player.
+- **The others being done doesn't close a round on you** while you have a point or a bet in it,
+  unless you've said `done` or `quit`. Only your own line says those for you, and coming back takes
+  back a `quit`. That a `done` lapses with its round is only tested.
 - Stopping the hall settles every player if the round's clock is running, and otherwise leaves the
   game as it was.
 - Nobody is forgotten unless the game is full and a newcomer joins. Then it's one absent player who
@@ -105,16 +113,17 @@ by replaying them on other landscapes that fit the points that a player bought.
 ### Checked
 
 The compiler checks that only the game's rules can read the terrain, that only a player's command
-can buy heights, that only the hall's `close_round` can settle a game, that joining is the only way
-to get a ticket, and that only making room forgets a player. It doesn't stop the hall from closing a
-copy of itself to look at the result. That a closed round isn't closed again is checked on every
-call.
+can buy heights, that only the hall's `close_round` can settle a game, that only the clock, a stop or
+the players being done leads to that, that joining is the only way to get a ticket, and that only
+making room forgets a player. It doesn't stop the hall from closing a copy of itself to look at the
+result. That a closed round isn't closed again is checked on every call.
 
 ### Only tested
 
 - That each round has a new landscape, and that keys are random and reach only their owners.
-- That the hall passes every purchase and bet on to the game, and that rounds close on time or when
-  everyone is done. Generated play is compared with a plain model of the game.
+- That the hall passes every purchase and bet on to the game, that rounds close on time or when
+  everyone is done, and how many players they wait for. Generated play is compared with a plain
+  model of the game.
 - That a signal stops the hall, that nothing is played after that, and that each connected player
   gets their results first. Generated play is stopped in the middle of a move.
 - That a quote for the shared map is its price at that moment.

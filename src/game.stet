@@ -139,6 +139,15 @@ pub fn Game.balances(self) -> List<(Text, Int)> {
 // Whether a player has nothing at stake in this round.
 pub fn Player.is_idle(self) -> Bool { @survey.is_empty() and @bets.is_empty() }
 
+// The players who have a point or a bet in this round.
+pub fn Game.stakeholders(self) -> List<Text> {
+  claim every name: Text {
+    result.has(name) == (@players.has(name) and not @players[name].is_idle())
+  }
+
+  @players.keys().filter(name => not @players[name].is_idle())
+}
+
 pub fn Game.remove_player(edit self, name: Str) {
   require @players.has(name) and @players[name].is_idle()
 

@@ -28,7 +28,8 @@ pub type Hall {
   now: MonotonicTime,                 // The time of the change that's being made.
   keys: Table<Text, Text> = Table(),  // What each of the game's players shows to come back.
   seats: Seats = Seats(),
-  finished: Set<Text> = Set(),  // The players who are ready for this round to close.
+  finished: Set<Text> = Set(),          // The players who are ready for this round to close.
+  quitters: Table<Text, ()> = Table(),  // Those who said `quit`, and haven't come back.
   unlogged: List<journal.Entry> = [],
 }
   // Every player's name is guarded by a key.
@@ -50,6 +51,13 @@ pub type Hall {
   // Only a player's command costs coins.
   claim every method except [hear, answer, obey, probe, buy_shared, bet] {
     every name: Text { is_not_charged(old @game, @game, name) }
+  }
+
+  // Only a player's command says that a round needn't wait for them.
+  claim every method except [hear, answer, obey, finish] {
+    every name: Text {
+      if @has_signed_off(name) { (old self).has_signed_off(name) }
+    }
   }
 
   // The game's own claims are about its methods. These stop the hall from going round them, as by
@@ -77,6 +85,7 @@ spec fn is_not_charged(was: Game, now: Game, name: Str) -> Bool {
 fn Hall.visit_tables(edit self, edit visitor: Visitor) {
   @keys.visit(edit visitor)
   @seats.visit_tables(edit visitor)
+  @quitters.visit(edit visitor)
 }
 
 pub fn new(timing: Timing) -> SharedState<Hall> {
@@ -205,16 +214,39 @@ fn Hall.stop(edit self, edit tx: Tx) {
   for name in @seats.names() { @seats.dismiss(name) }
 }
 
-fn Hall.unfinished_count(self) -> Int { @seats.names().count(name => not @finished.has(name)) }
+// A round waits for whoever is here, and for whoever has paid for something and been cut off.
+fn Hall.unfinished_count(self) -> Int {
+  claim if result == 0 {
+    every name, player in @game.players { player.is_idle() or @has_signed_off(name) }
+  }
+
+  here = @seats.names().count(name => not @finished.has(name))
+  cut_off = @game.stakeholders().count(name => {
+    not @seats.has(name) and not @finished.has(name) and not @quitters.has(name)
+  })
+
+  here + cut_off
+}
 
 // With nobody here the round runs on, so that a lone player who's cut off can come back to it.
 fn Hall.close_if_all_finished(edit self, edit tx: Tx) {
   claim if @game.is_open { identical(self, old self) }
+  claim seats.same_tickets_are_valid(old @seats, @seats)
 
-  if @game.is_open and not @seats.is_empty() and @unfinished_count() == 0 {
+  // It never closes on a player who has a point or a bet, until they've said `done` or `quit`.
+  claim if old @game.is_open and not @game.is_open {
+    every name, player in old @game.players { player.is_idle() or (old self).has_signed_off(name) }
+  }
+
+  if not @game.is_open or @seats.is_empty() { return }
+
+  // Every line comes this way, so absent players are only counted once everyone here is done.
+  if @seats.names().all(name => @finished.has(name)) and @unfinished_count() == 0 {
     @close_and_pause(edit tx)
   }
 }
+
+spec fn Hall.has_signed_off(self, name: Str) -> Bool { @finished.has(name) or @quitters.has(name) }
 
 fn Hall.status(self, name: Str) -> Text {
   report.status(@game.value, @game.players[name], @phase.time_left(@now))
@@ -243,6 +275,9 @@ pub fn Hall.join(edit self, edit tx: Tx, request: Join) -> Ticket fails JoinRefu
   claim if is_known or not is_full { forgets_nobody(old @game, @game) }
   claim forgets_one_at_most(old @game, @game)
 
+  // An earlier `quit` no longer counts, so the round will wait if they're cut off.
+  claim if succeeds { not @quitters.has(request.name) }
+
   // It unseats that player's earlier connection, and nobody else.
   claim if succeeds {
     every ticket: Ticket {
@@ -262,6 +297,7 @@ pub fn Hall.join(edit self, edit tx: Tx, request: Join) -> Ticket fails JoinRefu
   }
 
   ticket = @seats.sit(edit tx, name)
+  @quitters.remove(name)
   @seats.tell(edit tx, name, greeting)
   if @phase is :waiting { @start_round(edit tx) } else { @seats.tell(edit tx, name, @status(name)) }
   @close_if_all_finished(edit tx)
@@ -304,6 +340,7 @@ fn Hall.make_room(edit self) {
   name = copy (candidates.min_by(name => players[name].coins) else fail JoinRefusal.full)
   @keys.remove(name)
   @finished.swap_remove(name)
+  @quitters.remove(name)
   @game.edit_value(state => state.remove_player(name))
 }
 
@@ -336,6 +373,13 @@ pub fn Hall.hear(edit self, edit tx: Tx, ticket: Ticket, line: [u8]) {
       and order is :probe(_) | :buy_shared(_) | :bet(_)
       and Hall.obey returned _)
 
+  // It signs off only its sender, and only by `done` or `quit`.
+  claim every player: Text {
+    if @has_signed_off(player) and not (old self).has_signed_off(player) {
+      player == ticket.name and command.parse(line) returns order and order is :done | :quit
+    }
+  }
+
   // What's obeyed is the command that the line gave, in its sender's name.
   claim before Hall.obey(_, player, order) {
     player == ticket.name and command.parse(line) returns asked and identical(asked, order)
@@ -352,7 +396,11 @@ pub fn Hall.hear(edit self, edit tx: Tx, ticket: Ticket, line: [u8]) {
   order = command.parse(line) catch mistake { return @seats.tell(edit tx, name, mistake.advice) }
   reply = @answer(name, order)
   @seats.tell(edit tx, name, reply)
-  if order is :quit { @seats.dismiss(name) }
+  if order is :quit {
+    @quitters.put(name, ())
+    @seats.dismiss(name)
+  }
+
   @close_if_all_finished(edit tx)
 }
 

@@ -23,6 +23,13 @@ claim never uses game.Game.buy_shared except [hall.Hall.obey]
 // the round would end, so hall.tests checks what players are told unasked.
 claim never uses game.Game.close except [hall.Hall.close_round]
 
+// Only the clock, a stop, or the players being done closes a round.
+claim never uses hall.Hall.close_round except [
+  hall.Hall.catch_up,
+  hall.Hall.stop,
+  hall.Hall.close_if_all_finished,
+]
+
 // Nothing else forgets a player, and their coins with them.
 claim never uses game.Game.remove_player except [hall.Hall.make_room]
 

@@ -41,7 +41,11 @@ pub fn Seats.visit_tables(edit self, edit visitor: Visitor) { @taken.visit(edit 
 // What wakes a player's connection when there's something to send.
 pub fn doorbell(name: Str) -> tasks.Notify { output_added.derive_from_text(name) }
 
-pub fn Seats.names(self) -> List<Text> { @taken.keys() }
+pub fn Seats.names(self) -> List<Text> {
+  claim every name: Text { result.has(name) == @has(name) }
+
+  @taken.keys()
+}
 
 pub fn Seats.has(self, name: Str) -> Bool { @taken.has(name) }
 

@@ -12,11 +12,18 @@ spec fn look_alike(one: Hall, other: Hall, name: Str) -> Bool {
     and identical(one.finished, other.finished)
 }
 
+// The answer to `done` counts the players who were cut off, so it also depends on who has quit, and
+// on who has paid for something. It doesn't depend on what they got.
+spec fn wait_alike(one: Hall, other: Hall) -> Bool {
+  identical(one.quitters, other.quitters)
+    and identical(one.game.stakeholders(), other.game.stakeholders())
+}
+
 // Gives one command to both halls. If they looked alike, the player gets the same points in each,
 // and unless the heights there differ, the same answer too, even if that's a refusal.
 fn answers_agree(edit one: Hall, edit other: Hall, name: Str, order: Command) -> ProofOnly<Bool>
     fails nothing {
-  spec were_alike = look_alike(one, other, name)
+  spec were_alike = look_alike(one, other, name) and (order is not :done or wait_alike(one, other))
   first = one.answer(name, order)
   second = other.answer(name, order)
   proof_only(
@@ -29,7 +36,7 @@ fn answers_agree(edit one: Hall, edit other: Hall, name: Str, order: Command) ->
   )
 }
 
-// One proof for all the commands takes too long, so each that spends coins has its own.
+// One proof for all the commands takes too long, so `done` and each that spends coins has its own.
 pub fn probe_keeps_secret(
   edit one: Hall,
   edit other: Hall,
@@ -74,6 +81,12 @@ pub fn bet_keeps_secret(
   answers_agree(edit one, edit other, name, :bet(cells))
 }
 
+pub fn done_keeps_secret(edit one: Hall, edit other: Hall, name: Str) -> ProofOnly<Bool> {
+  claim result
+
+  answers_agree(edit one, edit other, name, :done)
+}
+
 // This covers any command that's added later, too.
 pub fn the_rest_keep_secret(
   edit one: Hall,
@@ -83,6 +96,6 @@ pub fn the_rest_keep_secret(
 ) -> ProofOnly<Bool> {
   claim result
 
-  if order is :probe(_) | :buy_shared(_) | :bet(_) { return proof_only(true) }
+  if order is :probe(_) | :buy_shared(_) | :bet(_) | :done { return proof_only(true) }
   answers_agree(edit one, edit other, name, order)
 }
