@@ -710,3 +710,17 @@ test "the wait for a missing player ends at the deadline, and doesn't carry over
     expect count_logged(since, "settled bets player=\"bob\"") == 1
   })
 }
+
+test "a full name gets advice and another try, and a wrong key doesn't" with scenarios {
+  with_server(() => {
+    advice = "A name is one word. Type: join NAME, or to come back: join NAME KEY\n"
+    for connection in ["first", "second"] { _ = receive(connection) }
+    for line in ["join Ann Lee", "join Ann Marie Lee"] { expect say("first", line) == advice }
+    expect say("first", "join Ann").starts_with("Welcome, ann.")
+
+    expect say("second", "join Ann Lee") == advice
+    refusal = write_bytes("second", "join ann {"0".repeat(32)}\n", 1s)
+    expect refusal.bytes().starts_with("That isn't the key") and refusal.is_closed()
+    expect say("first", "bet C4") == "1 new bet. You paid 5 coins, and have 145.\n"
+  })
+}
