@@ -2,6 +2,7 @@
 import ./grid { Cell, Point }
 
 const max_name_size = 16
+pub const key_bytes = 16  // A key is written as two hexadecimal digits for each of these.
 
 // Everyone sees a name, so it can't hold anything that a terminal would act on.
 pub type Name = Text where is_name(it)
@@ -11,8 +12,15 @@ fn is_name(text: Str) -> Bool {
     and text.bytes.all(byte => byte is 'a'..='z' | '0'..='9' | '_' | '-')
 }
 
+// The form of every key that's given out, so that a surname can't be taken for one.
+pub type PlayerKey = Text where is_key(it)
+
+fn is_key(text: Str) -> Bool {
+  text.size == 2 * key_bytes and text.bytes.all(byte => byte is '0'..='9' | 'a'..='f')
+}
+
 // What a client sends before it can play. A player who is coming back gives their key.
-pub data Join { name: Name, key: Text? = none }
+pub data Join { name: Name, key: PlayerKey? = none }
 
 pub type Command =
   | probe(Set<Point>)
@@ -81,7 +89,7 @@ fn parse_cells(words: [Text]) -> Set<Cell> {
 }
 
 expect parse_join(" JOIN  Ann ") == Join { name: "ann" }
-expect parse_join("join ann 0F") == Join { name: "ann", key: "0f" }
+expect parse_join("join ann {"0F".repeat(16)}") == Join { name: "ann", key: "0f".repeat(16) }
 expect parse_join("join {"a".repeat(17)}") fails Mistake { .. }
 expect parse_join([0x6a, 0x6f, 0x69, 0x6e, 0x20, 0x1b, 0xff]) fails Mistake { .. }
 expect parse("Scores") == :scores

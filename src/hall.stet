@@ -312,7 +312,7 @@ fn Hall.is_key(self, name: Str, offered: Str) -> Bool {
 fn Hall.enroll(edit self, name: Str) -> Text {
   if @keys.has(name) { fail JoinRefusal.name_taken }
   if @keys.size() >= max_players { @make_room() }
-  key = codec.hex(Random.bytes(16))
+  key = codec.hex(Random.bytes(command.key_bytes))
   @keys.put(name, key)
   @game.edit_value(state => state.add_player(name))
   key
