@@ -23,7 +23,7 @@ Connect with any line client, as in `nc 127.0.0.1 9000`. You start with 150 coin
 
 | Type | To |
 |-|-|
-| `join ann` | Enter the game. You're given a key, and `join ann KEY` brings you back if you're cut off |
+| `join ann` | Enter the game, with a name of one word. You're given a key, and `join ann KEY` brings you back if you're cut off |
 | `probe C4 H7` | Buy spot heights, from A1 to P10, for 2 coins each |
 | `map` | Draw a map from the points that you've bought |
 | `shared` | Ask the price of the shared map, which is 1 coin for each point that's new to you |

@@ -44,7 +44,10 @@ fn words_of(line: [u8]) -> List<Text> {
 pub fn parse_join(line: [u8]) -> Join fails Mistake {
   match words_of(line) {
     ["join", name] => Join { name: parse_name(name) }
-    ["join", name, key] => Join { name: parse_name(name), key }
+    ["join", name, word] if PlayerKey.of(word) is some(key) => Join { name: parse_name(name), key }
+    ["join", _, _, ..] => {
+      fail Mistake { advice: "A name is one word. Type: join NAME, or to come back: join NAME KEY" }
+    }
     else => fail Mistake { advice: "To play, type: join NAME" }
   }
 }
