@@ -724,3 +724,16 @@ test "a full name gets advice and another try, and a wrong key doesn't" with sce
     expect say("first", "bet C4") == "1 new bet. You paid 5 coins, and have 145.\n"
   })
 }
+
+test "a player who changes connections just as the round closes is told their results"
+    with scenarios {
+  with_server(() => {
+    comeback = join_for_key("ann")
+    _ = join("bob")
+    _ = receive("again")
+    _ = say("ann", "bet C4\ndone")
+    (_, welcome) =
+      simulate(only: [], () => tasks.all(() => say("bob", "done"), () => say("again", comeback)))
+    expect (receive("ann") + welcome).count("Your bets paid ") == 1
+  })
+}
