@@ -19,6 +19,15 @@ pub type Seats { taken: Table<Text, Seat> = Table(), tickets_issued: Int = 0 }
     if @taken.get(name) is some(seat) { seat.ticket_number <= @tickets_issued }
   }
 
+  // What a player has been told stays queued until they collect it, unless they're leaving.
+  claim every method except [take_output, leave] {
+    every name: Text {
+      if (old @taken).get(name) is some(was) and not was.outbox.is_last {
+        @taken.get(name) is some(now) and now.outbox.text.starts_with(was.outbox.text)
+      }
+    }
+  }
+
 // A ticket that hasn't been issued yet isn't valid either, but it hasn't lapsed.
 pub spec fn Seats.has_lapsed(self, ticket: Ticket) -> Bool {
   ticket.number <= @tickets_issued and not @is_valid(ticket)
