@@ -37,7 +37,7 @@
 - An absent player's bets are settled like anyone's. They aren't sent the results later.
 - Players with the same number of coins share a place in the scores.
 - A name has 1 to 16 letters, digits, `-` or `_`. Case doesn't matter anywhere, and commas count as spaces.
-- Joining with a key disconnects that player's earlier connection. A wrong key closes the connection. Keys travel unencrypted.
+- Joining with a key disconnects that player's earlier connection, and whatever that had yet to be sent goes to the new one. A wrong key closes the connection. Keys travel unencrypted.
 - A key is 32 hexadecimal digits. If `join` is followed by two words and the second isn't of that form, or by more than two, the client is told that a name is one word, whether or not the name is in use. Its connection stays open, and nothing else changes.
 - Anyone who can reach the server may join, and nothing stops one person from using several names.
 - The game remembers 500 players. When it's full, a newcomer replaces the poorest absent player who has no points or bets in this round, or is refused if there's none.

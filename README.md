@@ -84,7 +84,8 @@ the same constants as the code.
   on who has a point or a bet.
 - Until the round closes, a line is answered to its sender alone, with that answer or with what was
   wrong with the line. What a player is told is queued for them in order, unless they're leaving or
-  have fallen too far behind.
+  have fallen too far behind. It stays queued until it's collected or they leave, even if they join
+  again from another connection.
 - **Only your own commands cost you coins,** and only a purchase or a bet that goes through. A line
   changes no other player's coins, points or bets, unless it ends the round.
 - A command can buy only the points or bets that it names, and the shared map never costs more than

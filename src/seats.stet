@@ -20,13 +20,15 @@ pub type Seats { taken: Table<Text, Seat> = Table(), tickets_issued: Int = 0 }
   }
 
   // What a player has been told stays queued until they collect it, unless they're leaving.
-  claim every method except [take_output, leave] {
-    every name: Text {
-      if (old @taken).get(name) is some(was) and not was.outbox.is_last {
-        @taken.get(name) is some(now) and now.outbox.text.starts_with(was.outbox.text)
-      }
+  claim every method except [take_output, leave] { keeps_output(old self, self) }
+
+spec fn keeps_output(was: Seats, now: Seats) -> Bool {
+  every name: Text {
+    if was.taken.get(name) is some(before) and not before.outbox.is_last {
+      now.taken.get(name) is some(after) and after.outbox.text.starts_with(before.outbox.text)
     }
   }
+}
 
 // A ticket that hasn't been issued yet isn't valid either, but it hasn't lapsed.
 pub spec fn Seats.has_lapsed(self, ticket: Ticket) -> Bool {
@@ -64,10 +66,18 @@ pub fn Seats.is_valid(self, ticket: Ticket) -> Bool {
   @taken.get(ticket.name)?.ticket_number == ticket.number
 }
 
-// An earlier connection loses the seat, since it may be dead without the server knowing.
+// An earlier connection loses the seat, since it may be dead without the server knowing. What it
+// had yet to send, such as a round's results, goes to the new one.
 pub fn Seats.sit(edit self, edit tx: Tx, name: Str) -> Ticket {
+  claim result.name == name and @is_valid(result) and revives_no_ticket(old self, self)
+  claim every ticket: Ticket {
+    if (old self).is_valid(ticket) { @has_lapsed(ticket) == (ticket.name == name) }
+  }
+
   @tickets_issued += 1
-  @taken.put(name, Seat { ticket_number: @tickets_issued })
+  edit seat = @taken.get_or_insert(name, Seat { ticket_number: @tickets_issued })
+  seat.ticket_number = @tickets_issued
+  if seat.outbox.is_last { seat.outbox = Outbox {} }
   tx.wake_all(doorbell(name))
   Ticket { name, number: @tickets_issued }
 }
@@ -119,4 +129,8 @@ pub fn Seats.tell_everyone(edit self, edit tx: Tx, message: Str) {
 }
 
 // Ends a player's connection, once it has been sent what it has been told.
-pub fn Seats.dismiss(edit self, name: Str) { @taken.at_to_edit(name).outbox.is_last = true }
+pub fn Seats.dismiss(edit self, name: Str) {
+  claim same_tickets_are_valid(old self, self) and revives_no_ticket(old self, self)
+
+  @taken.at_to_edit(name).outbox.is_last = true
+}
