@@ -1,12 +1,5 @@
 # Notes
 
-## Open questions
-- **Is the true surface shown when a round closes?** The spec says that no map ever comes from it, so no map of it is drawn. The close lists the cells that the contour crossed, in words.
-- **What are "the points that everyone has revealed"?** They're taken to be the points that any player has bought in this round. Buying the shared map reveals those to its buyer, as they stand at that moment.
-- **How long does a point keep its height?** For its round, since each round has a new landscape.
-- **Do coins last from round to round?** Here they do, and they're the score.
-- **May one person use several names?** Here they may. Three spare names buy the whole grid, so a fourth bets only on sure cells. And one client can take all 500 places, which locks newcomers out and has every absent player with no points or bets in the round forgotten, even the leader. The alternative is a list of names and keys that the host hands out.
-
 ## Rules that must always hold
 1. My map is drawn only from points that were revealed to me, never from the hidden surface.
 2. My coins never go below zero.
@@ -20,15 +13,17 @@
 10. If I've paid for something in a round, the others can't close it early until I've said `done` or `quit`.
 
 ## Other rules
-- The game is kept in memory. Stopping the server ends it, along with its coins.
+- Coins carry over from round to round, and they're the score. The game is kept in memory, so stopping the server ends it, along with its coins.
 - A stop by Ctrl-C or SIGTERM closes the round if its clock is running, and otherwise settles nothing. No next round is announced or opened, nobody else gets in, and the last thing that a client is sent is `The server is stopping.` One that isn't reading holds up nobody's results, and the server exits within 4 seconds.
 - These are public: the round, its level and its clock, everyone's coins, who is here or done, and which points are on the shared map (but not their heights). A player may learn of them, as from the scores or the shared map's price.
+- The true surface is never drawn, even at the close, which lists the contour's cells in words.
+- A height lasts for its round, since the next has a new landscape.
 - Heights are whole metres, and every landscape runs from 100 to 900. The level is 400, 450, 500, 550 or 600, and is chosen without looking at the landscape.
 - The contour crosses a cell if one of its corners is below the level and another isn't. A corner that's exactly at the level counts as above it.
 - On a map, "just" below or above is from 100 m under the level to 99 m over it. With no points, every point is `?`.
 - A player has at most one bet on a cell, and can't take it back. Naming a cell or a point again costs nothing.
 - A command with one bad point or cell in it does nothing.
-- Points from the shared map stay on the buyer's own map for the round.
+- The shared map holds the points that any player has bought in this round. Buying it reveals them as they stand at that moment, and they stay on the buyer's own map for the round.
 - Nothing can be bought or bet between rounds, but the last round's map can still be drawn.
 - A player with fewer than 50 coins is topped up to 50 when the next round opens.
 - A round's clock doesn't start until somebody who has joined is connected, and then it runs on even if everyone leaves. A round of over 30 seconds gives a warning 30 seconds before it closes.
@@ -39,7 +34,7 @@
 - A name has 1 to 16 letters, digits, `-` or `_`. Case doesn't matter anywhere, and commas count as spaces.
 - Joining with a key disconnects that player's earlier connection, and whatever that had yet to be sent goes to the new one. A wrong key closes the connection. Keys travel unencrypted.
 - A key is 32 hexadecimal digits. If `join` is followed by two words and the second isn't of that form, or by more than two, the client is told that a name is one word, whether or not the name is in use. Its connection stays open, and nothing else changes.
-- Anyone who can reach the server may join, and nothing stops one person from using several names.
+- Anyone who can reach the server may join, and one person may use several names.
 - The game remembers 500 players. When it's full, a newcomer replaces the poorest absent player who has no points or bets in this round, or is refused if there's none.
 - A client is disconnected if it's silent for 5 minutes before joining, sends a line of over 1,024 bytes, or stops reading what it's sent.
 - The log never shows a height, a point, a cell or a key.

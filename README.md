@@ -17,6 +17,10 @@ to the times above. Purchases, bets and settlements are logged to standard error
 Ctrl-C or SIGTERM stops the server. A round that's under way closes first, so its bets are settled
 and the players get their results and the final scores. The game isn't saved.
 
+**Run it only for a room whose players you trust to take one name each.** Nothing stops one person
+from using several. Three spare names can buy every height for a fourth, and one client can take all
+500 places.
+
 ## Playing
 
 Connect with any line client, as in `nc 127.0.0.1 9000`. You start with 150 coins.
