@@ -88,8 +88,8 @@ the same constants as the code.
   on who has a point or a bet.
 - Until the round closes, a line is answered to its sender alone, with that answer or with what was
   wrong with the line. What a player is told is queued for them in order, unless they're leaving or
-  have fallen too far behind. It stays queued until it's collected or they leave, even if they join
-  again from another connection.
+  have fallen too far behind. With the same exceptions, it stays queued until it's collected, even
+  if they join again from another connection.
 - **Only your own commands cost you coins,** and only a purchase or a bet that goes through. A line
   changes no other player's coins, points or bets, unless it ends the round.
 - A command can buy only the points or bets that it names, and the shared map never costs more than
@@ -118,10 +118,10 @@ by replaying them on other landscapes that fit the points that a player bought.
 ### Checked
 
 The compiler checks that only the game's rules can read the terrain, that only a player's command
-can buy heights, that only the hall's `close_round` can settle a game, that only the clock, a stop or
-the players being done leads to that, that joining is the only way to get a ticket, and that only
-making room forgets a player. It doesn't stop the hall from closing a copy of itself to look at the
-result. That a closed round isn't closed again is checked on every call.
+can buy heights, that only the hall's `close_round` can settle a game, that only the clock, a stop
+or the early close calls it, that joining is the only way to get a ticket, and that only making room
+forgets a player. It doesn't stop the hall from closing a copy of itself to look at the result. That
+a closed round isn't closed again is checked on every call.
 
 ### Only tested
 
