@@ -536,7 +536,17 @@ fn Lesson.make(edit self, move: Move) {
       scenarios.close(visit.connection)
       visit.has_left = true
     }
-    :pass(tenths) => wait(100ms * tenths, jumps: 1)
+    :pass(tenths) => {
+      wait(100ms * tenths, jumps: 1)
+      @listen()
+    }
+  }
+}
+
+// Guests keep reading, since a client that stops isn't owed its results.
+fn Lesson.listen(edit self) {
+  for edit visit in @visits {
+    if not visit.has_left { visit.heard += receive(visit.connection) }
   }
 }
 
@@ -595,10 +605,9 @@ fn Visit.expect_all_told(self, log: [Text]) {
 fn Lesson.expect_nothing_lost(edit self, since: scenarios.Checkpoint) {
   expect since.exit_codes() == [0]
   expect_all_settled(since.log_lines())
-  for edit visit in @visits {
-    if visit.has_left { continue }
-    visit.heard += receive(visit.connection)
-    visit.expect_all_told(since.log_lines())
+  @listen()
+  for visit in @visits {
+    if not visit.has_left { visit.expect_all_told(since.log_lines()) }
   }
 }
 
@@ -620,6 +629,10 @@ test "whenever the server stops, each bet is settled once and each player there 
   last: Move,
 ) with scenarios {
   play_and_stop(moves, last)
+}
+
+test "a stop after 150 rounds loses nothing" with scenarios {
+  play_and_stop([Move.pass(75)] + List.filled(103, Move.pass(174)), :drop(:bob))
 }
 
 test "a stop just as the last player finishes closes the round once" with scenarios {
