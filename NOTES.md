@@ -1,5 +1,10 @@
 # Notes
 
+## Open questions
+- May `time` shorten a held round? The ticket lets it set a held clock, and also says that I lose no time on hold. For now it may, as far as 10 seconds, and rule 11 is about the clock not running.
+- Should a name that's spelled like the host's key be refused? For now it's a name like any other, since a refusal would give the key away. So a teacher who types `join WORD` for `host WORD` puts it in the scores.
+- May a full hosted game forget a player between rounds, if they had points in the last one? For now their points keep their place until `start`. So if all 500 bought points and all have left, no newcomer gets in and no round starts until one of them comes back.
+
 ## Rules that must always hold
 1. My map is drawn only from points that were revealed to me, never from the hidden surface.
 2. My coins never go below zero.
@@ -11,11 +16,14 @@
 8. Each round has a new landscape.
 9. If I'm connected and reading when a round closes, I'm told my results.
 10. If I've paid for something in a round, the others can't close it early until I've said `done` or `quit`.
+11. While the round is on hold, I lose no time, and nothing is bought, bet or settled, unless the server is stopped.
+12. Only someone who gave the host's key can start, hold, resume or retime a round.
+13. The host can't spend my coins or learn a height, and can't cut my time left to under 10 seconds.
 
 ## Other rules
 - Coins carry over from round to round, and they're the score. The game is kept in memory, so stopping the server ends it, along with its coins.
-- A stop by Ctrl-C or SIGTERM closes the round if its clock is running, and otherwise settles nothing. No next round is announced or opened, nobody else gets in, and the last thing that a client is sent is `The server is stopping.` One that isn't reading holds up nobody's results, and the server exits within 4 seconds.
-- These are public: the round, its level and its clock, everyone's coins, who is here or done, and which points are on the shared map (but not their heights). A player may learn of them, as from the scores or the shared map's price.
+- A stop by Ctrl-C or SIGTERM closes the round if it's running or on hold, and otherwise settles nothing. No next round is announced or opened, nobody else gets in, and the last thing that a client is sent is `The server is stopping.` One that isn't reading holds up nobody's results, and the server exits within 4 seconds.
+- These are public: the round, its level and its clock, everyone's coins, who is here or done, who the round is waiting for, whether an absent player has paid or quit, and which points are on the shared map (but not their heights). A player may learn of them, as from the scores or the shared map's price.
 - The true surface is never drawn, even at the close, which lists the contour's cells in words.
 - A height lasts for its round, since the next has a new landscape.
 - Heights are whole metres, and every landscape runs from 100 to 900. The level is 400, 450, 500, 550 or 600, and is chosen without looking at the landscape.
@@ -26,15 +34,28 @@
 - The shared map holds the points that any player has bought in this round. Buying it reveals them as they stand at that moment, and they stay on the buyer's own map for the round.
 - Nothing can be bought or bet between rounds, but the last round's map can still be drawn.
 - A player with fewer than 50 coins is topped up to 50 when the next round opens.
-- A round's clock doesn't start until somebody who has joined is connected, and then it runs on even if everyone leaves. A round of over 30 seconds gives a warning 30 seconds before it closes.
-- A round closes early when somebody is connected and it's waiting for nobody. It waits for each player who hasn't said `done` in it, if they're connected, or if they have a point or a bet in it and didn't last leave by `quit`. `Waiting for N more players.` counts all of those. The deadline closes the round whoever is missing, and the wait doesn't carry into the next round.
+- Without a host, a round's clock starts once somebody who has joined is connected. In any game, it runs on even if everyone leaves.
+- The warning comes each time that the running clock falls from above 30 seconds to 30, and never from `time` itself.
+- A running round closes early when a player is connected and it's waiting for nobody. It waits for each player who hasn't said `done` in it, if they're connected, or if they have a point or a bet in it and didn't last leave by `quit`. `Waiting for N more players.` counts all of those. The deadline closes the round whoever is missing, and the wait doesn't carry into the next round.
 - `done` can't be taken back, even by leaving, but the player may go on buying and betting until the close. So a player who is done and comes back to an empty game closes the round, unless it's waiting for someone who was cut off.
 - An absent player's bets are settled like anyone's. They aren't sent the results later.
 - Players with the same number of coins share a place in the scores.
 - A name has 1 to 16 letters, digits, `-` or `_`. Case doesn't matter anywhere, and commas count as spaces.
-- Joining with a key disconnects that player's earlier connection, and whatever that had yet to be sent goes to the new one. A wrong key closes the connection. Keys travel unencrypted.
+- Joining with a key disconnects that player's earlier connection, and whatever that had yet to be sent goes to the new one. A wrong key gets just `That isn't the key for that name.`, and closes the connection. Keys travel unencrypted.
 - A key is 32 hexadecimal digits. If `join` is followed by two words and the second isn't of that form, or by more than two, the client is told that a name is one word, whether or not the name is in use. Its connection stays open, and nothing else changes.
 - Anyone who can reach the server may join, and one person may use several names.
 - The game remembers 500 players. When it's full, a newcomer replaces the poorest absent player who has no points or bets in this round, or is refused if there's none.
-- A client is disconnected if it's silent for 5 minutes before joining, sends a line of over 1,024 bytes, or stops reading what it's sent.
+- A client is disconnected if it's silent for 5 minutes before joining or hosting, sends a line of over 1,024 bytes, or stops reading what it's sent.
 - The log never shows a height, a point, a cell or a key.
+
+## Other rules of a hosted game
+- The host's key has 8 to 32 letters or digits, in ASCII and in either case, or the exit code is 2. It's never logged or sent.
+- `host WORD` disconnects any earlier host, who is told `You've joined elsewhere.`, and whatever they had yet to be sent goes to the new one. A wrong word closes the connection. With no word or several, or in a game with no host's key, the answer is `To play, type: join NAME`.
+- The host isn't a player. They have no coins or score, take none of the 500 places, and don't count as somebody connected. Their leaving changes nothing. A player may be named `host`.
+- The host is sent what every player is sent unasked, without the personal results or `You have N coins.` To each side, the other's commands aren't commands.
+- A round opens only by `start`, which needs a connected player and no round under way. The top-up comes then, and the round has its full time, whatever `time` did to the last one.
+- `hold` needs a running round, `resume` a held one, and `time` either. At any other moment, they and `start` get `Refused: not now.`, and change nothing. Each that succeeds is logged.
+- Players may join and leave during a hold, but the round doesn't close, even if it's waiting for nobody. If it's due to close early, `resume` closes it.
+- Whenever the clock isn't running, `probe`, `shared`, `bet` and `done` get `Refused: wait for the host.` The players' other commands still work.
+- A badly formed command, such as `time 9` or `probe Z9`, gets its advice at any moment, in place of either refusal.
+- `who` sorts its names. It lists as waited for those whom `done` would count, and nobody when no round is under way.
