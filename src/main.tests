@@ -733,7 +733,7 @@ test "a full name gets advice and another try, and a wrong key doesn't" with sce
 
     expect say("second", "join Ann Lee") == advice
     refusal = write_bytes("second", "join ann {"0".repeat(32)}\n", 1s)
-    expect refusal.bytes().starts_with("That isn't the key") and refusal.is_closed()
+    expect refusal.bytes() == "That isn't the key for that name.\r\n" and refusal.is_closed()
     expect say("first", "bet C4") == "1 new bet. You paid 5 coins, and have 145.\n"
   })
 }

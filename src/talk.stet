@@ -52,7 +52,7 @@ spec fn is_own(ticket: Ticket) -> Bool {
 
 table explain(reason: hall.JoinRefusal) -> Str {
   :name_taken => "That name is taken. If it's yours, type: join NAME KEY"
-  :wrong_key  => "That isn't the key for that name. A name is one word."
+  :wrong_key  => "That isn't the key for that name."
   :full       => "The game is full."
   :stopping   => report.stopping
 }
