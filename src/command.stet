@@ -19,8 +19,17 @@ fn is_key(text: Str) -> Bool {
   text.size == 2 * key_bytes and text.bytes.all(byte => byte is '0'..='9' | 'a'..='f')
 }
 
+// It's in lower case, as the word that's compared with it will be.
+pub type HostKey = Text where is_host_key(it)
+
+fn is_host_key(text: Str) -> Bool {
+  8 <= text.size <= 32 and text.bytes.all(byte => byte is '0'..='9' | 'a'..='z')
+}
+
 // What a client sends before it can play. A player who is coming back gives their key.
 pub data Join { name: Name, key: PlayerKey? = none }
+
+pub type Arrival = player(Join) | host(word: Text)
 
 pub type Command =
   | probe(Set<Point>)
@@ -34,11 +43,20 @@ pub type Command =
   | help
   | quit
 
+pub type HostCommand = status | scores | help | quit
+
+const not_a_command = "That isn't a command. For the list, type: help"
+
 // A line that can't be obeyed, with what to tell the client who sent it.
 pub data Mistake { advice: Text }
 
 fn words_of(line: [u8]) -> List<Text> {
   line.utf8_lossy().lower_ascii().replace(",", " ").words().map(word => copy word)
+}
+
+pub fn parse_arrival(line: [u8], is_hosted: Bool) -> Arrival fails Mistake {
+  if is_hosted and words_of(line) is ["host", word] { return :host(word) }
+  :player(parse_join(line))
 }
 
 pub fn parse_join(line: [u8]) -> Join fails Mistake {
@@ -70,7 +88,17 @@ pub fn parse(line: [u8]) -> Command fails Mistake {
     ["scores"] => :scores
     ["help"] => :help
     ["quit"] => :quit
-    else => fail Mistake { advice: "That isn't a command. For the list, type: help" }
+    else => fail Mistake { advice: not_a_command }
+  }
+}
+
+pub fn parse_host(line: [u8]) -> HostCommand fails Mistake {
+  match words_of(line) {
+    ["status"] => :status
+    ["scores"] => :scores
+    ["help"] => :help
+    ["quit"] => :quit
+    else => fail Mistake { advice: not_a_command }
   }
 }
 

@@ -1,12 +1,12 @@
 // The state that all connections share: the game, its clock, and who is playing it.
-part secrecy
+part hosting, secrecy
 
 import codec
 import net { Signal }
 import sha256
 import shared_state { SharedState, Table, Tx, Visitor }
 import tasks
-import ./command { Command, Join }
+import ./command { Command, HostKey, Join }
 import ./game { Game }
 import ./grid { Cell, Height, Point }
 import ./journal
@@ -24,10 +24,12 @@ pub shared port Venue = SharedState<Hall>
 pub type Hall {
   game: Frozen<Game>,  // Frozen, so that only the changes that edit it have to copy it.
   timing: Timing,
+  host_key: HostKey? = none,
   phase: Phase = :waiting,
   now: MonotonicTime,                 // The time of the change that's being made.
   keys: Table<Text, Text> = Table(),  // What each of the game's players shows to come back.
   seats: Seats = Seats(),
+  podium: Seats = Seats(),              // The host's seat, if they're connected.
   finished: Set<Text> = Set(),          // The players who are ready for this round to close.
   quitters: Table<Text, ()> = Table(),  // Those who said `quit`, and haven't come back.
   unlogged: List<journal.Entry> = [],
@@ -85,13 +87,14 @@ spec fn is_not_charged(was: Game, now: Game, name: Str) -> Bool {
 fn Hall.visit_tables(edit self, edit visitor: Visitor) {
   @keys.visit(edit visitor)
   @seats.visit_tables(edit visitor)
+  @podium.visit_tables(edit visitor)
   @quitters.visit(edit visitor)
 }
 
-pub fn new(timing: Timing) -> SharedState<Hall> {
+pub fn new(timing: Timing, take host_key: HostKey? = none) -> SharedState<Hall> {
   first_round = Game(random_terrain(), random_level())
   shared_state.new(
-    Hall { game: Frozen.of(first_round), timing, now: Clock.monotonic() },
+    Hall { game: Frozen.of(first_round), timing, host_key, now: Clock.monotonic() },
     Hall.visit_tables,
   )
 }
@@ -145,9 +148,7 @@ fn Hall.catch_up(edit self, edit tx: Tx, now: MonotonicTime) {
       :waiting | :stopped => never
       :betting(closes_at) => {
         @enter(edit tx, :closing(closes_at))
-        if now < closes_at {
-          @seats.tell_everyone(edit tx, report.warning(closes_at - now))
-        }
+        if now < closes_at { @announce(edit tx, report.warning(closes_at - now)) }
       }
       :closing(_) => @close_and_pause(edit tx)
       :paused(_) => {
@@ -171,10 +172,16 @@ fn Hall.start_round(edit self, edit tx: Tx) {
   @tell_status(edit tx)
 }
 
+fn Hall.announce(edit self, edit tx: Tx, message: Str) {
+  @seats.tell_everyone(edit tx, message)
+  @tell_host(edit tx, message)
+}
+
 fn Hall.tell_status(edit self, edit tx: Tx) {
   claim seats.same_tickets_are_valid(old @seats, @seats)
 
   for name in @seats.names() { @seats.tell(edit tx, name, @status(name)) }
+  @tell_host(edit tx, @round_status())
 }
 
 fn Hall.close_round(edit self, edit tx: Tx) {
@@ -192,6 +199,8 @@ fn Hall.close_round(edit self, edit tx: Tx) {
     outcome = report.settlement(results.settlements.get(name))
     @seats.tell(edit tx, name, [announcement, scores, outcome].join("\n"))
   }
+
+  @tell_host(edit tx, [announcement, scores].join("\n"))
 }
 
 fn Hall.close_and_pause(edit self, edit tx: Tx) {
@@ -210,8 +219,9 @@ fn Hall.stop(edit self, edit tx: Tx) {
 
   if @phase is :betting(_) | :closing(_) { @close_round(edit tx) }
   @enter(edit tx, :stopped)
-  @seats.tell_everyone(edit tx, report.stopping)
+  @announce(edit tx, report.stopping)
   for name in @seats.names() { @seats.dismiss(name) }
+  if @podium.has(host_name) { @podium.dismiss(host_name) }
 }
 
 // A round waits for whoever is here, and for whoever has paid for something and been cut off.
@@ -248,17 +258,17 @@ fn Hall.close_if_all_finished(edit self, edit tx: Tx) {
 
 spec fn Hall.has_signed_off(self, name: Str) -> Bool { @finished.has(name) or @quitters.has(name) }
 
-fn Hall.status(self, name: Str) -> Text {
-  report.status(@game.value, @game.players[name], @phase.time_left(@now))
-}
+fn Hall.round_status(self) -> Text { report.round_status(@game.value, @phase.time_left(@now)) }
+
+fn Hall.status(self, name: Str) -> Text { "{@round_status()} {report.purse(@game.players[name])}" }
 
 fn Hall.record(edit self, take event: journal.Event) {
   @unlogged.push(journal.Entry { round: @game.round, event })
 }
 
-pub type JoinRefusal = name_taken | wrong_key | full | stopping
+pub type JoinRefusal = name_taken | wrong_key | wrong_host_key | full | stopping
 
-// The only way to get a ticket: with a name that's new, or with the key that was given for it.
+// The only way to get a player's ticket: with a new name, or with the key that was given for it.
 pub fn Hall.join(edit self, edit tx: Tx, request: Join) -> Ticket fails JoinRefusal {
   spec is_known = (old @game).players.has(request.name)
   spec has_key = request.key is not none and request.key == (old @keys).get(request.name)
@@ -349,13 +359,18 @@ pub fn Hall.leave(edit self, edit tx: Tx, ticket: Ticket) {
     if (old @seats).is_valid(held) { @seats.has_lapsed(held) == identical(held, ticket) }
   }
 
+  if is_hosts(ticket) { return @podium.leave(ticket) }
   @seats.leave(ticket)
   @close_if_all_finished(edit tx)
 }
 
-pub fn Hall.has_output(self, ticket: Ticket) -> Bool { @seats.has_output(ticket) }
+pub fn Hall.has_output(self, ticket: Ticket) -> Bool {
+  if is_hosts(ticket) { @podium.has_output(ticket) } else { @seats.has_output(ticket) }
+}
 
-pub fn Hall.take_output(edit self, ticket: Ticket) -> Outbox { @seats.take_output(ticket) }
+pub fn Hall.take_output(edit self, ticket: Ticket) -> Outbox {
+  if is_hosts(ticket) { @podium.take_output(ticket) } else { @seats.take_output(ticket) }
+}
 
 // Answers a line from a player.
 pub fn Hall.hear(edit self, edit tx: Tx, ticket: Ticket, line: [u8]) {
@@ -442,7 +457,7 @@ fn Hall.obey(edit self, name: Str, order: Command) -> Text {
     :status => @status(name)
     :scores => report.scores(@game.balances())
     :help => report.help()
-    :quit => "Goodbye."
+    :quit => report.goodbye
   }
 }
 

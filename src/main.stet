@@ -4,16 +4,18 @@ import cli
 import net
 import tasks
 import server/listener
+import ./command { HostKey }
 import ./game
 import ./hall
 import ./schedule
 import ./seats
 import ./talk
 
-// The only way to get a ticket is to join, and the only way to spend coins is to show one.
-claim never uses seats.Seats.sit except [hall.Hall.join]
+// The only way to get a ticket is to join or to host, and it takes one to spend coins.
+claim never uses seats.Seats.sit except [hall.Hall.join, hall.Hall.admit_host]
 claim never uses hall.Hall.obey except [hall.Hall.hear]
 claim never uses hall.Hall.hear except [talk.handle_connection]
+claim never uses hall.Hall.hear_host except [talk.handle_connection]
 
 // Only a command buys heights, even in a copy of the game, and secrecy.stet covers its answer.
 claim never uses game.Game.probe except [hall.Hall.obey]
@@ -37,16 +39,22 @@ data Options is cli.Cli {
   listen: net.Address,    // where players connect
   round: Duration = 3m,   // how long betting stays open
   pause: Duration = 20s,  // the time between rounds
+  host_key: Text?,        // makes a hosted game, whose host gives this word
 }
 
 // The exit code is 2 for a bad option, and 1 for any other failure.
 fn main() {
-  Options { listen: address, round, pause } = cli.read<Options>("hidden-hill")
+  Options { listen: address, round, pause, host_key: word } = cli.read<Options>("hidden-hill")
   if round < 1s or pause < 1s {
     fail cli.invalid("hidden-hill", "--round and --pause have to be at least 1s")
   }
 
-  with hall.Venue = hall.new(schedule.Timing { round, pause }) {
+  host_key = word.map(text => {
+    HostKey.of(text.lower_ascii())
+      else fail cli.invalid("hidden-hill", "--host-key has to be 8 to 32 letters or digits")
+  })
+
+  with hall.Venue = hall.new(schedule.Timing { round, pause }, host_key) {
     has_listened = listener.serve(
       address.host,
       address.port,

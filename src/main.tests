@@ -750,3 +750,92 @@ test "a player who changes connections just as the round closes is told their re
     expect (receive("ann") + welcome).count("Your bets paid ") == 1
   })
 }
+
+fn with_hosted_server(options: [Text], scenario: fn()) {
+  settings: List<Text> = ["--listen", "127.0.0.1:8090", "--host-key", "theodolite"]
+  scenarios.run(main, settings: settings + options, scenario)
+}
+
+fn host(connection: Str) -> Text { say(connection, "host theodolite") }
+
+const not_a_command = "That isn't a command. For the list, type: help\n"
+
+test "only the key makes a host, a new host takes over, and the key is never shown" with scenarios {
+  with_hosted_server([], () => {
+    since = checkpoint()
+    for connection in ["first", "second", "thief"] { _ = receive(connection) }
+    welcome = host("first")
+    expect welcome == "You are the host.\n{say("first", "help")}\n{say("first", "status")}"
+    expect welcome.lines().all(line => line.size < 80) and not welcome.contains("theodolite")
+
+    word = each("wrongword", "theodolit", "theodolites", "x")
+    refusal = write_bytes("thief", "host {word}\nstatus\n", 1s)
+    expect refusal.bytes() == "That isn't the host's key.\r\n" and refusal.is_closed()
+    expect say("first", "scores") == "Scores:\n"
+
+    expect host("second").starts_with("You are the host.\n")
+    old_one = write_bytes("first", "", 1s)
+    expect old_one.bytes() == "You've joined elsewhere.\r\n" and old_one.is_closed()
+    goodbye = write_bytes("second", "quit\nscores\n", 1s)
+    expect goodbye.bytes() == "Goodbye.\r\n" and goodbye.is_closed()
+    expect count_logged(since, "theodolite") == 0
+  })
+}
+
+test "a host's key that isn't 8 to 32 letters or digits is a bad option" with scenarios {
+  scenarios.run(main, autostart: false, () => {
+    word = each("short", "seven77", "x".repeat(33), "theo-dolite", "théodolite", "''")
+    since = checkpoint()
+    expect scenarios.run_command("--listen 127.0.0.1:8090 --host-key {word}").exit_code == 2
+    expect count_logged(since, "--host-key has to be") == 1 and count_logged(since, word) == 0
+  })
+}
+
+test "a host's key may have 8 or 32 characters, in either case" with scenarios {
+  word = each("Level123", "Ab3d".repeat(8))
+  scenarios.run(main, settings: ["--listen", "127.0.0.1:8090", "--host-key", word], () => {
+    typed = each(word, word.lower_ascii(), word.upper_ascii())
+    expect say("teacher", "host {typed}").contains("You are the host.\n")
+  })
+}
+
+test "`host` takes one word" with scenarios {
+  with_hosted_server([], () => {
+    _ = receive("teacher")
+    expect say("teacher", each("host", "host theodolite now")) == "To play, type: join NAME\n"
+    expect host("teacher").starts_with("You are the host.\n")
+  })
+}
+
+test "a game with no host's key has no host, and starts by itself" with scenarios {
+  with_server(() => {
+    _ = receive("ann")
+    expect host("ann") == "To play, type: join NAME\n"
+    expect join("ann").ends_with("m contour. 3:00 left. You have 150 coins.\n")
+  })
+}
+
+test "the host isn't a player, and a player named host isn't the host" with scenarios {
+  with_hosted_server([], () => {
+    _ = host("teacher")
+    _ = join("host")
+    _ = receive("teacher")
+    for line in ["probe A1", "probe", "shared", "shared 5", "bet C4", "map", "done", "join ann"] {
+      expect say("teacher", line) == not_a_command
+    }
+
+    expect say("host", "host theodolite") == not_a_command
+    expect say("teacher", "scores") == "Scores:\n   1. host               150\n"
+    expect receive("host") == ""
+  })
+}
+
+test "of the clients that give the host's key at once, one is left as the host" with scenarios {
+  with_hosted_server([], () => {
+    replies = simulate(only: [], () => tasks.map_index(3, i => host("client-{i}")))
+    heard = replies.map(reply => reply.contains("You've joined elsewhere."))
+    expect heard.count(was_replaced => not was_replaced) == 1
+    last = heard.find(false) else panic("no host")
+    expect say("client-{last}", "scores") == "Scores:\n"
+  })
+}

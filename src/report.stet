@@ -6,6 +6,7 @@ import ./grid { Cell, Height, Point }
 const line_width = 78
 
 pub const stopping = "The server is stopping."
+pub const goodbye = "Goodbye."
 
 fn coins(amount: Int) -> Text { amount.with_noun("coin", "coins") }
 
@@ -35,6 +36,15 @@ pub fn help() -> Text {
       bet C4 D4     Stake {coins(game.stake)} a cell. One that the contour crosses pays {game.payout}.
                     Cell C4 is the square whose top left corner is point C4.
       done          The round closes early once everyone has said this.
+      status, scores, help, quit
+    """
+}
+
+pub fn host_welcome() -> Text { "You are the host.\n{host_help()}\n" }
+
+pub fn host_help() -> Text {
+  """
+    The host's commands:
       status, scores, help, quit
     """
 }
@@ -84,12 +94,13 @@ fn minutes_and_seconds(time: Duration) -> Text {
   "{seconds / 60}:{(seconds % 60).zero_pad(2)}"
 }
 
-pub fn status(state: Game, player: Player, time_left: Duration) -> Text {
+pub fn round_status(state: Game, time_left: Duration) -> Text {
   time = minutes_and_seconds(time_left)
-  purse = "You have {coins(player.coins)}."
-  if not state.is_open { return "Round {state.round + 1} starts in {time}. {purse}" }
-  "Round {state.round}: find the {state.level} m contour. {time} left. {purse}"
+  if not state.is_open { return "Round {state.round + 1} starts in {time}." }
+  "Round {state.round}: find the {state.level} m contour. {time} left."
 }
+
+pub fn purse(player: Player) -> Text { "You have {coins(player.coins)}." }
 
 pub fn finished(still_playing: Int) -> Text {
   if still_playing == 0 { return "Everyone is done." }

@@ -16,26 +16,31 @@ pub const options: listener.Options = listener.Options {
   memory_per_connection: 64 << 10,
 }
 
-// However a connection ends, even in a panic, its Presence is dropped, and the player leaves.
+// However a connection ends, even in a panic, its Presence is dropped, and the client leaves.
 unique type Presence { ticket: Ticket } cleanup leave(ticket)
 
 fn leave(ticket: Ticket) { hall.change((state, tx) => state.leave(edit tx, ticket)) }
 
 pub fn handle_connection(edit connection: listener.Connection) {
-  // A connection speaks and listens only with the ticket that its own join was given.
+  // A connection speaks and listens only with the ticket that it was given on arrival.
   claim before hall.Hall.hear(_, _, ticket, _) { is_own(ticket) }
+  claim before hall.Hall.hear_host(_, _, ticket, _) { is_own(ticket) }
   claim before hall.Hall.take_output(_, ticket) { is_own(ticket) }
 
+  is_hosted = shared_state.read(Venue, state => state.is_hosted())
   send(edit connection, "Hidden Hill. To play, type: join NAME\n")
   loop {
     connection.mark_idle()
     line = connection.read_line(max_line_size)
-    request = command.parse_join(line) catch mistake {
+    arrival = command.parse_arrival(line, is_hosted) catch mistake {
       send(edit connection, "{mistake.advice}\n")
       continue
     }
 
-    ticket = hall.change((state, tx) => state.join(edit tx, request)) catch reason {
+    ticket = hall.change((state, tx) => match arrival {
+      :player(request) => state.join(edit tx, request)
+      :host(word) => state.admit_host(edit tx, word)
+    }) catch reason {
       send(edit connection, "{explain(reason)}\n")
       if reason is :name_taken { continue }
       return
@@ -47,18 +52,20 @@ pub fn handle_connection(edit connection: listener.Connection) {
 }
 
 spec fn is_own(ticket: Ticket) -> Bool {
-  any hall.Hall.join(_, _, _) returned given { identical(given, ticket) }
+  (any hall.Hall.join(_, _, _) returned given { identical(given, ticket) })
+    or any hall.Hall.admit_host(_, _, _) returned given { identical(given, ticket) }
 }
 
 table explain(reason: hall.JoinRefusal) -> Str {
-  :name_taken => "That name is taken. If it's yours, type: join NAME KEY"
-  :wrong_key  => "That isn't the key for that name."
-  :full       => "The game is full."
-  :stopping   => report.stopping
+  :name_taken     => "That name is taken. If it's yours, type: join NAME KEY"
+  :wrong_key      => "That isn't the key for that name."
+  :wrong_host_key => "That isn't the host's key."
+  :full           => "The game is full."
+  :stopping       => report.stopping
 }
 
-// A player's connection is never marked idle, since a shutdown would then end it without waiting
-// for their results. It's the hall that sends them away.
+// A player's or a host's connection is never marked idle, since a shutdown would then end it
+// without waiting for their results. It's the hall that sends them away.
 fn play(edit connection: listener.Connection, ticket: Ticket) {
   connection.idle_timeout = forever  // A player may only watch. TCP keepalive drops a dead one.
   loop {
@@ -72,7 +79,13 @@ fn play(edit connection: listener.Connection, ticket: Ticket) {
       () => shared_state.read(Venue, state => state.has_output(ticket)),
     ) else continue
     if not line.trim().is_empty() {
-      hall.change((state, tx) => state.hear(edit tx, ticket, line))
+      hall.change((state, tx) => {
+        if hall.is_hosts(ticket) {
+          state.hear_host(edit tx, ticket, line)
+        } else {
+          state.hear(edit tx, ticket, line)
+        }
+      })
     }
   }
 }

@@ -1,0 +1,40 @@
+// What the host of a hosted game can do. The host has a seat apart from the players', and no place
+// in the game.
+part of hall
+
+// The name on the host's ticket. No player can have it, since a player's is one word.
+const host_name = "the host"
+
+pub fn is_hosts(ticket: Ticket) -> Bool { ticket.name == host_name }
+
+pub fn Hall.is_hosted(self) -> Bool { @host_key is not none }
+
+// The only way to get the host's ticket. An earlier host's then lapses.
+pub fn Hall.admit_host(edit self, edit tx: Tx, word: Str) -> Ticket fails JoinRefusal {
+  if @phase is :stopped { fail JoinRefusal.stopping }
+  is_right = @host_key is some(key) and sha256.constant_time_eq(key, word)
+  if not is_right { fail JoinRefusal.wrong_host_key }
+
+  ticket = @podium.sit(edit tx, host_name)
+  @tell_host(edit tx, report.host_welcome())
+  @tell_host(edit tx, @round_status())
+  ticket
+}
+
+// What's said while no host is connected isn't kept.
+fn Hall.tell_host(edit self, edit tx: Tx, message: Str) { @podium.tell_everyone(edit tx, message) }
+
+// Answers a line from the host.
+pub fn Hall.hear_host(edit self, edit tx: Tx, ticket: Ticket, line: [u8]) {
+  if not @podium.is_valid(ticket) { return }
+  order = command.parse_host(line) catch mistake { return @tell_host(edit tx, mistake.advice) }
+  match order {
+    :status => @tell_host(edit tx, @round_status())
+    :scores => @tell_host(edit tx, report.scores(@game.balances()))
+    :help => @tell_host(edit tx, report.host_help())
+    :quit => {
+      @tell_host(edit tx, report.goodbye)
+      @podium.dismiss(ticket.name)
+    }
+  }
+}
