@@ -63,8 +63,10 @@ pub type Hall {
   }
 
   // The game's own claims are about its methods. These stop the hall from going round them, as by
-  // putting back an earlier copy of the game. Only the clock opens a round.
-  claim every method except [catch_up] { game.is_later_in_round(old @game, @game) }
+  // putting back an earlier copy of the game. Only the clock or the host opens a round.
+  claim every method except [catch_up, open_next_round, hear_host, start] {
+    game.is_later_in_round(old @game, @game)
+  }
 
 spec fn forgets_nobody(was: Game, now: Game) -> Bool {
   every name, _ in was.players { now.players.has(name) }
@@ -93,8 +95,9 @@ fn Hall.visit_tables(edit self, edit visitor: Visitor) {
 
 pub fn new(timing: Timing, take host_key: HostKey? = none) -> SharedState<Hall> {
   first_round = Game(random_terrain(), random_level())
+  phase: Phase = if host_key is none { :waiting } else { :awaiting_host }
   shared_state.new(
-    Hall { game: Frozen.of(first_round), timing, host_key, now: Clock.monotonic() },
+    Hall { game: Frozen.of(first_round), timing, host_key, phase, now: Clock.monotonic() },
     Hall.visit_tables,
   )
 }
@@ -145,14 +148,14 @@ fn Hall.catch_up(edit self, edit tx: Tx, now: MonotonicTime) {
     invariant @game.round > old @game.round or game.is_later_in_round(old @game, @game)
 
     match @phase {
-      :waiting | :stopped => never
+      :waiting | :awaiting_host | :stopped => never
       :betting(closes_at) => {
         @enter(edit tx, :closing(closes_at))
         if now < closes_at { @announce(edit tx, report.warning(closes_at - now)) }
       }
       :closing(_) => @close_and_pause(edit tx)
       :paused(_) => {
-        @game.edit_value(state => state.open_next_round(random_terrain(), random_level()))
+        @open_next_round()
         if @seats.is_empty() { @enter(edit tx, :waiting) } else { @start_round(edit tx) }
       }
     }
@@ -162,6 +165,10 @@ fn Hall.catch_up(edit self, edit tx: Tx, now: MonotonicTime) {
 fn Hall.enter(edit self, edit tx: Tx, phase: Phase) {
   @phase = phase
   tx.wake_all(phase_changed)
+}
+
+fn Hall.open_next_round(edit self) {
+  @game.edit_value(state => state.open_next_round(random_terrain(), random_level()))
 }
 
 fn Hall.start_round(edit self, edit tx: Tx) {
@@ -205,19 +212,19 @@ fn Hall.close_round(edit self, edit tx: Tx) {
 
 fn Hall.close_and_pause(edit self, edit tx: Tx) {
   @close_round(edit tx)
-  @enter(edit tx, :paused(@now + @timing.pause))
+  @enter(edit tx, if @is_hosted() { :awaiting_host } else { :paused(@now + @timing.pause) })
   @tell_status(edit tx)
 }
 
 // Closes the round if its clock is running, and sends everyone away once they have their results.
 fn Hall.stop(edit self, edit tx: Tx) {
-  claim if (old @phase) is :waiting | :paused(_) | :stopped {
+  claim if (old @phase) is :waiting | :awaiting_host | :paused(_) | :stopped {
     identical(@game.value, old @game.value)
   } else {
     not @game.is_open and game.settles_everyone(old @game, @game)
   }
 
-  if @phase is :betting(_) | :closing(_) { @close_round(edit tx) }
+  if @phase.is_running() { @close_round(edit tx) }
   @enter(edit tx, :stopped)
   @announce(edit tx, report.stopping)
   for name in @seats.names() { @seats.dismiss(name) }
@@ -248,7 +255,7 @@ fn Hall.close_if_all_finished(edit self, edit tx: Tx) {
     every name, player in old @game.players { player.is_idle() or (old self).has_signed_off(name) }
   }
 
-  if not @game.is_open or @seats.is_empty() { return }
+  if not @phase.is_running() or @seats.is_empty() { return }
 
   // Every line comes this way, so absent players are only counted once everyone here is done.
   if @seats.names().all(name => @finished.has(name)) and @unfinished_count() == 0 {
@@ -258,7 +265,7 @@ fn Hall.close_if_all_finished(edit self, edit tx: Tx) {
 
 spec fn Hall.has_signed_off(self, name: Str) -> Bool { @finished.has(name) or @quitters.has(name) }
 
-fn Hall.round_status(self) -> Text { report.round_status(@game.value, @phase.time_left(@now)) }
+fn Hall.round_status(self) -> Text { report.round_status(@game.value, @phase, @now) }
 
 fn Hall.status(self, name: Str) -> Text { "{@round_status()} {report.purse(@game.players[name])}" }
 
@@ -447,6 +454,7 @@ fn Hall.obey(edit self, name: Str, order: Command) -> Text {
 
   claim before Game.buy_shared(_, player, offer) { player == name and order == :buy_shared(offer) }
 
+  if order is :probe(_) | :quote_shared | :buy_shared(_) | :bet(_) | :done { @check_clock() }
   match order {
     :probe(points) => @probe(name, points)
     :quote_shared => report.quote(@game.quote_shared(name))
@@ -459,6 +467,13 @@ fn Hall.obey(edit self, name: Str, order: Command) -> Text {
     :help => report.help()
     :quit => report.goodbye
   }
+}
+
+// The game knows whether a round has closed, but not whether its clock has started. After a stop,
+// a hosted game's first round may still be open.
+fn Hall.check_clock(self) {
+  if @phase is :awaiting_host { fail game.Refusal.awaiting_host }
+  if @phase is :stopped { fail game.Refusal.round_closed }
 }
 
 fn Hall.probe(edit self, name: Str, points: Set<Point>) -> Text {

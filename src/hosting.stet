@@ -29,6 +29,8 @@ pub fn Hall.hear_host(edit self, edit tx: Tx, ticket: Ticket, line: [u8]) {
   if not @podium.is_valid(ticket) { return }
   order = command.parse_host(line) catch mistake { return @tell_host(edit tx, mistake.advice) }
   match order {
+    :start if @phase is :awaiting_host and not @seats.is_empty() => @start(edit tx)
+    :start => @tell_host(edit tx, report.not_now)
     :status => @tell_host(edit tx, @round_status())
     :scores => @tell_host(edit tx, report.scores(@game.balances()))
     :help => @tell_host(edit tx, report.host_help())
@@ -37,4 +39,10 @@ pub fn Hall.hear_host(edit self, edit tx: Tx, ticket: Ticket, line: [u8]) {
       @podium.dismiss(ticket.name)
     }
   }
+}
+
+fn Hall.start(edit self, edit tx: Tx) {
+  if not @game.is_open { @open_next_round() }
+  @record(:host_started)
+  @start_round(edit tx)
 }

@@ -9,6 +9,7 @@ pub type Event =
   | probed(player: Text, receipt: Receipt)
   | bought_shared(player: Text, receipt: Receipt)
   | bet(player: Text, receipt: Receipt)
+  | host_started
   | closed
   | settled(player: Text, settlement: Settlement)
 
@@ -21,6 +22,7 @@ pub fn log(entry: Entry) {
       :probed(player, receipt) => log_purchase("bought points", player, receipt)
       :bought_shared(player, receipt) => log_purchase("bought the shared map", player, receipt)
       :bet(player, receipt) => log_purchase("placed bets", player, receipt)
+      :host_started => logging.info("host started the round")
       :closed => logging.info("round closed")
       :settled(player, Settlement { won, lost, winnings }) => {
         log_for(player, "settled bets", [

@@ -839,3 +839,99 @@ test "of the clients that give the host's key at once, one is left as the host" 
     expect say("client-{last}", "scores") == "Scores:\n"
   })
 }
+
+const wait_for_host = "Refused: wait for the host.\n"
+const not_now = "Refused: not now.\n"
+
+fn expect_no_play(name: Str) {
+  for line in ["probe A1", "shared", "shared 5", "bet C4", "done"] {
+    expect say(name, line) == wait_for_host
+  }
+}
+
+// Seats the players and a host called "teacher", starts round 1, and returns its level.
+fn start_lesson(names: [Str]) -> Int {
+  for name in names { _ = join(name) }
+  _ = host("teacher")
+  level = number_after(say("teacher", "start"), "find the ")
+  for name in names { _ = receive(name) }
+  level
+}
+
+test "a hosted round starts when the host says so, with its full time" with scenarios {
+  with_hosted_server([], () => {
+    since = checkpoint()
+    expect join("ann").ends_with("\nRound 1 starts when the host is ready. You have 150 coins.\n")
+    expect_no_play("ann")
+    expect say("ann", "start") == not_a_command
+    expect say("ann", "map").count("  ?") == 160
+
+    wait(each(2s, 1h))
+    expect say("teacher", "host THEODOLITE").ends_with("\nRound 1 starts when the host is ready.\n")
+    status = say("teacher", "start")
+    level = number_after(status, "find the ")
+    expect status == "Round 1: find the {level} m contour. 3:00 left.\n"
+    expect receive("ann") == "{status.trim()} You have 150 coins.\n"
+    expect say("teacher", "scores") == "Scores:\n   1. ann                150\n"
+    expect since.log_lines()
+      == ["info: host started the round round=1", "info: round opened contour={level} round=1"]
+  })
+}
+
+test "a start needs a connected player, and no round under way" with scenarios {
+  with_hosted_server([], () => {
+    since = checkpoint()
+    _ = host("teacher")
+    expect say("teacher", "start") == not_now
+    _ = say("bob", "join bob\nquit")
+    expect say("teacher", "start") == not_now
+    _ = join("ann")
+    expect say("teacher", "start").starts_with("Round 1: ")
+    expect say("teacher", "start") == not_now
+    expect count_logged(since, "host ") == 1
+  })
+}
+
+test "the host is told the public results, and the top-up waits for the next start" with scenarios {
+  with_hosted_server(["--pause", "1s"], () => {
+    _ = start_lesson(["ann"])
+    _ = say("ann", "probe {grid.all_points().first_items(75).map(p => p.name()).join(" ")}")
+    results = say("ann", "done").trim_prefix("Everyone is done.\n")
+    between = "Round 2 starts when the host is ready."
+    (public, personal) = results.cut_text("You made no bets.\n")
+    expect public.starts_with("Round 1 has closed.") and public.contains("\nScores:\n")
+    expect personal == "{between} You have 0 coins.\n"
+    expect receive("teacher") == "{public}{between}\n"
+
+    wait(3s)
+    expect say("ann", "status") == "{between} You have 0 coins.\n"
+    expect_no_play("ann")
+    expect say("ann", "map").contains("guessed from 75 points")
+    expect say("teacher", "start").starts_with("Round 2: ")
+    opening = receive("ann")
+    expect opening.starts_with("Round 2: ") and opening.ends_with("3:00 left. You have 50 coins.\n")
+  })
+}
+
+test "a host who only watches is warned, and doesn't count as somebody connected" with scenarios {
+  with_hosted_server([], () => {
+    _ = start_lesson(["ann"])
+    _ = say("ann", "bet C4\nquit")
+    wait(150s)
+    expect receive("teacher") == "Betting closes in 0:30.\n"
+    wait(1h)
+    expect receive("teacher").ends_with("\nRound 2 starts when the host is ready.\n")
+    expect say("teacher", "start") == not_now
+  })
+}
+
+test "a stop before any start closes nothing, and tells the host too" with scenarios {
+  with_hosted_server([], () => {
+    since = checkpoint()
+    _ = join("ann")
+    _ = host("teacher")
+    send_sigterm()
+    expect receive("ann") == stopping and receive("teacher") == stopping
+    expect count_logged(since, "round=") == 0 and since.exit_codes() == [0]
+  })
+}

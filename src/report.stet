@@ -2,11 +2,13 @@
 import ./chart
 import ./game { Game, Player, Receipt, Refusal, Settlement }
 import ./grid { Cell, Height, Point }
+import ./schedule { Phase }
 
 const line_width = 78
 
 pub const stopping = "The server is stopping."
 pub const goodbye = "Goodbye."
+pub const not_now = "Refused: not now."
 
 fn coins(amount: Int) -> Text { amount.with_noun("coin", "coins") }
 
@@ -45,6 +47,7 @@ pub fn host_welcome() -> Text { "You are the host.\n{host_help()}\n" }
 pub fn host_help() -> Text {
   """
     The host's commands:
+      start         Open the next round, once a player is connected.
       status, scores, help, quit
     """
 }
@@ -85,6 +88,7 @@ pub fn refusal(reason: Refusal, player: Player) -> Text {
     :cannot_pay(price) => "Refused: that costs {coins(price)}, and you have {player.coins}."
     :over_offer(price) => "Refused: the shared map now costs {coins(price)}."
     :round_closed => "Refused: this round has closed. The next one starts soon."
+    :awaiting_host => "Refused: wait for the host."
   }
 }
 
@@ -94,9 +98,13 @@ fn minutes_and_seconds(time: Duration) -> Text {
   "{seconds / 60}:{(seconds % 60).zero_pad(2)}"
 }
 
-pub fn round_status(state: Game, time_left: Duration) -> Text {
-  time = minutes_and_seconds(time_left)
-  if not state.is_open { return "Round {state.round + 1} starts in {time}." }
+pub fn round_status(state: Game, phase: Phase, now: MonotonicTime) -> Text {
+  // The first round is ready from the outset, and each later one is made as it starts.
+  next = if state.is_open { state.round } else { state.round + 1 }
+  if phase is :awaiting_host { return "Round {next} starts when the host is ready." }
+
+  time = minutes_and_seconds(phase.time_left(now))
+  if not state.is_open { return "Round {next} starts in {time}." }
   "Round {state.round}: find the {state.level} m contour. {time} left."
 }
 

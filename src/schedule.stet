@@ -5,7 +5,8 @@ const warning_time = 30s
 pub data Timing { round: Duration, pause: Duration }
 
 pub type Phase =
-  | waiting  // A round is ready, and its clock starts when somebody is there to play it.
+  | waiting        // A round is ready, and its clock starts when somebody is there to play it.
+  | awaiting_host  // In a hosted game, this takes the place of `waiting` and `paused`.
   | betting(closes_at: MonotonicTime)
   | closing(closes_at: MonotonicTime)  // The last moments of betting, after the warning.
   | paused(until: MonotonicTime)
@@ -16,10 +17,12 @@ pub fn Timing.start_round(self, now: MonotonicTime) -> Phase {
   if @round > warning_time { :betting(now + @round) } else { :closing(now + @round) }
 }
 
+pub fn Phase.is_running(self) -> Bool { self is :betting(_) | :closing(_) }
+
 // When the next phase is due, or none if it isn't the clock that will bring one on.
 pub fn Phase.end(self) -> MonotonicTime? {
   match self {
-    :waiting | :stopped => none
+    :waiting | :awaiting_host | :stopped => none
     :betting(closes_at) => closes_at - warning_time
     :closing(closes_at) => closes_at
     :paused(until) => until
@@ -29,7 +32,7 @@ pub fn Phase.end(self) -> MonotonicTime? {
 // How long it is until betting closes, or during a pause, until it opens again.
 pub fn Phase.time_left(self, now: MonotonicTime) -> Duration {
   match self {
-    :waiting | :stopped => forever
+    :waiting | :awaiting_host | :stopped => forever
     :betting(time) | :closing(time) | :paused(time) => time - now
   }
 }
