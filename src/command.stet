@@ -43,7 +43,7 @@ pub type Command =
   | help
   | quit
 
-pub type HostCommand = start | status | scores | help | quit
+pub type HostCommand = start | hold | resume | status | scores | help | quit
 
 const not_a_command = "That isn't a command. For the list, type: help"
 
@@ -95,6 +95,8 @@ pub fn parse(line: [u8]) -> Command fails Mistake {
 pub fn parse_host(line: [u8]) -> HostCommand fails Mistake {
   match words_of(line) {
     ["start"] => :start
+    ["hold"] => :hold
+    ["resume"] => :resume
     ["status"] => :status
     ["scores"] => :scores
     ["help"] => :help

@@ -148,7 +148,7 @@ fn Hall.catch_up(edit self, edit tx: Tx, now: MonotonicTime) {
     invariant @game.round > old @game.round or game.is_later_in_round(old @game, @game)
 
     match @phase {
-      :waiting | :awaiting_host | :stopped => never
+      :waiting | :awaiting_host | :held(_) | :stopped => never
       :betting(closes_at) => {
         @enter(edit tx, :closing(closes_at))
         if now < closes_at { @announce(edit tx, report.warning(closes_at - now)) }
@@ -174,7 +174,7 @@ fn Hall.open_next_round(edit self) {
 fn Hall.start_round(edit self, edit tx: Tx) {
   claim seats.same_tickets_are_valid(old @seats, @seats)
 
-  @enter(edit tx, @timing.start_round(@now))
+  @enter(edit tx, schedule.running(@now, @timing.round))
   @record(:opened(@game.level))
   @tell_status(edit tx)
 }
@@ -216,7 +216,7 @@ fn Hall.close_and_pause(edit self, edit tx: Tx) {
   @tell_status(edit tx)
 }
 
-// Closes the round if its clock is running, and sends everyone away once they have their results.
+// Closes the round if one is under way, and sends everyone away once they have their results.
 fn Hall.stop(edit self, edit tx: Tx) {
   claim if (old @phase) is :waiting | :awaiting_host | :paused(_) | :stopped {
     identical(@game.value, old @game.value)
@@ -224,7 +224,7 @@ fn Hall.stop(edit self, edit tx: Tx) {
     not @game.is_open and game.settles_everyone(old @game, @game)
   }
 
-  if @phase.is_running() { @close_round(edit tx) }
+  if @phase.is_under_way() { @close_round(edit tx) }
   @enter(edit tx, :stopped)
   @announce(edit tx, report.stopping)
   for name in @seats.names() { @seats.dismiss(name) }
@@ -469,10 +469,10 @@ fn Hall.obey(edit self, name: Str, order: Command) -> Text {
   }
 }
 
-// The game knows whether a round has closed, but not whether its clock has started. After a stop,
+// The game knows whether a round has closed, but not whether its clock is running. After a stop,
 // a hosted game's first round may still be open.
 fn Hall.check_clock(self) {
-  if @phase is :awaiting_host { fail game.Refusal.awaiting_host }
+  if @phase is :awaiting_host | :held(_) { fail game.Refusal.awaiting_host }
   if @phase is :stopped { fail game.Refusal.round_closed }
 }
 

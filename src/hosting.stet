@@ -30,7 +30,9 @@ pub fn Hall.hear_host(edit self, edit tx: Tx, ticket: Ticket, line: [u8]) {
   order = command.parse_host(line) catch mistake { return @tell_host(edit tx, mistake.advice) }
   match order {
     :start if @phase is :awaiting_host and not @seats.is_empty() => @start(edit tx)
-    :start => @tell_host(edit tx, report.not_now)
+    :hold if @phase.is_running() => @hold(edit tx)
+    :resume if @phase is :held(_) => @resume(edit tx)
+    :start | :hold | :resume => @tell_host(edit tx, report.not_now)
     :status => @tell_host(edit tx, @round_status())
     :scores => @tell_host(edit tx, report.scores(@game.balances()))
     :help => @tell_host(edit tx, report.host_help())
@@ -45,4 +47,17 @@ fn Hall.start(edit self, edit tx: Tx) {
   if not @game.is_open { @open_next_round() }
   @record(:host_started)
   @start_round(edit tx)
+}
+
+fn Hall.hold(edit self, edit tx: Tx) {
+  @enter(edit tx, :held(@phase.time_left(@now)))
+  @record(:host_held)
+  @announce(edit tx, report.held)
+}
+
+fn Hall.resume(edit self, edit tx: Tx) {
+  @enter(edit tx, schedule.running(@now, @phase.time_left(@now)))
+  @record(:host_resumed)
+  @tell_status(edit tx)
+  @close_if_all_finished(edit tx)
 }

@@ -10,6 +10,8 @@ pub type Event =
   | bought_shared(player: Text, receipt: Receipt)
   | bet(player: Text, receipt: Receipt)
   | host_started
+  | host_held
+  | host_resumed
   | closed
   | settled(player: Text, settlement: Settlement)
 
@@ -23,6 +25,8 @@ pub fn log(entry: Entry) {
       :bought_shared(player, receipt) => log_purchase("bought the shared map", player, receipt)
       :bet(player, receipt) => log_purchase("placed bets", player, receipt)
       :host_started => logging.info("host started the round")
+      :host_held => logging.info("host put the round on hold")
+      :host_resumed => logging.info("host resumed the round")
       :closed => logging.info("round closed")
       :settled(player, Settlement { won, lost, winnings }) => {
         log_for(player, "settled bets", [

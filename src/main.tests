@@ -935,3 +935,86 @@ test "a stop before any start closes nothing, and tells the host too" with scena
     expect count_logged(since, "round=") == 0 and since.exit_codes() == [0]
   })
 }
+
+const held = "The host has put the round on hold.\n"
+
+test "a hold stops the clock and the play, until the host resumes" with scenarios {
+  with_hosted_server(["--round", "3s"], () => {
+    level = start_lesson(["ann"])
+    height = number_after(say("ann", "probe A1"), "A1 is ")
+    since = checkpoint()
+    expect say("teacher", "hold") == held and receive("ann") == held
+
+    wait(each(4s, 1h))
+    expect say("teacher", "hold") == not_now and say("teacher", "start") == not_now
+    expect_no_play("ann")
+    for line in ["hold", "resume"] { expect say("ann", line) == not_a_command }
+    expect say("ann", "map").lines()[2].starts_with(" 1 {height} ")
+    expect say("ann", "status") == "Round 1 is on hold, with 0:03 left. You have 148 coins.\n"
+    expect join("bob").ends_with("\nRound 1 is on hold, with 0:03 left. You have 150 coins.\n")
+
+    resumed = checkpoint()
+    status = "Round 1: find the {level} m contour. 0:03 left."
+    expect say("teacher", "resume") == "{status}\n"
+    expect receive("ann") == "{status} You have 148 coins.\n"
+    expect say("ann", "bet C4") == "1 new bet. You paid 5 coins, and have 143.\n"
+    wait(2s - Duration.from_ms(checkpoint().at - resumed.at))
+    expect since.log_lines() == [
+      "info: host put the round on hold round=1",
+      "info: host resumed the round round=1",
+      "info: placed bets player=\"ann\" count=1 price=5 round=1",
+    ]
+    wait(1s)
+    expect count_logged(since, "round closed") == 1
+  })
+}
+
+test "a hold needs a running round, and a resume needs a held one" with scenarios {
+  with_hosted_server([], () => {
+    since = checkpoint()
+    _ = host("teacher")
+    for line in ["hold", "resume"] { expect say("teacher", line) == not_now }
+    _ = join("ann")
+    _ = say("teacher", "start")
+    expect say("teacher", "resume") == not_now
+    _ = say("ann", "done")
+    _ = receive("teacher")
+    for line in ["hold", "resume"] { expect say("teacher", line) == not_now }
+    expect count_logged(since, "host ") == 1
+  })
+}
+
+test "a hold neither loses the warning nor repeats it" with scenarios {
+  with_hosted_server(["--round", "40s"], () => {
+    _ = start_lesson(["ann"])
+    for _ in 0..5 {
+      _ = say("teacher", "hold")
+      wait(1m)
+      _ = say("teacher", "resume")
+      wait(6s)
+    }
+
+    wait(10s)
+    heard = receive("ann")
+    expect heard.count("Betting closes") == 1 and heard.contains("Round 1 has closed.")
+  })
+}
+
+test "a hold outlasts its host's connection, and a stop settles the round" with scenarios {
+  with_hosted_server([], () => {
+    since = checkpoint()
+    _ = start_lesson(["ann"])
+    _ = say("ann", "bet C4")
+    _ = say("teacher", "hold")
+    scenarios.close("teacher")
+    wait(1h)
+    expect receive("ann") == held
+    expect say("ann", "status") == "Round 1 is on hold, with 3:00 left. You have 145 coins.\n"
+
+    simulate(only: [], () => send_sigterm())
+    results = receive("ann")
+    expect results.starts_with("Round 1 has closed.") and results.contains("\nScores:\n")
+    expect results.contains("Your bets paid ") and results.ends_with(" coins.\n{stopping}")
+    expect count_logged(since, "settled bets player=\"ann\"") == 1 and since.exit_codes() == [0]
+  })
+}

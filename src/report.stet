@@ -9,6 +9,7 @@ const line_width = 78
 pub const stopping = "The server is stopping."
 pub const goodbye = "Goodbye."
 pub const not_now = "Refused: not now."
+pub const held = "The host has put the round on hold."
 
 fn coins(amount: Int) -> Text { amount.with_noun("coin", "coins") }
 
@@ -48,6 +49,8 @@ pub fn host_help() -> Text {
   """
     The host's commands:
       start         Open the next round, once a player is connected.
+      hold          Stop the round's clock, and all buying and betting.
+      resume        Restart the clock.
       status, scores, help, quit
     """
 }
@@ -105,6 +108,7 @@ pub fn round_status(state: Game, phase: Phase, now: MonotonicTime) -> Text {
 
   time = minutes_and_seconds(phase.time_left(now))
   if not state.is_open { return "Round {next} starts in {time}." }
+  if phase is :held(_) { return "Round {state.round} is on hold, with {time} left." }
   "Round {state.round}: find the {state.level} m contour. {time} left."
 }
 

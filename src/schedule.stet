@@ -9,20 +9,23 @@ pub type Phase =
   | awaiting_host  // In a hosted game, this takes the place of `waiting` and `paused`.
   | betting(closes_at: MonotonicTime)
   | closing(closes_at: MonotonicTime)  // The last moments of betting, after the warning.
+  | held(time_left: Duration)          // The host has stopped the round's clock.
   | paused(until: MonotonicTime)
   | stopped  // The server is shutting down, and no round follows.
 
-// A round that's too short for a warning doesn't get one.
-pub fn Timing.start_round(self, now: MonotonicTime) -> Phase {
-  if @round > warning_time { :betting(now + @round) } else { :closing(now + @round) }
+// Sets a round's clock going. If it's already too late for a warning, there won't be one.
+pub fn running(now: MonotonicTime, time_left: Duration) -> Phase {
+  if time_left > warning_time { :betting(now + time_left) } else { :closing(now + time_left) }
 }
 
 pub fn Phase.is_running(self) -> Bool { self is :betting(_) | :closing(_) }
 
+pub fn Phase.is_under_way(self) -> Bool { @is_running() or self is :held(_) }
+
 // When the next phase is due, or none if it isn't the clock that will bring one on.
 pub fn Phase.end(self) -> MonotonicTime? {
   match self {
-    :waiting | :awaiting_host | :stopped => none
+    :waiting | :awaiting_host | :held(_) | :stopped => none
     :betting(closes_at) => closes_at - warning_time
     :closing(closes_at) => closes_at
     :paused(until) => until
@@ -34,5 +37,6 @@ pub fn Phase.time_left(self, now: MonotonicTime) -> Duration {
   match self {
     :waiting | :awaiting_host | :stopped => forever
     :betting(time) | :closing(time) | :paused(time) => time - now
+    :held(time_left) => time_left
   }
 }
