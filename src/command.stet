@@ -43,7 +43,9 @@ pub type Command =
   | help
   | quit
 
-pub type HostCommand = start | hold | resume | status | scores | help | quit
+pub type Seconds = Int where 10 <= it <= 3600
+
+pub type HostCommand = start | hold | resume | time(Seconds) | status | scores | help | quit
 
 const not_a_command = "That isn't a command. For the list, type: help"
 
@@ -93,16 +95,26 @@ pub fn parse(line: [u8]) -> Command fails Mistake {
 }
 
 pub fn parse_host(line: [u8]) -> HostCommand fails Mistake {
-  match words_of(line) {
+  words = words_of(line)
+  match words {
     ["start"] => :start
     ["hold"] => :hold
     ["resume"] => :resume
+    ["time", ..] => :time(parse_seconds(words[1..]))
     ["status"] => :status
     ["scores"] => :scores
     ["help"] => :help
     ["quit"] => :quit
     else => fail Mistake { advice: not_a_command }
   }
+}
+
+fn parse_seconds(words: [Text]) -> Seconds {
+  if words is [word] and word.to_int() is some(number) and Seconds.of(number) is some(seconds) {
+    return seconds
+  }
+
+  fail Mistake { advice: "Give 10 to 3600 seconds, as in: time 60" }
 }
 
 fn parse_points(words: [Text]) -> Set<Point> {
@@ -135,3 +147,8 @@ expect parse("bet o9") == :bet(Set.of([Cell { column: 14, row: 8 }]))
 expect parse(each("bet", "bet P1", "bet A1 A10")) fails Mistake { .. }
 expect parse("shared 20") == :buy_shared(20)
 expect parse(each("shared -1", "shared map", "shared 99999999999999999999")) fails Mistake { .. }
+expect parse_host("TIME 10") == :time(10) and parse_host("time 3600") == :time(3600)
+
+expect parse_host(each("time", "time -60", "time 60.5", "time 1:30", "time 60 60")) fails Mistake {
+  ..,
+}

@@ -32,7 +32,8 @@ pub fn Hall.hear_host(edit self, edit tx: Tx, ticket: Ticket, line: [u8]) {
     :start if @phase is :awaiting_host and not @seats.is_empty() => @start(edit tx)
     :hold if @phase.is_running() => @hold(edit tx)
     :resume if @phase is :held(_) => @resume(edit tx)
-    :start | :hold | :resume => @tell_host(edit tx, report.not_now)
+    :time(seconds) if @phase.is_under_way() => @set_clock(edit tx, seconds)
+    :start | :hold | :resume | :time(_) => @tell_host(edit tx, report.not_now)
     :status => @tell_host(edit tx, @round_status())
     :scores => @tell_host(edit tx, report.scores(@game.balances()))
     :help => @tell_host(edit tx, report.host_help())
@@ -60,4 +61,14 @@ fn Hall.resume(edit self, edit tx: Tx) {
   @record(:host_resumed)
   @tell_status(edit tx)
   @close_if_all_finished(edit tx)
+}
+
+fn Hall.set_clock(edit self, edit tx: Tx, seconds: command.Seconds) {
+  time_left = Duration.from_seconds(seconds)
+  @enter(
+    edit tx,
+    if @phase is :held(_) { :held(time_left) } else { schedule.running(@now, time_left) },
+  )
+  @record(:host_set_clock(seconds))
+  @announce(edit tx, report.clock_set(time_left))
 }

@@ -12,6 +12,7 @@ pub type Event =
   | host_started
   | host_held
   | host_resumed
+  | host_set_clock(seconds: Int)
   | closed
   | settled(player: Text, settlement: Settlement)
 
@@ -27,6 +28,9 @@ pub fn log(entry: Entry) {
       :host_started => logging.info("host started the round")
       :host_held => logging.info("host put the round on hold")
       :host_resumed => logging.info("host resumed the round")
+      :host_set_clock(seconds) => {
+        logging.log(:info, "host set the clock", numbers: [("seconds", seconds)])
+      }
       :closed => logging.info("round closed")
       :settled(player, Settlement { won, lost, winnings }) => {
         log_for(player, "settled bets", [

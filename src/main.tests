@@ -1018,3 +1018,68 @@ test "a hold outlasts its host's connection, and a stop settles the round" with 
     expect count_logged(since, "settled bets player=\"ann\"") == 1 and since.exit_codes() == [0]
   })
 }
+
+test "`time` sets the deadline, and the warning comes as the clock falls to 0:30" with scenarios {
+  with_hosted_server([], () => {
+    _ = start_lesson(["ann"])
+    _ = say("ann", "bet C4")
+    since = checkpoint()
+    for _ in 0..2 {
+      set = "The host has set the clock to 0:31.\n"
+      expect say("teacher", "time 31") == set and receive("ann") == set
+      wait(1s)
+      for name in ["ann", "teacher"] { expect receive(name) == "Betting closes in 0:30.\n" }
+    }
+
+    last_set = checkpoint()
+    set = "The host has set the clock to 0:10.\n"
+    expect say("teacher", "time 10") == set and receive("ann") == set
+    wait(9900ms - Duration.from_ms(checkpoint().at - last_set.at))
+    expect since.log_lines()
+      == [31, 31, 10].map(seconds => "info: host set the clock seconds={seconds} round=1")
+    wait(200ms)
+    expect count_logged(since, "settled bets player=\"ann\"") == 1
+    for name in ["ann", "teacher"] { expect receive(name).starts_with("Round 1 has closed.") }
+    expect say("teacher", "start").ends_with("3:00 left.\n")
+  })
+}
+
+test "`time 30` brings no warning" with scenarios {
+  with_hosted_server([], () => {
+    _ = start_lesson(["ann"])
+    _ = say("teacher", "time 30")
+    wait(30s)
+    expect receive("ann").starts_with("The host has set the clock to 0:30.\nRound 1 has closed.")
+  })
+}
+
+test "`time` leaves a held round on hold" with scenarios {
+  with_hosted_server([], () => {
+    _ = start_lesson(["ann"])
+    _ = say("teacher", "hold")
+    expect say("teacher", "time 3600") == "The host has set the clock to 60:00.\n"
+    expect say("teacher", "time 90") == "The host has set the clock to 1:30.\n"
+    wait(1h)
+    expect say("teacher", "status") == "Round 1 is on hold, with 1:30 left.\n"
+    expect say("teacher", "resume").ends_with(" 1:30 left.\n")
+    wait(1m)
+    expect receive("teacher") == "Betting closes in 0:30.\n"
+  })
+}
+
+test "`time` needs a host, a round under way, and 10 to 3600 seconds" with scenarios {
+  with_hosted_server([], () => {
+    since = checkpoint()
+    advice = "Give 10 to 3600 seconds, as in: time 60\n"
+    _ = host("teacher")
+    expect say("teacher", "time 60") == not_now and say("teacher", "time 9") == advice
+    _ = join("ann")
+    _ = say("teacher", "start")
+    for line in ["time 9", "time 3601", "time soon"] { expect say("teacher", line) == advice }
+    _ = receive("ann")
+    expect say("ann", "time 60") == not_a_command
+    _ = say("ann", "done")
+    _ = receive("teacher")
+    expect say("teacher", "time 60") == not_now and count_logged(since, "set the clock") == 0
+  })
+}

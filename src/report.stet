@@ -51,6 +51,7 @@ pub fn host_help() -> Text {
       start         Open the next round, once a player is connected.
       hold          Stop the round's clock, and all buying and betting.
       resume        Restart the clock.
+      time 60       Set the time left in this round, from 10 to 3600 seconds.
       status, scores, help, quit
     """
 }
@@ -121,6 +122,10 @@ pub fn finished(still_playing: Int) -> Text {
 
 pub fn warning(time_left: Duration) -> Text {
   "Betting closes in {minutes_and_seconds(time_left)}."
+}
+
+pub fn clock_set(time_left: Duration) -> Text {
+  "The host has set the clock to {minutes_and_seconds(time_left)}."
 }
 
 fn cell_listing(cells: [Cell]) -> Text { listing(cells.map(cell => cell.name())) }
