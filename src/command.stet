@@ -45,7 +45,7 @@ pub type Command =
 
 pub type Seconds = Int where 10 <= it <= 3600
 
-pub type HostCommand = start | hold | resume | time(Seconds) | status | scores | help | quit
+pub type HostCommand = start | hold | resume | time(Seconds) | who | status | scores | help | quit
 
 const not_a_command = "That isn't a command. For the list, type: help"
 
@@ -101,6 +101,7 @@ pub fn parse_host(line: [u8]) -> HostCommand fails Mistake {
     ["hold"] => :hold
     ["resume"] => :resume
     ["time", ..] => :time(parse_seconds(words[1..]))
+    ["who"] => :who
     ["status"] => :status
     ["scores"] => :scores
     ["help"] => :help

@@ -232,13 +232,13 @@ fn Hall.stop(edit self, edit tx: Tx) {
 }
 
 // A round waits for whoever is here, and for whoever has paid for something and been cut off.
-fn Hall.unfinished_count(self) -> Int {
-  claim if result == 0 {
+fn Hall.awaited(self) -> List<Text> {
+  claim if result.is_empty() {
     every name, player in @game.players { player.is_idle() or @has_signed_off(name) }
   }
 
-  here = @seats.names().count(name => not @finished.has(name))
-  cut_off = @game.stakeholders().count(name => {
+  here = @seats.names().filter(name => not @finished.has(name))
+  cut_off = @game.stakeholders().filter(name => {
     not @seats.has(name) and not @finished.has(name) and not @quitters.has(name)
   })
 
@@ -258,7 +258,7 @@ fn Hall.close_if_all_finished(edit self, edit tx: Tx) {
   if not @phase.is_running() or @seats.is_empty() { return }
 
   // Every line comes this way, so absent players are only counted once everyone here is done.
-  if @seats.names().all(name => @finished.has(name)) and @unfinished_count() == 0 {
+  if @seats.names().all(name => @finished.has(name)) and @awaited().is_empty() {
     @close_and_pause(edit tx)
   }
 }
@@ -497,5 +497,5 @@ fn Hall.bet(edit self, name: Str, cells: Set<Cell>) -> Text {
 fn Hall.finish(edit self, name: Str) -> Text {
   if not @game.is_open { fail game.Refusal.round_closed }
   @finished.add(name)
-  report.finished(@unfinished_count())
+  report.finished(@awaited().size)
 }

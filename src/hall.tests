@@ -377,7 +377,7 @@ test "the hall agrees with a plain model" (steps: List<Step>) {
     model.take_step(step, hall.true_contour())
     hall.take_step(edit tickets, step)
     expect hall.game.is_open == model.is_open
-    expect not model.is_open or hall.unfinished_count() == model.waiting_for()
+    expect not model.is_open or hall.awaited().size == model.waiting_for()
     expect hall.phase.time_left(hall.now)
       == (model.seconds_left.map(left => Duration.from_seconds(left)) else forever)
     for who, entrant in model.entrants {

@@ -34,6 +34,7 @@ pub fn Hall.hear_host(edit self, edit tx: Tx, ticket: Ticket, line: [u8]) {
     :resume if @phase is :held(_) => @resume(edit tx)
     :time(seconds) if @phase.is_under_way() => @set_clock(edit tx, seconds)
     :start | :hold | :resume | :time(_) => @tell_host(edit tx, report.not_now)
+    :who => @tell_host(edit tx, @who())
     :status => @tell_host(edit tx, @round_status())
     :scores => @tell_host(edit tx, report.scores(@game.balances()))
     :help => @tell_host(edit tx, report.host_help())
@@ -42,6 +43,10 @@ pub fn Hall.hear_host(edit self, edit tx: Tx, ticket: Ticket, line: [u8]) {
       @podium.dismiss(ticket.name)
     }
   }
+}
+
+fn Hall.who(self) -> Text {
+  report.who(@seats.names(), if @phase.is_under_way() { @awaited() } else { [] })
 }
 
 fn Hall.start(edit self, edit tx: Tx) {

@@ -1083,3 +1083,41 @@ test "`time` needs a host, a round under way, and 10 to 3600 seconds" with scena
     expect say("teacher", "time 60") == not_now and count_logged(since, "set the clock") == 0
   })
 }
+
+test "`who` lists who is awaited, and a held round closes early only when resumed" with scenarios {
+  with_hosted_server([], () => {
+    since = checkpoint()
+    comeback = join_for_key("cy")
+    _ = start_lesson(["bob", "ann"])
+    expect say("teacher", "who") == "Connected: ann, bob, cy\nWaiting for: ann, bob, cy\n"
+    expect say("ann", "who") == not_a_command
+    _ = say("ann", "done")
+    _ = say("cy", "bet C4")
+    scenarios.close("cy")
+    expect say("ann", "done") == "Waiting for 2 more players.\n"
+    expect say("teacher", "who") == "Connected: ann, bob\nWaiting for: bob, cy\n"
+
+    _ = say("teacher", "hold")
+    expect say("teacher", "who") == "Connected: ann, bob\nWaiting for: bob, cy\n"
+    _ = say("bob", "quit")
+    _ = say("cy", "{comeback}\nquit")
+    expect say("teacher", "who") == "Connected: ann\nWaiting for: nobody\n"
+    expect receive("ann") == held and count_logged(since, "round closed") == 0
+
+    expect say("teacher", "resume").lines()[1].starts_with("Round 1 has closed.")
+    expect count_logged(since, "settled bets player=\"cy\"") == 1
+  })
+}
+
+test "nobody is awaited when no round is under way" with scenarios {
+  with_hosted_server([], () => {
+    _ = host("teacher")
+    expect say("teacher", "who") == "Connected: nobody\nWaiting for: nobody\n"
+    _ = join("ann")
+    expect say("teacher", "who") == "Connected: ann\nWaiting for: nobody\n"
+    _ = say("teacher", "start")
+    _ = say("ann", "probe A1\ndone")
+    _ = receive("teacher")
+    expect say("teacher", "who") == "Connected: ann\nWaiting for: nobody\n"
+  })
+}

@@ -52,6 +52,7 @@ pub fn host_help() -> Text {
       hold          Stop the round's clock, and all buying and betting.
       resume        Restart the clock.
       time 60       Set the time left in this round, from 10 to 3600 seconds.
+      who           See who is connected, and who the round is waiting for.
       status, scores, help, quit
     """
 }
@@ -118,6 +119,14 @@ pub fn purse(player: Player) -> Text { "You have {coins(player.coins)}." }
 pub fn finished(still_playing: Int) -> Text {
   if still_playing == 0 { return "Everyone is done." }
   "Waiting for {still_playing.with_noun("more player", "more players")}."
+}
+
+pub fn who(connected: [Text], awaited: [Text]) -> Text {
+  "Connected: {roll(connected)}\nWaiting for: {roll(awaited)}"
+}
+
+fn roll(names: [Text]) -> Text {
+  if names.is_empty() { "nobody" } else { names.sorted().join(", ") }
 }
 
 pub fn warning(time_left: Duration) -> Text {
