@@ -287,8 +287,14 @@ data Entrant {
   was_cut_off: Bool = false,  // Whether they last left without a `quit`.
 }
 
-// `seconds_left` is none while a round waits for its first player.
-data Model { entrants: List<Entrant>, is_open: Bool = true, seconds_left: Int? = 180 }
+data Model {
+  entrants: List<Entrant>,
+  is_open: Bool = true,
+  seconds_left: Int? = 180,  // This is none while the game waits for a first player, or a `start`.
+  is_hosted: Bool = false,
+  is_held: Bool = false,
+  warnings: Int = 0,
+}
 
 fn Entrant.buy(edit self, points: [Point], unit_price: Int, offer: Int) {
   price = Set.of(points).difference(@points).size * unit_price
@@ -326,10 +332,17 @@ fn Model.take_step(edit self, step: Step, contour: [Cell]) {
     :shared(who, offer) if @may_play(who) => @entrants[who].buy(revealed, 1, offer)
     :bet(who, cells) if @may_play(who) => @entrants[who].bet(cells)
     :done(who) if @may_play(who) => @entrants[who].is_done = true
-    :wait(seconds) => @seconds_left = @seconds_left.map(left => left - seconds)
+    :wait(seconds) if not @is_held and @seconds_left is some(left) => {
+      if @is_open and left > 30 and 0 < left - seconds <= 30 { @warnings += 1 }
+      @seconds_left = left - seconds
+    }
     else => {}
   }
 
+  if not @is_held { @move_on(contour) }
+}
+
+fn Model.move_on(edit self, contour: [Cell]) {
   present = @entrants.filter(entrant => entrant.is_here)
   is_time_up = @seconds_left is some(left) and left <= 0
   is_everyone_done = not present.is_empty() and @waiting_for() == 0
@@ -339,10 +352,14 @@ fn Model.take_step(edit self, step: Step, contour: [Cell]) {
     @open()
   }
 
-  if @seconds_left is none and not present.is_empty() { @seconds_left = 180 }
+  if @seconds_left is none and not present.is_empty() and not @is_hosted { @seconds_left = 180 }
 }
 
-fn Model.may_play(self, who: Who) -> Bool { @is_open and @entrants[who].is_here }
+fn Model.is_under_way(self) -> Bool { @is_open and @seconds_left is not none }
+
+fn Model.may_play(self, who: Who) -> Bool {
+  @is_under_way() and not @is_held and @entrants[who].is_here
+}
 
 fn Model.close(edit self, contour: [Cell]) {
   for edit entrant in @entrants {
@@ -351,7 +368,7 @@ fn Model.close(edit self, contour: [Cell]) {
   }
 
   @is_open = false
-  @seconds_left = 20
+  @seconds_left = if @is_hosted { none } else { 20 }
 }
 
 fn Model.open(edit self) {
@@ -376,15 +393,19 @@ test "the hall agrees with a plain model" (steps: List<Step>) {
     if step is :babble(_, line) and is_command(line.utf8_lossy()) { continue }
     model.take_step(step, hall.true_contour())
     hall.take_step(edit tickets, step)
-    expect hall.game.is_open == model.is_open
-    expect not model.is_open or hall.awaited().size == model.waiting_for()
-    expect hall.phase.time_left(hall.now)
-      == (model.seconds_left.map(left => Duration.from_seconds(left)) else forever)
-    for who, entrant in model.entrants {
-      player = hall.game.players["p{who}"]
-      expect (player.coins, Set.of(player.survey.keys()), player.bets)
-        == (entrant.coins, entrant.points, entrant.bets)
-    }
+    hall.expect_like(model)
+  }
+}
+
+fn Hall.expect_like(self, model: Model) {
+  expect @game.is_open == model.is_open
+  expect not model.is_open or @awaited().size == model.waiting_for()
+  expect @phase.time_left(@now)
+    == (model.seconds_left.map(left => Duration.from_seconds(left)) else forever)
+  for who, entrant in model.entrants {
+    player = @game.players["p{who}"]
+    expect (player.coins, Set.of(player.survey.keys()), player.bets)
+      == (entrant.coins, entrant.points, entrant.bets)
   }
 }
 
@@ -474,4 +495,124 @@ test "no bet, map or other reply gives away any cell" {
     :wait(150),
   ]
   expect_nothing_given_away(7, steps + questions + ending + questions + [:wait(30)])
+}
+
+type HostQuestion = who | status | scores | help
+
+type Direction = start | hold | resume | time(seconds: u8) | ask(HostQuestion)
+
+type HostedStep = play(Step) | direct(Direction)
+
+// A hosted game before its first round, with its three players and its host connected.
+data Class { hall: Hall, tickets: List<Ticket>, host: Ticket }
+
+fn class_on(take landscape: Terrain) -> Class {
+  var hall = Hall { ..hall_on(landscape), host_key: "theodolite", phase: :awaiting_host }
+  var tx = Tx.for_test()
+  tickets = List.filled_by(3, who => hall.admit("p{who}"))
+  host = hall.admit_host(edit tx, "theodolite")
+  Class { hall, tickets, host }
+}
+
+fn Hall.direct(edit self, ticket: Ticket, direction: Direction) {
+  var tx = Tx.for_test()
+  @hear_host(edit tx, ticket, match direction {
+    :start => "start"
+    :hold => "hold"
+    :resume => "resume"
+    :time(seconds) => "time {seconds}"
+    :ask(question) => "{question.name}"
+  })
+}
+
+fn Class.take_step(edit self, step: HostedStep) {
+  match step {
+    :play(move) => @hall.take_step(edit @tickets, move)
+    :direct(direction) => @hall.direct(@host, direction)
+  }
+}
+
+fn Model.direct(edit self, direction: Direction, contour: [Cell]) {
+  match direction {
+    :start if not @is_under_way() and @entrants.any(entrant => entrant.is_here) => {
+      if not @is_open { @open() }
+      @seconds_left = 180
+    }
+    :hold if @is_under_way() => @is_held = true
+    :resume => @is_held = false
+    :time(seconds) if @is_under_way() and seconds >= 10 => @seconds_left = seconds
+    else => {}
+  }
+
+  if not @is_held { @move_on(contour) }
+}
+
+test "a hosted hall agrees with the plain model" (steps: List<HostedStep>) {
+  var class = class_on(Terrain(7)), warnings = 0
+  var model = Model { entrants: List.filled(3, Entrant {}), seconds_left: none, is_hosted: true }
+  for step in steps {
+    match step {
+      :play(:babble(_, line)) if is_command(line.utf8_lossy()) => continue
+      :play(move) => model.take_step(move, class.hall.true_contour())
+      :direct(direction) => model.direct(direction, class.hall.true_contour())
+    }
+
+    class.take_step(step)
+    class.hall.expect_like(model)
+    warnings += class.hall.take_output(class.host).text.count("Betting closes in ")
+    expect warnings == model.warnings and (class.hall.phase is :held(_)) == model.is_held
+  }
+}
+
+test "neither a player's ticket nor a replaced host's directs the game" (
+  steps: List<HostedStep>,
+  direction: Direction,
+) {
+  var class = class_on(Terrain(7)), tx = Tx.for_test()
+  for step in steps { class.take_step(step) }
+  impostors = [class.hall.admit("host"), class.host] + class.tickets
+  host = class.hall.admit_host(edit tx, "theodolite")
+  before = copy class.hall
+  for ticket in impostors { class.hall.direct(ticket, direction) }
+  expect class.hall.phase == before.phase and class.hall.unlogged == before.unlogged
+
+  class.hall.hang_up(impostors[1])
+  expect class.hall.podium.is_valid(host)
+}
+
+test "once a hosted hall has stopped, no host gets in, and nothing is sold or started" (
+  before: List<HostedStep>,
+  after: List<HostedStep>,
+) {
+  var class = class_on(Terrain(7)), tx = Tx.for_test()
+  for step in before { class.take_step(step) }
+  class.hall.stop(edit tx)
+  stopped = copy class.hall
+  expect stopped.game.players.all((_, player) => player.bets.is_empty())
+  for step in after {
+    if step is not :play(:arrive(_)) { class.take_step(step) }
+  }
+
+  expect class.hall.admit_host(edit tx, "theodolite") fails JoinRefusal.stopping
+  expect class.hall.game.players == stopped.game.players and class.hall.unlogged == stopped.unlogged
+  output = class.hall.take_output(class.host)
+  expect output.is_last and output.text.ends_with("The server is stopping.\n")
+}
+
+// What the host was told until the first round closed.
+fn hosts_experience_on(take landscape: Terrain, steps: [HostedStep]) -> Text {
+  var class = class_on(landscape)
+  for step in steps { class.take_step(step) }
+  copy class.hall.take_output(class.host).text.cut_text("Round 1 has closed.").0
+}
+
+test "whatever anyone does, the host is told nothing of the landscape" (
+  seed: u64,
+  steps: List<HostedStep>,
+) {
+  started = [HostedStep.direct(:start)] + steps
+  for height in [100, 900] {
+    expect hosts_experience_on(terrain.shaped_by(_ => height), started)
+      == hosts_experience_on(Terrain(seed), started)
+  }
 }

@@ -1121,3 +1121,43 @@ test "nobody is awaited when no round is under way" with scenarios {
     expect say("teacher", "who") == "Connected: ann\nWaiting for: nobody\n"
   })
 }
+
+test "a bet that races with a hold is taken before it, or refused" with scenarios {
+  with_hosted_server([], () => {
+    _ = start_lesson(["ann"])
+    lines: List<(Text, Text)> = [("teacher", "hold"), ("ann", "bet C4\ndone")]
+    replies = simulate(only: [], () => tasks.map(lines, ((name, line)) => say(name, line)))
+    (before, after) = (replies[1] + receive("ann")).cut_text(held)
+    if after is some(rest) {
+      expect rest == wait_for_host.repeat(if before.contains("1 new bet.") { 1 } else { 2 })
+      coins = if before == "" { 150 } else { 145 }
+      expect say("ann", "status") == "Round 1 is on hold, with 3:00 left. You have {coins} coins.\n"
+    } else {
+      expect before.count("Your bets paid ") == 1
+      expect (replies[0] + receive("teacher")).ends_with(not_now)
+    }
+  })
+}
+
+test "a stop just as the host acts closes each round that opened, once" with scenarios {
+  (earlier, last) =
+    each(("who", "start"), ("start", "hold"), ("start", "time 10"), ("start\nhold", "resume"))
+  with_hosted_server([], () => {
+    since = checkpoint()
+    var lesson = Lesson {}
+    lesson.make(:arrive(:ann))
+    _ = say("teacher", "host theodolite\n{earlier}")
+    (_, reply, _) = simulate(
+      only: [],
+      () => tasks.all(
+        () => lesson.make(:bet(:ann, Cell { column: 0, row: 0 })),
+        () => say("teacher", last),
+        () => send_sigterm(),
+      ),
+    )
+    lesson.expect_nothing_lost(since)
+    heard = reply + receive("teacher")
+    expect heard.count("has closed.") == count_logged(since, "round opened")
+    expect heard.ends_with(stopping)
+  })
+}
