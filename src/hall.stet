@@ -37,6 +37,9 @@ pub type Hall {
   // Every player's name is guarded by a key.
   claim every name: Text { @keys.has(name) == @game.players.has(name) }
 
+  // No player's ticket can be taken for the host's.
+  claim not @seats.has(host_name)
+
   // A player keeps the key that they were given.
   claim every method {
     every name: Text {
