@@ -49,6 +49,15 @@ pub type Hall {
 
   // A connection that has lost its seat never gets it back, whoever has the name by then.
   claim every method { seats.revives_no_ticket(old @seats, @seats) }
+  claim every method { seats.revives_no_ticket(old @podium, @podium) }
+
+  // The host's key never changes, and only giving it makes a host.
+  claim every method { @host_key == old @host_key }
+  claim every method except [admit_host] {
+    every ticket: Ticket {
+      if @podium.is_valid(ticket) { (old @podium).is_valid(ticket) }
+    }
+  }
 
   // Only a newcomer's arrival forgets a player, and their coins with them.
   claim every method except [join, enroll, make_room] { forgets_nobody(old @game, @game) }
@@ -285,6 +294,7 @@ pub fn Hall.join(edit self, edit tx: Tx, request: Join) -> Ticket fails JoinRefu
   spec has_stopped = (old @phase) is :stopped
   claim if is_known { succeeds == (has_key and not has_stopped) }
   claim if succeeds { result.name == request.name and @seats.is_valid(result) }
+  claim if succeeds { not is_hosts(result) }
 
   // A newcomer needs only a place. Until the game is full, nobody is forgotten to make one.
   spec is_full = (old @keys).size() >= max_players
@@ -368,6 +378,8 @@ pub fn Hall.leave(edit self, edit tx: Tx, ticket: Ticket) {
   claim every held: Ticket {
     if (old @seats).is_valid(held) { @seats.has_lapsed(held) == identical(held, ticket) }
   }
+
+  claim if is_hosts(ticket) { identical(self, Hall { ..old self, podium: @podium }) }
 
   if is_hosts(ticket) { return @podium.leave(ticket) }
   @seats.leave(ticket)

@@ -11,6 +11,18 @@ pub fn Hall.is_hosted(self) -> Bool { @host_key is not none }
 
 // The only way to get the host's ticket. An earlier host's then lapses.
 pub fn Hall.admit_host(edit self, edit tx: Tx, word: Str) -> Ticket fails JoinRefusal {
+  claim succeeds == (@host_key is some(key) and key == word and @phase is not :stopped)
+  claim if succeeds {
+    is_hosts(result) and @podium.is_valid(result) and every ticket: Ticket {
+      if is_hosts(ticket) and (old @podium).is_valid(ticket) { @podium.has_lapsed(ticket) }
+    }
+  } else {
+    identical(self, old self)
+  }
+
+  // The host isn't a player.
+  claim identical(self, Hall { ..old self, podium: @podium })
+
   if @phase is :stopped { fail JoinRefusal.stopping }
   is_right = @host_key is some(key) and sha256.constant_time_eq(key, word)
   if not is_right { fail JoinRefusal.wrong_host_key }
@@ -22,10 +34,14 @@ pub fn Hall.admit_host(edit self, edit tx: Tx, word: Str) -> Ticket fails JoinRe
 }
 
 // What's said while no host is connected isn't kept.
-fn Hall.tell_host(edit self, edit tx: Tx, message: Str) { @podium.tell_everyone(edit tx, message) }
+fn Hall.tell_host(edit self, edit tx: Tx, message: Str) {
+  if @podium.has(host_name) { @podium.tell(edit tx, host_name, message) }
+}
 
 // Answers a line from the host.
 pub fn Hall.hear_host(edit self, edit tx: Tx, ticket: Ticket, line: [u8]) {
+  claim if not (old @podium).is_valid(ticket) { identical(self, old self) }
+
   if not @podium.is_valid(ticket) { return }
   order = command.parse_host(line) catch mistake { return @tell_host(edit tx, mistake.advice) }
   match order {

@@ -17,6 +17,12 @@ claim never uses hall.Hall.obey except [hall.Hall.hear]
 claim never uses hall.Hall.hear except [talk.handle_connection]
 claim never uses hall.Hall.hear_host except [talk.handle_connection]
 
+// Only a line from the host starts, holds, resumes or retimes a round in their name.
+claim never uses hall.Hall.start except [hall.Hall.hear_host]
+claim never uses hall.Hall.hold except [hall.Hall.hear_host]
+claim never uses hall.Hall.resume except [hall.Hall.hear_host]
+claim never uses hall.Hall.set_clock except [hall.Hall.hear_host]
+
 // Only a command buys heights, even in a copy of the game, and secrecy.stet covers its answer.
 claim never uses game.Game.probe except [hall.Hall.obey]
 claim never uses game.Game.buy_shared except [hall.Hall.obey]

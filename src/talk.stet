@@ -24,7 +24,7 @@ fn leave(ticket: Ticket) { hall.change((state, tx) => state.leave(edit tx, ticke
 pub fn handle_connection(edit connection: listener.Connection) {
   // A connection speaks and listens only with the ticket that it was given on arrival.
   claim before hall.Hall.hear(_, _, ticket, _) { is_own(ticket) }
-  claim before hall.Hall.hear_host(_, _, ticket, _) { is_own(ticket) }
+  claim before hall.Hall.hear_host(_, _, ticket, _) { is_own_as_host(ticket) }
   claim before hall.Hall.take_output(_, ticket) { is_own(ticket) }
 
   is_hosted = shared_state.read(Venue, state => state.is_hosted())
@@ -52,8 +52,11 @@ pub fn handle_connection(edit connection: listener.Connection) {
 }
 
 spec fn is_own(ticket: Ticket) -> Bool {
-  (any hall.Hall.join(_, _, _) returned given { identical(given, ticket) })
-    or any hall.Hall.admit_host(_, _, _) returned given { identical(given, ticket) }
+  is_own_as_host(ticket) or any hall.Hall.join(_, _, _) returned given { identical(given, ticket) }
+}
+
+spec fn is_own_as_host(ticket: Ticket) -> Bool {
+  any hall.Hall.admit_host(_, _, _) returned given { identical(given, ticket) }
 }
 
 table explain(reason: hall.JoinRefusal) -> Str {
