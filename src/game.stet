@@ -58,6 +58,13 @@ pub spec fn is_later_in_round(was: Game, now: Game) -> Bool {
     and if was.is_open == now.is_open { keeps_bets(was, now) and pays_nobody(was, now) }
 }
 
+// Players may come and go, but nothing is bought, bet, settled or topped up.
+pub spec fn stands_still(was: Game, now: Game) -> Bool {
+  now.round == was.round and now.is_open == was.is_open and every name, player in now.players {
+    if was.players.has(name) { identical(player, was.players[name]) } else { player.is_idle() }
+  }
+}
+
 // The two games agree on what this player holds, and on what's public. That includes which points
 // are on the shared map, since they set its price, but not their heights.
 pub spec fn look_alike(one: Game, other: Game, name: Str) -> Bool {

@@ -40,6 +40,39 @@ pub type Hall {
   // No player's ticket can be taken for the host's.
   claim not @seats.has(host_name)
 
+  // These are the phases that would start a round without the host.
+  claim not @is_hosted() or @phase is not :waiting | :paused(_)
+
+  // Only the host or a stop interferes with a hosted game's clock. Apart from those, the exceptions
+  // are the helpers that make a change once their callers have allowed it.
+  claim every method except [
+    hear_host,
+    start,
+    hold,
+    resume,
+    set_clock,
+    stop,
+    enter,
+    start_round,
+    close_and_pause,
+  ] { leaves_clock_alone(old self, self) }
+
+  // Nothing is bought, bet or settled on hold, or while a round has yet to be started.
+  claim every method except [
+    hear_host,
+    start,
+    resume,
+    stop,
+    open_next_round,
+    close_round,
+    close_and_pause,
+    probe,
+    buy_shared,
+    bet,
+  ] {
+    if (old @phase) is :held(_) | :awaiting_host { game.stands_still(old @game, @game) }
+  }
+
   // A player keeps the key that they were given.
   claim every method {
     every name: Text {
@@ -79,6 +112,16 @@ pub type Hall {
   claim every method except [catch_up, open_next_round, hear_host, start] {
     game.is_later_in_round(old @game, @game)
   }
+
+// A clock that isn't running stays as it is. One that is keeps its deadline until the round closes.
+spec fn leaves_clock_alone(was: Hall, now: Hall) -> Bool {
+  not was.is_hosted() or now.phase == was.phase or match was.phase {
+    :betting(deadline) | :closing(deadline) => {
+      now.phase == :closing(deadline) or (now.phase is :awaiting_host and not now.game.is_open)
+    }
+    else => false
+  }
+}
 
 spec fn forgets_nobody(was: Game, now: Game) -> Bool {
   every name, _ in was.players { now.players.has(name) }
@@ -158,6 +201,10 @@ fn Hall.catch_up(edit self, edit tx: Tx, now: MonotonicTime) {
   @now = now
   while @phase.end() is some(end) and end <= now {
     invariant @game.round > old @game.round or game.is_later_in_round(old @game, @game)
+    invariant leaves_clock_alone(old self, self)
+    invariant if (old @phase) is :held(_) | :awaiting_host {
+      @phase == old @phase and identical(@game, old @game)
+    }
 
     match @phase {
       :waiting | :awaiting_host | :held(_) | :stopped => never
@@ -175,6 +222,8 @@ fn Hall.catch_up(edit self, edit tx: Tx, now: MonotonicTime) {
 }
 
 fn Hall.enter(edit self, edit tx: Tx, phase: Phase) {
+  proved require not @is_hosted() or phase is not :waiting | :paused(_)
+
   @phase = phase
   tx.wake_all(phase_changed)
 }

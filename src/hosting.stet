@@ -42,6 +42,42 @@ fn Hall.tell_host(edit self, edit tx: Tx, message: Str) {
 pub fn Hall.hear_host(edit self, edit tx: Tx, ticket: Ticket, line: [u8]) {
   claim if not (old @podium).is_valid(ticket) { identical(self, old self) }
 
+  // While a round stays under way, the host changes nothing in the game. Only `time` changes the
+  // time left, and nothing cuts it to under 10 seconds.
+  claim if (old @phase).is_under_way() and @phase.is_under_way() {
+    identical(@game.value, old @game.value)
+      and (@has_left((old self).time_left())
+        or (command.parse_host(line) returns order
+          and order is :time(seconds)
+          and Duration.from_seconds(seconds) >= 10s
+          and @has_left(Duration.from_seconds(seconds))))
+  }
+
+  // Only `resume` ends a hold, and it closes the round only if nobody who has paid is still
+  // playing.
+  claim if (old @phase) is :held(_) and @phase is not :held(_) {
+    command.parse_host(line) returns order and order is :resume
+  }
+
+  claim if (old @phase).is_under_way() and not @phase.is_under_way() {
+    (old @phase) is :held(_)
+      and game.is_later_in_round(old @game, @game)
+      and every name, player in old @game.players {
+        player.is_idle() or (old self).has_signed_off(name)
+      }
+  }
+
+  // At any other time, all that the host can do is to start a round, which needs a player.
+  claim if not (old @phase).is_under_way() {
+    (@phase == old @phase and identical(@game.value, old @game.value))
+      or (command.parse_host(line) returns order
+        and order is :start
+        and not @seats.is_empty()
+        and @phase.is_running()
+        and @game.is_open
+        and @has_left(@timing.round))
+  }
+
   if not @podium.is_valid(ticket) { return }
   order = command.parse_host(line) catch mistake { return @tell_host(edit tx, mistake.advice) }
   match order {
@@ -61,24 +97,41 @@ pub fn Hall.hear_host(edit self, edit tx: Tx, ticket: Ticket, line: [u8]) {
   }
 }
 
+// Whether a round is under way, with just that long to run.
+spec fn Hall.has_left(self, time: Duration) -> Bool {
+  match @phase {
+    :held(time_left) => time_left == time
+    :betting(closes_at) | :closing(closes_at) => closes_at == @now + time
+    else => false
+  }
+}
+
 fn Hall.who(self) -> Text {
   report.who(@seats.names(), if @phase.is_under_way() { @awaited() } else { [] })
 }
 
 fn Hall.start(edit self, edit tx: Tx) {
+  claim @game.is_open and @phase.is_running() and @has_left(@timing.round)
+
   if not @game.is_open { @open_next_round() }
   @record(:host_started)
   @start_round(edit tx)
 }
 
+fn Hall.time_left(self) -> Duration { @phase.time_left(@now) }
+
 fn Hall.hold(edit self, edit tx: Tx) {
-  @enter(edit tx, :held(@phase.time_left(@now)))
+  @enter(edit tx, :held(@time_left()))
   @record(:host_held)
   @announce(edit tx, report.held)
 }
 
 fn Hall.resume(edit self, edit tx: Tx) {
-  @enter(edit tx, schedule.running(@now, @phase.time_left(@now)))
+  claim if not @phase.is_running() {
+    every name, player in old @game.players { player.is_idle() or (old self).has_signed_off(name) }
+  }
+
+  @enter(edit tx, schedule.running(@now, @time_left()))
   @record(:host_resumed)
   @tell_status(edit tx)
   @close_if_all_finished(edit tx)
