@@ -42,6 +42,17 @@ fn Hall.tell_host(edit self, edit tx: Tx, message: Str) {
 pub fn Hall.hear_host(edit self, edit tx: Tx, ticket: Ticket, line: [u8]) {
   claim if not (old @podium).is_valid(ticket) { identical(self, old self) }
 
+  // Each command that comes at the right moment is obeyed.
+  claim if (old @podium).is_valid(ticket) and command.parse_host(line) returns order {
+    match order {
+      :start if (old @phase) is :awaiting_host and not @seats.is_empty() => @phase.is_running()
+      :hold if (old @phase).is_running() => @phase is :held(_)
+      :resume => @phase is not :held(_)
+      :time(seconds) if (old @phase).is_under_way() => @has_left(Duration.from_seconds(seconds))
+      else => true
+    }
+  }
+
   // While a round stays under way, the host changes nothing in the game. Only `time` changes the
   // time left, and nothing cuts it to under 10 seconds.
   claim if (old @phase).is_under_way() and @phase.is_under_way() {
@@ -78,6 +89,10 @@ pub fn Hall.hear_host(edit self, edit tx: Tx, ticket: Ticket, line: [u8]) {
         and @has_left(@timing.round))
   }
 
+  // Until the round closes, the host is told only an answer, a notice about the clock, or what was
+  // wrong with their line.
+  claim before Hall.tell_host(_, _, message) { Game.close called or is_fit_for_host(message) }
+
   if not @podium.is_valid(ticket) { return }
   order = command.parse_host(line) catch mistake { return @tell_host(edit tx, mistake.advice) }
   match order {
@@ -85,16 +100,18 @@ pub fn Hall.hear_host(edit self, edit tx: Tx, ticket: Ticket, line: [u8]) {
     :hold if @phase.is_running() => @hold(edit tx)
     :resume if @phase is :held(_) => @resume(edit tx)
     :time(seconds) if @phase.is_under_way() => @set_clock(edit tx, seconds)
-    :start | :hold | :resume | :time(_) => @tell_host(edit tx, report.not_now)
-    :who => @tell_host(edit tx, @who())
-    :status => @tell_host(edit tx, @round_status())
-    :scores => @tell_host(edit tx, report.scores(@game.balances()))
-    :help => @tell_host(edit tx, report.host_help())
-    :quit => {
-      @tell_host(edit tx, report.goodbye)
-      @podium.dismiss(ticket.name)
-    }
+    else => @tell_host(edit tx, @answer_host(order))
   }
+
+  if order is :quit { @podium.dismiss(ticket.name) }
+}
+
+spec fn is_fit_for_host(message: Str) -> Bool {
+  Hall.answer_host returned message
+    or Hall.round_status returned message
+    or report.clock_set returned message
+    or message == report.held
+    or any command.parse_host(_) failed mistake { mistake.advice == message }
 }
 
 // Whether a round is under way, with just that long to run.
@@ -106,8 +123,17 @@ spec fn Hall.has_left(self, time: Duration) -> Bool {
   }
 }
 
-fn Hall.who(self) -> Text {
-  report.who(@seats.names(), if @phase.is_under_way() { @awaited() } else { [] })
+// Answers a command that leaves the round as it is. secrecy.stet proves that this gives no height
+// away, so put anything new that the host is told in here.
+fn Hall.answer_host(self, order: command.HostCommand) -> Text {
+  match order {
+    :start | :hold | :resume | :time(_) => report.not_now
+    :who => report.who(@seats.names(), if @phase.is_under_way() { @awaited() } else { [] })
+    :status => @round_status()
+    :scores => report.scores(@game.balances())
+    :help => report.host_help()
+    :quit => report.goodbye
+  }
 }
 
 fn Hall.start(edit self, edit tx: Tx) {
@@ -127,6 +153,7 @@ fn Hall.hold(edit self, edit tx: Tx) {
 }
 
 fn Hall.resume(edit self, edit tx: Tx) {
+  claim @phase.is_running() or @phase is :awaiting_host | :paused(_)
   claim if not @phase.is_running() {
     every name, player in old @game.players { player.is_idle() or (old self).has_signed_off(name) }
   }

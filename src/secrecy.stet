@@ -1,5 +1,5 @@
-// Proves that the answer to a command doesn't depend on the heights that its sender hasn't bought.
-// Nothing calls this code.
+// Proves that the answer to a command doesn't depend on the heights that its sender hasn't bought,
+// which for the host is all of them. Nothing calls this code.
 part of hall
 
 // Two halls agree on what's public and on what this player holds. Their landscapes may differ, and
@@ -98,4 +98,24 @@ pub fn the_rest_keep_secret(
 
   if order is :probe(_) | :buy_shared(_) | :bet(_) | :done { return proof_only(true) }
   answers_agree(edit one, edit other, name, order)
+}
+
+// Two halls agree on the round, the scores, who is there and who is awaited. Their landscapes may
+// differ, and so may every height that has been bought, and the host's key.
+spec fn look_alike_to_host(one: Hall, other: Hall) -> Bool {
+  one.game.round == other.game.round
+    and one.game.level == other.game.level
+    and one.game.is_open == other.game.is_open
+    and identical(one.game.balances(), other.game.balances())
+    and one.phase == other.phase
+    and one.now == other.now
+    and identical(one.seats, other.seats)
+    and identical(one.awaited(), other.awaited())
+}
+
+// The status is one of these answers, so this covers it when it's sent unasked too.
+pub proof fn hosts_answers_agree(one: Hall, other: Hall, order: command.HostCommand) {
+  require look_alike_to_host(one, other)
+
+  claim one.answer_host(order) == other.answer_host(order)
 }
