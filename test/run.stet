@@ -1,5 +1,6 @@
 // Plays a round of the built server over real sockets, with as many players as it allows, and stops
-// it during the next. Tests of behavior and races are in src/main.tests.
+// it during the next, first without a host and then with one. Tests of behavior and races are in
+// src/main.tests.
 import exec
 import net
 import settings
@@ -10,7 +11,7 @@ const player_count = 500
 type Client { socket: net.Conn, lines: streams.LineReader }
 
 fn Client.new(port: net.Port) -> Client {
-  Client { socket: net.connect("127.0.0.1", port), lines: streams.LineReader.new(4096) }
+  Client { socket: net.connect("127.0.0.1", port), lines: streams.LineReader.new(16 << 10) }
 }
 
 fn Client.say(self, line: Str) { @socket.add("{line}\n") }
@@ -62,10 +63,29 @@ fn play_round(edit clients: List<Client>) {
   if payouts.size != 1 { panic("the same bets paid different amounts") }
 }
 
-fn main() {
+// The host gets into a full game, and each of their commands reaches every player.
+fn host_first_round(port: net.Port, edit clients: List<Client>) -> Client {
+  var host = Client(port)
+  host.say("host theodolite\nstart\nhold\ntime 3600\nresume\nwho")
+  for heading in ["Connected: ", "Waiting for: "] {
+    if host.read_until(heading).count(", ") != player_count - 1 { panic("`who` missed a player") }
+  }
+
+  for edit client in clients {
+    for text in ["3:00 left.", "on hold.", "the clock to 60:00.", "m contour. 60:00 left."] {
+      _ = client.read_until(text)
+    }
+  }
+
+  host
+}
+
+fn play_game(is_hosted: Bool) {
   program = Env.get("PROGRAM") else panic("PROGRAM isn't set")
   port = settings.port("PORT") else panic("PORT isn't set")
-  command = exec.any_program(program, ["--listen", "127.0.0.1:{port}", "--pause", "1s"])
+  var options: List<Text> = ["--listen", "127.0.0.1:{port}", "--pause", "1s"]
+  if is_hosted { options.append(["--host-key", "theodolite"]) }
+  command = exec.any_program(program, options)
   :started(server) =
     exec.start(command, exec.Start { output: :pipe }) else panic("the server didn't start")
   if Exec.stream(server, :output)?.next() is none { panic("the server didn't start") }
@@ -74,7 +94,7 @@ fn main() {
   for i in 0..player_count {
     var client = Client(port)
     client.say("join p{i}")
-    _ = client.read_until("Round 1: ")
+    _ = client.read_until(if is_hosted { "Round 1 starts when" } else { "Round 1: " })
     clients.push(take client)
   }
 
@@ -82,11 +102,18 @@ fn main() {
   latecomer.say("join late")
   _ = latecomer.read_until("The game is full.")
 
+  var host: Client? = if is_hosted { host_first_round(port, edit clients) } else { none }
   play_round(edit clients)
+  if host is some(teacher) { teacher.say("start") }
   for edit client in clients {
     _ = client.read_until("Round 2: ")
     client.say("bet C4")
     _ = client.read_until("1 new bet.")
+  }
+
+  if edit host is some(teacher) {
+    teacher.say("hold")
+    _ = teacher.read_until("on hold.")
   }
 
   if exec.stop(server, :int, 10s) is not :exited(0) { panic("the server didn't stop cleanly") }
@@ -95,4 +122,8 @@ fn main() {
       _ = client.read_until(text)
     }
   }
+}
+
+fn main() {
+  for is_hosted in [false, true] { play_game(is_hosted) }
 }
