@@ -42,6 +42,11 @@ fn Hall.tell_host(edit self, edit tx: Tx, message: Str) {
 pub fn Hall.hear_host(edit self, edit tx: Tx, ticket: Ticket, line: [u8]) {
   claim if not (old @podium).is_valid(ticket) { identical(self, old self) }
 
+  // As for the hall's other methods, except that the host may open a round once the last has
+  // closed.
+  claim game.is_later_in_round(old @game, @game)
+    or (not old @game.is_open and @game.round == old @game.round + 1)
+
   // Each command that comes at the right moment is obeyed.
   claim if (old @podium).is_valid(ticket) and command.parse_host(line) returns order {
     match order {
@@ -138,6 +143,11 @@ fn Hall.answer_host(self, order: command.HostCommand) -> Text {
 
 fn Hall.start(edit self, edit tx: Tx) {
   claim @game.is_open and @phase.is_running() and @has_left(@timing.round)
+  claim if old @game.is_open {
+    identical(@game, old @game)
+  } else {
+    @game.round == old @game.round + 1
+  }
 
   if not @game.is_open { @open_next_round() }
   @record(:host_started)
