@@ -53,6 +53,24 @@ the level, `-` just below, `+` just above and `^` far above. Cells lie between t
 named for their top left corners. `~~~` marks one where the contour seems to run, and `$` is a bet,
 here on F1.
 
+## Hosting
+
+With `--host-key WORD`, a teacher runs the game, and no round starts until they say so. `--pause` is
+then unused. WORD has 8 to 32 letters or digits, and case doesn't matter. Keep it off the projector,
+and make it hard to guess, since a student can try as many words as they like.
+
+Connect as a player would, and type `host WORD` in place of `join`. That disconnects any earlier
+host. The host isn't a player, and is sent each round's notices, contour and scores.
+
+| Type | To |
+|-|-|
+| `start` | Open the next round, once a player is connected |
+| `hold` | Freeze the round. Its clock stops, nothing can be bought or bet, and it won't close unless the server is stopped |
+| `resume` | Restart its clock |
+| `time 60` | Set the time left in this round, running or held, from 10 to 3600 seconds |
+| `who` | See who is connected, and who the round is waiting for |
+| `status`, `scores`, `help`, `quit` | See the time left, the scores or the commands, or leave. Leaving changes nothing, so a hold stays |
+
 ## What's proved, and what's tested
 
 Each proof is about one call that returns. None says that a call can't panic, or how long it takes.
@@ -86,17 +104,17 @@ the same constants as the code.
   of heights, you get the same answer, whether that's a map, a receipt or a refusal. For `done`,
   whose answer counts the players who were cut off, the games must also agree on who has quit and
   on who has a point or a bet.
-- Until the round closes, a line is answered to its sender alone, with that answer or with what was
-  wrong with the line. What a player is told is queued for them in order, unless they're leaving or
-  have fallen too far behind. With the same exceptions, it stays queued until it's collected, even
-  if they join again from another connection.
-- **Only your own commands cost you coins,** and only a purchase or a bet that goes through. A line
-  changes no other player's coins, points or bets, unless it ends the round.
+- Until the round closes, a player's line is answered to its sender alone, with that answer or with
+  what was wrong with the line. What a player is told is queued for them in order, unless they're
+  leaving or have fallen too far behind. With the same exceptions, it stays queued until it's
+  collected, even if they join again from another connection.
+- **Only your own commands cost you coins,** and only a purchase or a bet that goes through. A
+  player's line changes no other player's coins, points or bets, unless it ends the round.
 - A command can buy only the points or bets that it names, and the shared map never costs more than
   you offered. Reading the command from the line is only tested.
 - Until the server stops, a name that the game remembers can be joined exactly when its key is
-  given. A connection sends lines and collects replies only with the ticket that it got by joining,
-  and a ticket that has lapsed can do neither.
+  given. A connection sends lines and collects replies only with the ticket that it got by joining or
+  hosting, and a ticket that has lapsed can do neither.
 - A ticket lapses when its player leaves or joins again, and is never valid afterward. Neither of
   those unseats anyone else.
 - Within a round, the hall never changes the landscape, takes back a point, drops a bet before the
@@ -104,7 +122,7 @@ the same constants as the code.
 - **The others being done doesn't close a round on you** while you have a point or a bet in it,
   unless you've said `done` or `quit`. Only your own line says those for you, and coming back takes
   back a `quit`. That a `done` lapses with its round is only tested.
-- Stopping the hall settles every player if the round's clock is running, and otherwise leaves the
+- Stopping the hall settles every player if a round is running or on hold, and otherwise leaves the
   game as it was.
 - Nobody is forgotten unless the game is full and a newcomer joins. Then it's one absent player who
   has no points or bets, and the poorest of those. A new name that comes without a key is refused
@@ -115,20 +133,40 @@ call to the next. The first is about a single command, so it leaves out what's s
 welcome, the start of a round, the warning and the log. Those, and whole rounds of play, are tested
 by replaying them on other landscapes that fit the points that a player bought.
 
+### Proved of a hosted game (src/hall.stet, src/hosting.stet and src/secrecy.stet)
+
+- **A hold freezes the round.** Unless the server is stopped, only `resume` ends it, and until then
+  nothing is bought, bet or settled, and only `time` changes the time left. Nothing is bought, bet
+  or settled while the game waits for `start`, either.
+- **Only someone who gave the host's key can start, hold, resume or retime a round.** Until the
+  server stops, a client becomes the host exactly when their word is the key, and any earlier host's
+  ticket then lapses. Neither the players nor the passing of time starts a round, holds one, or
+  moves its deadline. Reading the key from the option and the word from the line is only tested.
+- Each of those four commands does its job when it comes at the right moment. `start` needs a
+  connected player and gives the full time, and `hold` and `resume` keep the time that was left.
+- **The host can't spend your coins, or cut your time to under 10 seconds.** While a round stays
+  under way, no line of theirs changes anyone's coins, points or bets. Only `resume` can close a
+  round, and only if everyone with a point or a bet has said `done` or `quit`.
+- **No answer gives the host a height.** Two games that agree on the round, its level and its clock,
+  the scores, who is connected and who is awaited give the host the same answer, whatever their
+  landscapes. The host's welcome and what they're sent unasked are only tested.
+- The host's coming and going changes nothing but their own seat.
+
 ### Checked
 
 The compiler checks that only the game's rules can read the terrain, that only a player's command
 can buy heights, that only the hall's `close_round` can settle a game, that only the clock, a stop
-or the early close calls it, that joining is the only way to get a ticket, and that only making room
-forgets a player. It doesn't stop the hall from closing a copy of itself to look at the result. That
-a closed round isn't closed again is checked on every call.
+or the early close calls it, that joining and hosting are the only ways to get a ticket, and that
+only making room forgets a player. It doesn't stop the hall from closing a copy of itself to look at
+the result. That a closed round isn't closed again is checked on every call.
 
 ### Only tested
 
 - That each round has a new landscape, and that keys are random and reach only their owners.
 - That the hall passes every purchase and bet on to the game, that rounds close on time or when
-  everyone is done, and how many players they wait for. Generated play is compared with a plain
-  model of the game.
+  everyone is done, and how many players they wait for. Generated play, with a host and without, is
+  compared with a plain model of the game, which also says when a hosted round's warning comes.
+- The names that `who` lists, and that the host's key is never logged or sent.
 - That a signal stops the hall, that nothing is played after that, and that each connected player
   gets their results first. Generated play is stopped in the middle of a move.
 - That a quote for the shared map is its price at that moment.
