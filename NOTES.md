@@ -1,9 +1,7 @@
 # Notes
 
 ## Open questions
-- May `time` shorten a held round? The ticket lets it set a held clock, and also says that I lose no time on hold. For now it may, as far as 10 seconds, and rule 11 is about the clock not running.
-- Should a name that's spelled like the host's key be refused? For now it's a name like any other, since a refusal would give the key away. So a teacher who types `join WORD` for `host WORD` puts it in the scores.
-- May a full hosted game forget a player between rounds, if they had points in the last one? For now their points keep their place until `start`. So if all 500 bought points and all have left, no newcomer gets in and no round starts until one of them comes back.
+- Should a part's shades and `~~~` marks match the whole shared map's, even when its buyer lacks some of that map's points? The ticket asks for that, but each guess on the whole map is made from all of its heights, so it would break rules 1 and 7. A part with no points in it would show the contour there for nothing. For now the rules win, and the buyer's map is guessed from their own points alone, so two students' screens may differ. To make them always match, the buyer would have to be given the points outside the part too, or those rules would have to go.
 
 ## Rules that must always hold
 1. My map is drawn only from points that were revealed to me, never from the hidden surface.
@@ -16,14 +14,15 @@
 8. Each round has a new landscape.
 9. If I'm connected and reading when a round closes, I'm told my results.
 10. If I've paid for something in a round, the others can't close it early until I've said `done` or `quit`.
-11. While the round is on hold, I lose no time, and nothing is bought, bet or settled, unless the server is stopped.
+11. While the round is on hold, its clock doesn't run, and nothing is bought, bet or settled, unless the server is stopped.
 12. Only someone who gave the host's key can start, hold, resume or retime a round.
 13. The host can't spend my coins or learn a height, and can't cut my time left to under 10 seconds.
+14. For a part of the shared map, I pay only for the points in my rectangle that are new to me, and never more than I offered.
 
 ## Other rules
 - Coins carry over from round to round, and they're the score. The game is kept in memory, so stopping the server ends it, along with its coins.
 - A stop by Ctrl-C or SIGTERM closes the round if it's running or on hold, and otherwise settles nothing. No next round is announced or opened, nobody else gets in, and the last thing that a client is sent is `The server is stopping.` One that isn't reading holds up nobody's results, and the server exits within 4 seconds.
-- These are public: the round, its level and its clock, everyone's coins, who is here or done, who the round is waiting for, whether an absent player has paid or quit, and which points are on the shared map (but not their heights). A player may learn of them, as from the scores or the shared map's price.
+- These are public: the round, its level and its clock, everyone's coins, who is here or done, who the round is waiting for, whether an absent player has paid or quit, and which points are on the shared map (but not their heights). A player may learn of them, as from the scores, or the price of the shared map or of a part.
 - The true surface is never drawn, even at the close, which lists the contour's cells in words.
 - A height lasts for its round, since the next has a new landscape.
 - Heights are whole metres, and every landscape runs from 100 to 900. The level is 400, 450, 500, 550 or 600, and is chosen without looking at the landscape.
@@ -32,6 +31,9 @@
 - A player has at most one bet on a cell, and can't take it back. Naming a cell or a point again costs nothing.
 - A command with one bad point or cell in it does nothing.
 - The shared map holds the points that any player has bought in this round. Buying it reveals them as they stand at that moment, and they stay on the buyer's own map for the round.
+- A part of the shared map is a rectangle, edges included, named by any two opposite corners in either order. It may be one row, one column, one point or the whole grid. Its quote names the top left corner and then the bottom right. It's priced, refused, kept and logged like the whole shared map, but its quote and its refusal for a low offer call it `that part`.
+- The map that comes with a part is the buyer's own. Its shades and `~~~` marks match the whole shared map's if they now hold all of that map's points. Otherwise, only the cells whose four corners they hold are sure to match.
+- If `shared` is followed by two or three words, the first two are corners, and a bad corner gets its advice ahead of a bad offer. One word is an offer, and four or more aren't a command.
 - Nothing can be bought or bet between rounds, but the last round's map can still be drawn.
 - A player with fewer than 50 coins is topped up to 50 when the next round opens.
 - Without a host, a round's clock starts once somebody who has joined is connected. In any game, it runs on even if everyone leaves.
@@ -51,10 +53,12 @@
 ## Other rules of a hosted game
 - The host's key has 8 to 32 letters or digits, in ASCII and in either case, or the exit code is 2. It's never logged or sent.
 - `host WORD` disconnects any earlier host, who is told `You've joined elsewhere.`, and whatever they had yet to be sent goes to the new one. A wrong word closes the connection. With no word or several, or in a game with no host's key, the answer is `To play, type: join NAME`.
-- The host isn't a player. They have no coins or score, take none of the 500 places, and don't count as somebody connected. Their leaving changes nothing. A player may be named `host`.
+- The host isn't a player. They have no coins or score, take none of the 500 places, and don't count as somebody connected. Their leaving changes nothing. A player may be named `host`, or have a name that's spelled like the host's key.
 - The host is sent what every player is sent unasked, without the personal results or `You have N coins.` To each side, the other's commands aren't commands.
 - A round opens only by `start`, which needs a connected player and no round under way. The top-up comes then, and the round has its full time, whatever `time` did to the last one.
 - `hold` needs a running round, `resume` a held one, and `time` either. At any other moment, they and `start` get `Refused: not now.`, and change nothing. Each that succeeds is logged.
+- `time` may shorten a held round, as far as 10 seconds.
+- A player's points keep their place in a full game until `start`. So if all 500 bought points and all have left, no newcomer gets in and no round starts until one of them comes back.
 - Players may join and leave during a hold, but the round doesn't close, even if it's waiting for nobody. If it's due to close early, `resume` closes it.
 - Whenever the clock isn't running, `probe`, `shared`, `bet` and `done` get `Refused: wait for the host.` The players' other commands still work.
 - A badly formed command, such as `time 9` or `probe Z9`, gets its advice at any moment, in place of either refusal.
