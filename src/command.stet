@@ -1,5 +1,5 @@
 // Reads the lines that clients send. Upper and lower case are the same in all of them.
-import ./grid { Cell, Point }
+import ./grid { Cell, Point, Portion, Rectangle }
 
 const max_name_size = 16
 pub const key_bytes = 16  // A key is written as two hexadecimal digits for each of these.
@@ -33,7 +33,7 @@ pub type Arrival = player(Join) | host(word: Text)
 
 pub type Command =
   | probe(Set<Point>)
-  | quote_shared
+  | quote_shared(Portion)
   | buy_shared(offer: Int)
   | bet(Set<Cell>)
   | map
@@ -81,8 +81,9 @@ pub fn parse(line: [u8]) -> Command fails Mistake {
   words = words_of(line)
   match words {
     ["probe", ..] => :probe(parse_points(words[1..]))
-    ["shared"] => :quote_shared
+    ["shared"] => :quote_shared(:whole)
     ["shared", offer] => :buy_shared(parse_offer(offer))
+    ["shared", one, other] => :quote_shared(parse_part(one, other))
     ["bet", ..] => :bet(parse_cells(words[1..]))
     ["map"] => :map
     ["done"] => :done
@@ -122,6 +123,14 @@ fn parse_points(words: [Text]) -> Set<Point> {
   mistake = Mistake { advice: "Name points from A1 to P10, as in: probe C4 H7" }
   if words.is_empty() { fail mistake }
   Set.of(words.map(word => Point.from_name(word) else fail mistake))
+}
+
+fn parse_part(one: Str, other: Str) -> Portion {
+  if Point.from_name(one) is some(corner) and Point.from_name(other) is some(opposite) {
+    return :part(Rectangle.between(corner, opposite))
+  }
+
+  fail Mistake { advice: "Name two corners from A1 to P10, as in: shared A1 H5" }
 }
 
 fn parse_offer(word: Str) -> Int {

@@ -1,5 +1,5 @@
 // The rules of the game: who has which coins, points and bets. Nothing here uses a port.
-import ./grid { Cell, Height, Point }
+import ./grid { Cell, Height, Point, Portion }
 import ./terrain { Terrain }
 
 pub const starting_coins = 150
@@ -207,12 +207,16 @@ pub spec fn is_revealed(game: Game, point: Point) -> Bool {
   any _, player in game.players { player.survey.has(point) }
 }
 
-// What the shared map would give and cost a player now.
-pub fn Game.quote_shared(self, name: Str) -> Receipt fails Refusal {
+fn Game.shared_points_in(self, portion: Portion) -> Set<Point> {
+  Set.of(@shared_points().keys().filter(point => portion.has(point)))
+}
+
+// What the shared map, or a part of it, would give and cost a player now.
+pub fn Game.quote_shared(self, name: Str, portion: Portion) -> Receipt fails Refusal {
   require @players.has(name)
 
   if not @is_open { fail Refusal.round_closed }
-  @players[name].quote(@shared_points(), shared_price)
+  @players[name].quote(@shared_points_in(portion), shared_price)
 }
 
 // Reveals the shared map's points to a player. Its price rises as others probe, so the player says
@@ -248,7 +252,7 @@ pub fn Game.buy_shared(edit self, name: Str, offer: Int) -> Receipt fails Refusa
 
   claim leaves_others_alone(old self, self, name)
 
-  price = @quote_shared(name).price
+  price = @quote_shared(name, :whole).price
   if price > offer { fail Refusal.over_offer(price) }
   points = @shared_points()
   @players[name].buy(points, shared_price, @terrain)

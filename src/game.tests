@@ -105,7 +105,7 @@ test "the shared map has what anyone had bought by then, and only its new points
   _ = game.probe("ann", points("A1 B1"))
   _ = game.probe("bob", points("B1 C1"))
   _ = game.probe("cy", points("C1 D1"))
-  expect game.quote_shared("cy") == Receipt { count: 2, price: 2 }
+  expect game.quote_shared("cy", :whole) == Receipt { count: 2, price: 2 }
   expect game.buy_shared("cy", 1) fails :over_offer(2)
   expect game.buy_shared("cy", 100) == Receipt { count: 2, price: 2 }
 

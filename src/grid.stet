@@ -18,6 +18,13 @@ pub data Point { column: Column, row: Row }
 // A cell has the name of its top left corner.
 pub data Cell { column: Column, row: Row } where column < columns - 1, row < rows - 1
 
+// Its edges are included, so it may be one row, one column or one point.
+pub data Rectangle { top_left: Point, bottom_right: Point }
+  where top_left.column <= bottom_right.column, top_left.row <= bottom_right.row
+
+// How much of the shared map a player asks for.
+pub type Portion = whole | part(Rectangle)
+
 pub fn all_points() -> List<Point> {
   claim every point: Point { result.has(point) }
 
@@ -65,6 +72,26 @@ pub fn Cell.corners(self) -> [Point; 4] {
     Point { column: @column, row: @row + 1 },
     Point { column: @column + 1, row: @row + 1 },
   ]
+}
+
+// The rectangle that has these opposite corners, in either order.
+pub fn Rectangle.between(one: Point, other: Point) -> Rectangle {
+  Rectangle {
+    top_left: Point { column: min(one.column, other.column), row: min(one.row, other.row) },
+    bottom_right: Point { column: max(one.column, other.column), row: max(one.row, other.row) },
+  }
+}
+
+pub fn Rectangle.name(self) -> Text { "{@top_left.name()} {@bottom_right.name()}" }
+
+pub fn Portion.has(self, point: Point) -> Bool {
+  match self {
+    :whole => true
+    :part(Rectangle { top_left, bottom_right }) => {
+      top_left.column <= point.column <= bottom_right.column
+        and top_left.row <= point.row <= bottom_right.row
+    }
+  }
 }
 
 // Whether the contour at `level` passes through a cell whose corners have these heights.

@@ -15,3 +15,14 @@ test "a contour needs ground on both sides of it" {
   expect not is_crossed([500, 500, 500, 600], 500)
   expect not is_crossed([499, 499, 499, 499], 500)
 }
+
+test "a part has its edges, and is the same from any two opposite corners" {
+  (one, other) = each(("B2", "D3"), ("D3", "B2"), ("B3", "D2"), ("D2", "B3"))
+  rectangle = Rectangle.between(
+    Point.from_name(one) else panic("no {one}"),
+    Point.from_name(other) else panic("no {other}"),
+  )
+  expect rectangle.name() == "B2 D3"
+  expect all_points().filter(point => Portion.part(rectangle).has(point)).map(point => point.name())
+    == ["B2", "C2", "D2", "B3", "C3", "D3"]
+}

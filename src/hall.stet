@@ -518,10 +518,10 @@ fn Hall.obey(edit self, name: Str, order: Command) -> Text {
 
   claim before Game.buy_shared(_, player, offer) { player == name and order == :buy_shared(offer) }
 
-  if order is :probe(_) | :quote_shared | :buy_shared(_) | :bet(_) | :done { @check_clock() }
+  if order is :probe(_) | :quote_shared(_) | :buy_shared(_) | :bet(_) | :done { @check_clock() }
   match order {
     :probe(points) => @probe(name, points)
-    :quote_shared => report.quote(@game.quote_shared(name))
+    :quote_shared(portion) => report.quote(portion, @game.quote_shared(name, portion))
     :buy_shared(offer) => @buy_shared(name, offer)
     :bet(cells) => @bet(name, cells)
     :map => report.map(@game.players[name], @game.level)

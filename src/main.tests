@@ -844,7 +844,7 @@ const wait_for_host = "Refused: wait for the host.\n"
 const not_now = "Refused: not now.\n"
 
 fn expect_no_play(name: Str) {
-  for line in ["probe A1", "shared", "shared 5", "bet C4", "done"] {
+  for line in ["probe A1", "shared", "shared 5", "shared A1 B2", "bet C4", "done"] {
     expect say(name, line) == wait_for_host
   }
 }
@@ -1159,5 +1159,40 @@ test "a stop just as the host acts closes each round that opened, once" with sce
     heard = reply + receive("teacher")
     expect heard.count("has closed.") == count_logged(since, "round opened")
     expect heard.ends_with(stopping)
+  })
+}
+
+fn with_ann_and_bob(scenario: fn()) {
+  with_server(() => {
+    for name in ["ann", "bob"] { _ = join(name) }
+    scenario()
+  })
+}
+
+test "a part is quoted for nothing, from any two opposite corners" with scenarios {
+  with_ann_and_bob(() => {
+    _ = say("bob", "probe A1 B1 A2 B2 P10")
+    for line in ["shared A1 B2", "shared b2 a1", "shared A2,B1"] {
+      expect say("ann", line)
+        == "That part adds 4 points to yours, for 4 coins. To buy it: shared A1 B2 4\n"
+    }
+
+    expect say("ann", "shared P10 P10")
+      == "That part adds 1 point to yours, for 1 coin. To buy it: shared P10 P10 1\n"
+    expect say("ann", "shared P10 A1")
+      == "That part adds 5 points to yours, for 5 coins. To buy it: shared A1 P10 5\n"
+    expect say("ann", "shared C3 H5") == "That part has no points that are new to you.\n"
+    expect say("ann", "status").ends_with("You have 150 coins.\n")
+  })
+}
+
+test "a bad corner gets advice about corners, and a bad offer about offers" with scenarios {
+  with_ann_and_bob(() => {
+    for line in ["shared A1 Q1", "shared 20 30"] {
+      expect say("ann", line) == "Name two corners from A1 to P10, as in: shared A1 H5\n"
+    }
+
+    expect say("ann", "shared A1") == "Give the most that you'll pay, as in: shared 20\n"
+    expect say("ann", "shared A1 B2 4 4") == not_a_command
   })
 }

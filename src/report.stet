@@ -1,7 +1,7 @@
 // The words that players read. None of these texts ends with a newline.
 import ./chart
 import ./game { Game, Player, Receipt, Refusal, Settlement }
-import ./grid { Cell, Height, Point }
+import ./grid { Cell, Height, Point, Portion }
 import ./schedule { Phase }
 
 const line_width = 78
@@ -36,6 +36,7 @@ pub fn help() -> Text {
       map           Draw a map from the points that you've bought.
       shared        Price a map of everyone's points: {coins(game.shared_price)} for each new one.
       shared 20     Buy that map, if it costs no more than 20 coins.
+      shared A1 H5  Price just the part of that map between two opposite corners.
       bet C4 D4     Stake {coins(game.stake)} a cell. One that the contour crosses pays {game.payout}.
                     Cell C4 is the square whose top left corner is point C4.
       done          The round closes early once everyone has said this.
@@ -76,11 +77,16 @@ pub fn map(player: Player, level: Height) -> Text {
   "The {level} m contour, guessed from {source}:\n{drawing}"
 }
 
-pub fn quote(terms: Receipt) -> Text {
+pub fn quote(portion: Portion, terms: Receipt) -> Text {
   Receipt { count, price } = terms
-  if count == 0 { return "The shared map has no points that are new to you." }
+  (subject, command) = match portion {
+    :whole => ("The shared map", "shared {price}")
+    :part(rectangle) => ("That part", "shared {rectangle.name()} {price}")
+  }
+
+  if count == 0 { return "{subject} has no points that are new to you." }
   news = count.with_noun("point", "points")
-  "The shared map adds {news} to yours, for {coins(price)}. To buy it: shared {price}"
+  "{subject} adds {news} to yours, for {coins(price)}. To buy it: {command}"
 }
 
 pub fn shared_map(receipt: Receipt, player: Player, level: Height) -> Text {
