@@ -34,7 +34,7 @@ pub type Arrival = player(Join) | host(word: Text)
 pub type Command =
   | probe(Set<Point>)
   | quote_shared(Portion)
-  | buy_shared(offer: Int)
+  | buy_shared(Portion, offer: Int)
   | bet(Set<Cell>)
   | map
   | done
@@ -82,8 +82,9 @@ pub fn parse(line: [u8]) -> Command fails Mistake {
   match words {
     ["probe", ..] => :probe(parse_points(words[1..]))
     ["shared"] => :quote_shared(:whole)
-    ["shared", offer] => :buy_shared(parse_offer(offer))
+    ["shared", offer] => :buy_shared(:whole, parse_offer(offer))
     ["shared", one, other] => :quote_shared(parse_part(one, other))
+    ["shared", one, other, offer] => :buy_shared(parse_part(one, other), parse_offer(offer))
     ["bet", ..] => :bet(parse_cells(words[1..]))
     ["map"] => :map
     ["done"] => :done
@@ -155,7 +156,7 @@ expect parse("probe") fails Mistake { .. }
 expect parse("probe A1 Z9") fails Mistake { .. }
 expect parse("bet o9") == :bet(Set.of([Cell { column: 14, row: 8 }]))
 expect parse(each("bet", "bet P1", "bet A1 A10")) fails Mistake { .. }
-expect parse("shared 20") == :buy_shared(20)
+expect parse("shared 20") == :buy_shared(:whole, 20)
 expect parse(each("shared -1", "shared map", "shared 99999999999999999999")) fails Mistake { .. }
 expect parse_host("TIME 10") == :time(10) and parse_host("time 3600") == :time(3600)
 

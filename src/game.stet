@@ -114,7 +114,11 @@ spec fn is_true_to(survey: Map<Point, Height>, terrain: Terrain) -> Bool {
   every point, height in survey { height == terrain.height_at(point) }
 }
 
-pub type Refusal = cannot_pay(price: Int) | over_offer(price: Int) | round_closed | awaiting_host
+pub type Refusal =
+  | cannot_pay(price: Int)
+  | over_offer(Portion, price: Int)
+  | round_closed
+  | awaiting_host
 
 // How many new things a player got, and what they paid for them all.
 pub data Receipt { count: Int, price: Int }
@@ -219,19 +223,20 @@ pub fn Game.quote_shared(self, name: Str, portion: Portion) -> Receipt fails Ref
   @players[name].quote(@shared_points_in(portion), shared_price)
 }
 
-// Reveals the shared map's points to a player. Its price rises as others probe, so the player says
-// the most that they'll pay.
-pub fn Game.buy_shared(edit self, name: Str, offer: Int) -> Receipt fails Refusal {
+// Reveals the shared map's points to a player, or those in a part of it. Its price rises as others
+// probe, so the player says the most that they'll pay.
+pub fn Game.buy_shared(edit self, name: Str, portion: Portion, offer: Int) -> Receipt
+    fails Refusal {
   require @players.has(name)
 
   spec buyer = old @players[name]
-  spec cost =
-    shared_price * (old self).shared_points().keys().count(point => not buyer.survey.has(point))
+  spec on_sale = (old self).shared_points_in(portion)
+  spec cost = shared_price * on_sale.keys().count(point => not buyer.survey.has(point))
   claim succeeds == (@is_open and cost <= offer and cost <= buyer.coins)
   claim if not @is_open {
     fails :round_closed
   } else if cost > offer {
-    fails :over_offer(cost)
+    fails :over_offer(portion, cost)
   } else if cost > buyer.coins {
     fails :cannot_pay(cost)
   }
@@ -246,15 +251,16 @@ pub fn Game.buy_shared(edit self, name: Str, offer: Int) -> Receipt fails Refusa
 
   claim if succeeds {
     every point: Point {
-      @players[name].survey.has(point) == is_revealed(old self, point)
+      @players[name].survey.has(point)
+        == (buyer.survey.has(point) or (portion.has(point) and is_revealed(old self, point)))
     }
   }
 
   claim leaves_others_alone(old self, self, name)
 
-  price = @quote_shared(name, :whole).price
-  if price > offer { fail Refusal.over_offer(price) }
-  points = @shared_points()
+  price = @quote_shared(name, portion).price
+  if price > offer { fail Refusal.over_offer(portion, price) }
+  points = @shared_points_in(portion)
   @players[name].buy(points, shared_price, @terrain)
 }
 

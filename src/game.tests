@@ -106,8 +106,8 @@ test "the shared map has what anyone had bought by then, and only its new points
   _ = game.probe("bob", points("B1 C1"))
   _ = game.probe("cy", points("C1 D1"))
   expect game.quote_shared("cy", :whole) == Receipt { count: 2, price: 2 }
-  expect game.buy_shared("cy", 1) fails :over_offer(2)
-  expect game.buy_shared("cy", 100) == Receipt { count: 2, price: 2 }
+  expect game.buy_shared("cy", :whole, 1) fails :over_offer(:whole, 2)
+  expect game.buy_shared("cy", :whole, 100) == Receipt { count: 2, price: 2 }
 
   _ = game.probe("ann", points("P10"))
   expect Set.of(game.players["cy"].survey.keys()) == points("A1 B1 C1 D1")
@@ -118,6 +118,6 @@ test "a shared map that can't be paid for reveals nothing" {
   var game = game_with(["ann", "bob"])
   _ = game.probe("ann", first_points(6))
   _ = game.bet("bob", Set.of(grid.all_cells().first_items(29)))
-  expect game.buy_shared("bob", 6) fails :cannot_pay(6)
+  expect game.buy_shared("bob", :whole, 6) fails :cannot_pay(6)
   expect game.players["bob"].coins == 5 and game.players["bob"].survey.is_empty()
 }

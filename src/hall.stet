@@ -8,7 +8,7 @@ import shared_state { SharedState, Table, Tx, Visitor }
 import tasks
 import ./command { Command, HostKey, Join }
 import ./game { Game }
-import ./grid { Cell, Height, Point }
+import ./grid { Cell, Height, Point, Portion }
 import ./journal
 import ./report
 import ./schedule { Phase, Timing }
@@ -456,7 +456,7 @@ pub fn Hall.hear(edit self, edit tx: Tx, ticket: Ticket, line: [u8]) {
   // It costs its sender only if it asks for something that's for sale, and isn't refused.
   claim is_not_charged(old @game, @game, ticket.name)
     or (command.parse(line) returns order
-      and order is :probe(_) | :buy_shared(_) | :bet(_)
+      and order is :probe(_) | :buy_shared(_, _) | :bet(_)
       and Hall.obey returned _)
 
   // It signs off only its sender, and only by `done` or `quit`.
@@ -503,7 +503,7 @@ fn Hall.answer(edit self, name: Str, order: Command) -> Text {
 
 fn Hall.obey(edit self, name: Str, order: Command) -> Text {
   claim game.leaves_others_alone(old @game, @game, name)
-  claim if fails or order is not :probe(_) | :buy_shared(_) | :bet(_) {
+  claim if fails or order is not :probe(_) | :buy_shared(_, _) | :bet(_) {
     identical(@game.value, old @game.value)
   }
 
@@ -516,13 +516,15 @@ fn Hall.obey(edit self, name: Str, order: Command) -> Text {
     player == name and identical(order, Command.bet(cells))
   }
 
-  claim before Game.buy_shared(_, player, offer) { player == name and order == :buy_shared(offer) }
+  claim before Game.buy_shared(_, player, portion, offer) {
+    player == name and order == :buy_shared(portion, offer)
+  }
 
-  if order is :probe(_) | :quote_shared(_) | :buy_shared(_) | :bet(_) | :done { @check_clock() }
+  if order is :probe(_) | :quote_shared(_) | :buy_shared(_, _) | :bet(_) | :done { @check_clock() }
   match order {
     :probe(points) => @probe(name, points)
     :quote_shared(portion) => report.quote(portion, @game.quote_shared(name, portion))
-    :buy_shared(offer) => @buy_shared(name, offer)
+    :buy_shared(portion, offer) => @buy_shared(name, portion, offer)
     :bet(cells) => @bet(name, cells)
     :map => report.map(@game.players[name], @game.level)
     :done => @finish(name)
@@ -546,8 +548,8 @@ fn Hall.probe(edit self, name: Str, points: Set<Point>) -> Text {
   report.heights(points, receipt, @game.players[name])
 }
 
-fn Hall.buy_shared(edit self, name: Str, offer: Int) -> Text {
-  receipt = @game.edit_value(state => state.buy_shared(name, offer))
+fn Hall.buy_shared(edit self, name: Str, portion: Portion, offer: Int) -> Text {
+  receipt = @game.edit_value(state => state.buy_shared(name, portion, offer))
   if receipt.count > 0 { @record(:bought_shared(name, receipt)) }
   report.shared_map(receipt, @game.players[name], @game.level)
 }

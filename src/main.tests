@@ -298,6 +298,7 @@ test "help fits a terminal, and a new player gets it" with scenarios {
     welcome = join("ann")
     help = say("ann", "help")
     expect help.contains("bet C4 D4") and welcome.contains(help)
+    expect help.contains("\n  shared A1 H5  ") and help.contains("\n  shared A1 H5 12\n")
     expect welcome.lines().all(line => line.size < 80)
   })
 }
@@ -844,7 +845,9 @@ const wait_for_host = "Refused: wait for the host.\n"
 const not_now = "Refused: not now.\n"
 
 fn expect_no_play(name: Str) {
-  for line in ["probe A1", "shared", "shared 5", "shared A1 B2", "bet C4", "done"] {
+  for line in [
+    "probe A1", "shared", "shared 5", "shared A1 B2", "shared A1 B2 4", "bet C4", "done",
+  ] {
     expect say(name, line) == wait_for_host
   }
 }
@@ -1188,11 +1191,110 @@ test "a part is quoted for nothing, from any two opposite corners" with scenario
 
 test "a bad corner gets advice about corners, and a bad offer about offers" with scenarios {
   with_ann_and_bob(() => {
-    for line in ["shared A1 Q1", "shared 20 30"] {
+    for line in ["shared A1 Q1", "shared A1 A11 5", "shared A0 B2 -1", "shared 20 30"] {
       expect say("ann", line) == "Name two corners from A1 to P10, as in: shared A1 H5\n"
     }
 
-    expect say("ann", "shared A1") == "Give the most that you'll pay, as in: shared 20\n"
+    for line in ["shared A1 B2 -1", "shared A1 B2 C3", "shared A1"] {
+      expect say("ann", line) == "Give the most that you'll pay, as in: shared 20\n"
+    }
+
     expect say("ann", "shared A1 B2 4 4") == not_a_command
+  })
+}
+
+// Whether a map's top left corner has the four heights that a probe reported.
+fn shows_a1_to_b2(map: Str, readings: Str) -> Bool {
+  [1, 2].all(row => {
+    heights = ["A", "B"].map(letter => word_after(readings, "{letter}{row} is "))
+    map.contains("\n {row} {heights.join(" ")} ")
+  })
+}
+
+test "a part is paid for once, and its points stay on the buyer's map" with scenarios {
+  with_ann_and_bob(() => {
+    level = number_after(say("ann", "status"), "find the ")
+    readings = say("bob", "probe A1 B1 A2 B2 P10")
+    since = checkpoint()
+    bought = say("ann", "shared A1 B2 9")
+    map = say("ann", "map")
+    expect bought == "{map}4 new points. You paid 4 coins, and have 146.\n"
+    expect map.starts_with("The {level} m contour, guessed from 4 points:\n")
+    expect shows_a1_to_b2(map, readings)
+
+    expect say("ann", "shared A1 B2 9") == "{map}0 new points. You paid 0 coins, and have 146.\n"
+    expect say("ann", "probe B2").ends_with("You paid 0 coins, and have 146.\n")
+    expect say("ann", "shared")
+      == "The shared map adds 1 point to yours, for 1 coin. To buy it: shared 1\n"
+    expect say("bob", "status").ends_with("You have 140 coins.\n")
+    expect since.log_lines()
+      == ["info: bought the shared map player=\"ann\" count=4 price=4 round=1"]
+  })
+}
+
+test "a part costs only its new points, and never more than the offer" with scenarios {
+  with_ann_and_bob(() => {
+    _ = say("bob", "probe A1 B1 A2")
+    _ = say("ann", "probe A1")
+    expect say("ann", "shared A1 B2")
+      == "That part adds 2 points to yours, for 2 coins. To buy it: shared A1 B2 2\n"
+    _ = say("bob", "probe B2")
+    expect say("ann", "shared A1 B2 2") == "Refused: that part now costs 3 coins.\n"
+    expect say("ann", "shared A1 B2 3")
+      .ends_with("\n3 new points. You paid 3 coins, and have 145.\n")
+  })
+}
+
+test "a part that can't be paid for is refused whole, and the last coin can be spent"
+    with scenarios {
+  with_ann_and_bob(() => {
+    _ = say("bob", "probe {top_row} P1")
+    _ = say("ann", "bet {grid.all_cells().first_items(29).map(cell => cell.name()).join(" ")}")
+    expect say("ann", "shared A1 F1 6") == "Refused: that costs 6 coins, and you have 5.\n"
+    expect say("ann", "shared A1 E1 6").ends_with("\n5 new points. You paid 5 coins, and have 0.\n")
+  })
+}
+
+test "a part that has all of the shared map's points gets the whole map's answer" with scenarios {
+  with_ann_and_bob(() => {
+    _ = join("cy")
+    _ = say("bob", "probe C3 F6 H2")
+    answer = say("ann", "shared A1 H6 3")
+    expect answer == say("cy", "shared 3")
+    expect answer.ends_with("\n3 new points. You paid 3 coins, and have 147.\n")
+  })
+}
+
+test "a part with no points in it shows nothing of the points around it" with scenarios {
+  with_ann_and_bob(() => {
+    blank = say("ann", "map")
+    _ = say("bob", "probe A1 P1 A10 P10")
+    expect say("ann", "shared A2 P9 0") == "{blank}0 new points. You paid 0 coins, and have 150.\n"
+  })
+}
+
+test "a part is neither quoted nor sold in the pause" with scenarios {
+  with_ann_and_bob(() => {
+    for name in ["bob", "ann"] { _ = say(name, "done") }
+    for line in ["shared A1 B2", "shared A1 B2 4"] {
+      expect say("ann", line) == "Refused: this round has closed. The next one starts soon.\n"
+    }
+  })
+}
+
+test "a round waits for a player who bought a part and was cut off" with scenarios {
+  with_server(() => {
+    comeback = join_for_key("ann")
+    _ = join("bob")
+    readings = say("bob", "probe A1 B1 A2 B2")
+    since = checkpoint()
+    _ = say("ann", "shared A1 B2 4")
+    scenarios.close("ann")
+    expect say("bob", "done") == "Waiting for 1 more player.\n"
+
+    _ = say("again", comeback)
+    expect shows_a1_to_b2(say("again", "map"), readings)
+    expect since.log_lines()
+      == ["info: bought the shared map player=\"ann\" count=4 price=4 round=1"]
   })
 }

@@ -37,6 +37,8 @@ pub fn help() -> Text {
       shared        Price a map of everyone's points: {coins(game.shared_price)} for each new one.
       shared 20     Buy that map, if it costs no more than 20 coins.
       shared A1 H5  Price just the part of that map between two opposite corners.
+      shared A1 H5 12
+                    Buy that part, if it costs no more than 12 coins.
       bet C4 D4     Stake {coins(game.stake)} a cell. One that the contour crosses pays {game.payout}.
                     Cell C4 is the square whose top left corner is point C4.
       done          The round closes early once everyone has said this.
@@ -89,6 +91,8 @@ pub fn quote(portion: Portion, terms: Receipt) -> Text {
   "{subject} adds {news} to yours, for {coins(price)}. To buy it: {command}"
 }
 
+// The map is the buyer's own, even inside a part. Shading a part as the whole shared map has it
+// would give away heights outside it, which they haven't bought.
 pub fn shared_map(receipt: Receipt, player: Player, level: Height) -> Text {
   news = receipt.count.with_noun("new point", "new points")
   "{map(player, level)}\n{news}. {payment(receipt, player)}"
@@ -97,7 +101,8 @@ pub fn shared_map(receipt: Receipt, player: Player, level: Height) -> Text {
 pub fn refusal(reason: Refusal, player: Player) -> Text {
   match reason {
     :cannot_pay(price) => "Refused: that costs {coins(price)}, and you have {player.coins}."
-    :over_offer(price) => "Refused: the shared map now costs {coins(price)}."
+    :over_offer(:whole, price) => "Refused: the shared map now costs {coins(price)}."
+    :over_offer(:part(_), price) => "Refused: that part now costs {coins(price)}."
     :round_closed => "Refused: this round has closed. The next one starts soon."
     :awaiting_host => "Refused: wait for the host."
   }

@@ -52,6 +52,7 @@ pub fn shared_map_keeps_secret(
   edit one: Hall,
   edit other: Hall,
   name: Str,
+  portion: Portion,
   offer: Int,
 ) -> ProofOnly<Bool> {
   claim result
@@ -67,7 +68,7 @@ pub fn shared_map_keeps_secret(
     }
   }
 
-  answers_agree(edit one, edit other, name, :buy_shared(offer))
+  answers_agree(edit one, edit other, name, :buy_shared(portion, offer))
 }
 
 pub fn bet_keeps_secret(
@@ -96,7 +97,7 @@ pub fn the_rest_keep_secret(
 ) -> ProofOnly<Bool> {
   claim result
 
-  if order is :probe(_) | :buy_shared(_) | :bet(_) | :done { return proof_only(true) }
+  if order is :probe(_) | :buy_shared(_, _) | :bet(_) | :done { return proof_only(true) }
   answers_agree(edit one, edit other, name, order)
 }
 
