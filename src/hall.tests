@@ -203,6 +203,8 @@ type Step =
   | probe(Who, List<Point>)
   | bet(Who, List<Cell>)
   | shared(Who, offer: u8)
+  | quote_part(Who, Point, Point)
+  | buy_part(Who, Point, Point, offer: u8)
   | done(Who)
   | ask(Who, Question)
   | babble(Who, List<u8>)
@@ -220,6 +222,10 @@ fn Hall.take_step(edit self, edit tickets: List<Ticket>, step: Step) {
     :probe(who, points) => @say(tickets[who], "probe {points.map(p => p.name()).join(" ")}")
     :bet(who, cells) => @say(tickets[who], "bet {cells.map(c => c.name()).join(" ")}")
     :shared(who, offer) => @say(tickets[who], "shared {offer}")
+    :quote_part(who, one, other) => @say(tickets[who], "shared {one.name()} {other.name()}")
+    :buy_part(who, one, other, offer) => {
+      @say(tickets[who], "shared {one.name()} {other.name()} {offer}")
+    }
     :done(who) => @say(tickets[who], "done")
     :ask(who, question) => @say(tickets[who], question.name)
     :babble(who, line) => @say(tickets[who], line.utf8_lossy())
@@ -315,6 +321,12 @@ fn Entrant.leave(edit self, was_cut_off: Bool) {
   @is_here = false
 }
 
+// A point is outside a rectangle if two opposite corners are both on the same side of it.
+fn lies_between(point: Point, one: Point, other: Point) -> Bool {
+  (one.column - point.column) * (other.column - point.column) <= 0
+    and (one.row - point.row) * (other.row - point.row) <= 0
+}
+
 fn Model.waiting_for(self) -> Int {
   present = @entrants.count(entrant => entrant.is_here and not entrant.is_done)
   missing = @entrants.filter(entrant => not entrant.is_here and entrant.was_cut_off)
@@ -330,6 +342,9 @@ fn Model.take_step(edit self, step: Step, contour: [Cell]) {
     :quit(who) => @entrants[who].leave(was_cut_off: false)
     :probe(who, points) if @may_play(who) => @entrants[who].buy(points, 2, Int.max_value())
     :shared(who, offer) if @may_play(who) => @entrants[who].buy(revealed, 1, offer)
+    :buy_part(who, one, other, offer) if @may_play(who) => {
+      @entrants[who].buy(revealed.filter(point => lies_between(point, one, other)), 1, offer)
+    }
     :bet(who, cells) if @may_play(who) => @entrants[who].bet(cells)
     :done(who) if @may_play(who) => @entrants[who].is_done = true
     :wait(seconds) if not @is_held and @seconds_left is some(left) => {
@@ -495,6 +510,71 @@ test "no bet, map or other reply gives away any cell" {
     :wait(150),
   ]
   expect_nothing_given_away(7, steps + questions + ending + questions + [:wait(30)])
+}
+
+test "a part gives away none of the shared map's heights outside it" (
+  seed: u64,
+  probed: List<Point>,
+  one: Point,
+  other: Point,
+) {
+  expect_nothing_given_away(seed, [
+    :probe(1, probed),
+    :quote_part(0, one, other),
+    :buy_part(0, one, other, 0),
+    :buy_part(0, one, other, 255),
+  ])
+}
+
+fn Hall.reply_to(edit self, ticket: Ticket, line: Str) -> Text {
+  _ = @take_output(ticket)
+  @say(ticket, line)
+  @take_output(ticket).text
+}
+
+test "a part's quote is its price, and the line that it suggests buys just its new points" (
+  probed: List<Point>,
+  own: List<Point>,
+  one: Point,
+  other: Point,
+) {
+  var hall = empty_hall()
+  var tickets = List.filled_by(2, who => hall.admit("p{who}"))
+  for step in [Step.probe(1, probed), :probe(0, own)] { hall.take_step(edit tickets, step) }
+  before = copy hall.game.players["p0"]
+  news = hall.game.players["p1"].survey.keys().filter(point => {
+    lies_between(point, one, other) and not before.survey.has(point)
+  })
+
+  quote = hall.reply_to(tickets[0], "shared {one.name()} {other.name()}")
+  expect (quote == "That part has no points that are new to you.\n") == news.is_empty()
+  line = quote.cut_text("To buy it: ").1 else return
+  expect line.ends_with(" {news.size}\n")
+  hall.say(tickets[0], line)
+  bought = if news.size <= before.coins { news } else { [] }
+  after = hall.game.players["p0"]
+  expect after.coins == before.coins - bought.size
+  expect Set.of(after.survey.keys()) == Set.of(before.survey.keys() + bought)
+}
+
+test "a part's map is the whole shared map's, if its buyer has the points outside it" (
+  probed: List<Point>,
+  one: Point,
+  other: Point,
+) {
+  var hall = empty_hall()
+  var tickets = List.filled_by(3, who => hall.admit("p{who}"))
+  hall.take_step(edit tickets, :probe(2, probed))
+  shared = hall.game.players["p2"].survey.keys()
+  hall.take_step(
+    edit tickets,
+    :probe(0, shared.filter(point => not lies_between(point, one, other))),
+  )
+  part = hall.reply_to(tickets[0], "shared {one.name()} {other.name()} 150").lines()
+  whole = hall.reply_to(tickets[1], "shared 150").lines()
+
+  // The last line is the receipt.
+  expect part.size == 23 and part[..22] == whole[..22]
 }
 
 type HostQuestion = who | status | scores | help

@@ -1298,3 +1298,29 @@ test "a round waits for a player who bought a part and was cut off" with scenari
       == ["info: bought the shared map player=\"ann\" count=4 price=4 round=1"]
   })
 }
+
+test "parts that are bought as the price rises cost their new points, within the offer"
+    with scenarios {
+  with_ann_and_bob(() => {
+    _ = join("cy")
+    _ = say("bob", "probe A1 B1 P10")
+    lines: List<(Text, Text)> = [
+      ("ann", "shared A1 B2 3"),
+      ("bob", "probe A2\nprobe B2"),
+      ("cy", "shared A1 B2 3"),
+    ]
+    replies = simulate(only: [], () => tasks.map(lines, ((name, line)) => say(name, line)))
+    for (name, reply) in [("ann", replies[0]), ("cy", replies[2])] {
+      count = number_after(say(name, "map"), "guessed from ")
+      expect say(name, "status").ends_with("You have {150 - count} coins.\n")
+      if count == 0 {
+        expect reply == "Refused: that part now costs 4 coins.\n"
+      } else {
+        expect 2 <= count <= 3
+        expect reply.ends_with(
+          "\n{count} new points. You paid {count} coins, and have {150 - count}.\n"
+        )
+      }
+    }
+  })
+}
