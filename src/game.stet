@@ -211,7 +211,11 @@ pub spec fn is_revealed(game: Game, point: Point) -> Bool {
   any _, player in game.players { player.survey.has(point) }
 }
 
-fn Game.shared_points_in(self, portion: Portion) -> Set<Point> {
+pub fn Game.shared_points_in(self, portion: Portion) -> Set<Point> {
+  claim every point: Point {
+    result.has(point) == (portion.has(point) and is_revealed(self, point))
+  }
+
   Set.of(@shared_points().keys().filter(point => portion.has(point)))
 }
 
@@ -256,6 +260,18 @@ pub fn Game.buy_shared(edit self, name: Str, portion: Portion, offer: Int) -> Re
     }
   }
 
+  claim if succeeds and portion is :whole {
+    every point: Point {
+      @players[name].survey.has(point) == is_revealed(old self, point)
+    }
+  }
+
+  // Whatever the price is, the buyer pays only for points that they gain, and within their offer.
+  claim if succeeds {
+    result.price <= offer
+      and result.price == shared_price * (@players[name].survey.size - buyer.survey.size)
+  }
+
   claim leaves_others_alone(old self, self, name)
 
   price = @quote_shared(name, portion).price
@@ -270,13 +286,40 @@ fn Player.quote(self, points: Set<Point>, unit_price: Int) -> Receipt {
 }
 
 fn Player.buy(edit self, points: Set<Point>, unit_price: Int, terrain: Terrain) -> Receipt {
+  spec terms = (old self).quote(points, unit_price)
+  spec cost = terms.price
+  claim if cost > old @coins {
+    fails :cannot_pay(cost) and identical(self, old self)
+  } else {
+    succeeds
+      and result == terms
+      and @coins == old @coins - cost
+      and @survey.size == old @survey.size + terms.count
+  }
+
+  claim if succeeds {
+    every point: Point {
+      if points.has(point) {
+        @survey.get(point) == terrain.height_at(point)
+      } else {
+        @survey.get(point) == (old @survey).get(point)
+      }
+    }
+  }
+
   receipt = @quote(points, unit_price)
   @pay(receipt.price)
   for point in points {
     invariant every other: Point {
-      @survey.has(other)
-        == ((old @survey).has(other) or (points.has(other) and not _rest.has(other)))
+      if points.has(other) and not _rest.has(other) {
+        @survey.get(other) == terrain.height_at(other)
+      } else {
+        @survey.get(other) == (old @survey).get(other)
+      }
     }
+
+    invariant @survey.size + _rest.keys().count(other => not (old @survey).has(other))
+      == old @survey.size + receipt.count
 
     @survey[point] = terrain.height_at(point)
   }

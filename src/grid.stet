@@ -76,10 +76,20 @@ pub fn Cell.corners(self) -> [Point; 4] {
 
 // The rectangle that has these opposite corners, in either order.
 pub fn Rectangle.between(one: Point, other: Point) -> Rectangle {
+  claim every point: Point {
+    Portion.part(result).has(point)
+      == (is_between(point.column, one.column, other.column)
+        and is_between(point.row, one.row, other.row))
+  }
+
   Rectangle {
     top_left: Point { column: min(one.column, other.column), row: min(one.row, other.row) },
     bottom_right: Point { column: max(one.column, other.column), row: max(one.row, other.row) },
   }
+}
+
+spec fn is_between(place: Int, one: Int, other: Int) -> Bool {
+  one <= place <= other or other <= place <= one
 }
 
 pub fn Rectangle.name(self) -> Text { "{@top_left.name()} {@bottom_right.name()}" }

@@ -61,11 +61,15 @@ pub fn shared_map_keeps_secret(
   spec one_was = one.game.value
   spec other_was = other.game.value
 
-  // This step keeps the proof quick.
+  // These steps keep the proof quick.
   prove if were_alike {
     every point: Point {
       game.is_revealed(one_was, point) == game.is_revealed(other_was, point)
     }
+  }
+
+  prove if were_alike {
+    identical(one_was.shared_points_in(portion), other_was.shared_points_in(portion))
   }
 
   answers_agree(edit one, edit other, name, :buy_shared(portion, offer))
