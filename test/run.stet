@@ -43,11 +43,17 @@ fn play_round(edit clients: List<Client>) {
   for i, client in clients { client.say("probe {point_names(i * 60, 60)}\nmap") }
   for edit client in clients { _ = client.read_until("guessed from 60 points") }
   for client in clients {
-    client.say("shared 100\nbet A1 C2 E3 G4 I5 K6\nprobe P10 A1 A5 A8")
+    client.say(
+      "shared P10 A1\nshared A1 P10 100\nshared 100\nbet A1 C2 E3 G4 I5 K6\nprobe P10 A1 A5 A8"
+    )
   }
 
   for edit client in clients {
-    _ = client.read_until("Refused: that costs 100 coins, and you have 30.")
+    _ = client.read_until("That part adds 100 points to yours, for 100 coins.")
+    for _ in 0..2 {
+      _ = client.read_until("Refused: that costs 100 coins, and you have 30.")
+    }
+
     _ = client.read_until("6 new bets. You paid 30 coins, and have 0.")
     _ = client.read_until("Refused: that costs")
   }
@@ -61,6 +67,14 @@ fn play_round(edit clients: List<Client>) {
   }
 
   if payouts.size != 1 { panic("the same bets paid different amounts") }
+}
+
+// One player probes the top row, and all the others buy its left half.
+fn share_part(edit clients: List<Client>) {
+  clients[0].say("probe {point_names(0, 16)}")
+  _ = clients[0].read_until("You paid 32 coins")
+  for client in clients[1..] { client.say("shared A1 H10 8") }
+  for edit client in clients[1..] { _ = client.read_until("8 new points. You paid 8 coins") }
 }
 
 // The host gets into a full game, and each of their commands reaches every player.
@@ -111,6 +125,7 @@ fn play_game(is_hosted: Bool) {
     _ = client.read_until("1 new bet.")
   }
 
+  share_part(edit clients)
   if edit host is some(teacher) {
     teacher.say("hold")
     _ = teacher.read_until("on hold.")
