@@ -32,6 +32,8 @@ Connect with any line client, as in `nc 127.0.0.1 9000`. You start with 150 coin
 | `map` | Draw a map from the points that you've bought |
 | `shared` | Ask the price of the shared map, which is 1 coin for each point that's new to you |
 | `shared 20` | Buy the shared map, if it costs no more than 20 coins |
+| `shared A1 H5` | Ask the price of a part of it: the rectangle with those opposite corners, edges included |
+| `shared A1 H5 12` | Buy that part, if it costs no more than 12 coins |
 | `bet C4 D4` | Stake 5 coins on each cell. One that the contour crosses pays 15 |
 | `done` | Say that you're ready. The round closes early once everyone has |
 | `status`, `scores`, `help`, `quit` | See the time left, the scores or the commands, or leave |
@@ -52,6 +54,10 @@ Numbers are heights that you've bought. The other points are guessed from those:
 the level, `-` just below, `+` just above and `^` far above. Cells lie between the points, and are
 named for their top left corners. `~~~` marks one where the contour seems to run, and `$` is a bet,
 here on F1.
+
+The map that comes with a part is guessed from your own points, like any other. So if the shared map
+has points outside the part that you don't have, your shades and `~~~` marks may differ from those
+of someone who bought it all, even inside the part.
 
 ## Hosting
 
@@ -79,13 +85,16 @@ Each proof is about one call that returns. None says that a call can't panic, or
 
 - A new player gets the starting coins, with no points or bets. Coins never go below zero.
 - A purchase or a bet goes through exactly when the round is open and the player can pay (and for
-  the shared map, has offered enough). It then costs its price, and changes no other player.
-  Otherwise it changes nothing, and fails with the right reason and price.
+  the shared map or a part of it, has offered enough). It then costs its price, and changes no other
+  player. Otherwise it changes nothing, and fails with the right reason and price.
 - Every height that a player holds is the true one, and they keep it until the next round opens.
 - A new round has the landscape and the level that it was opened with, and nobody has a point or a
   bet in it yet.
 - Only a purchase reveals a point. A probe reveals just the points that it names, and the shared map
   just those that somebody has bought.
+- A part of the shared map reveals just those of its points that lie between the two corners, edges
+  included. The buyer pays only for the ones that are new to them, and never more than they offered.
+  Reading the corners and the offer from the line is only tested.
 - A bet stays until its round closes. The close pays for each bet whose cell the contour crosses,
   and leaves no bet to be settled again. Nothing else adds to a player's starting coins, apart from
   the top-up when a round opens.
@@ -110,8 +119,8 @@ the same constants as the code.
   collected, even if they join again from another connection.
 - **Only your own commands cost you coins,** and only a purchase or a bet that goes through. A
   player's line changes no other player's coins, points or bets, unless it ends the round.
-- A command can buy only the points or bets that it names, and the shared map never costs more than
-  you offered. Reading the command from the line is only tested.
+- A command can buy only the points, part or bets that it names, and neither the shared map nor a
+  part costs more than you offered. Reading the command from the line is only tested.
 - Until the server stops, a name that the game remembers can be joined exactly when its key is
   given. A connection sends lines and collects replies only with the ticket that it got by joining or
   hosting, and a ticket that has lapsed can do neither.
@@ -169,6 +178,7 @@ the result. That a closed round isn't closed again is checked on every call.
 - The names that `who` lists, and that the host's key is never logged or sent.
 - That a signal stops the hall, that nothing is played after that, and that each connected player
   gets their results first. Generated play is stopped in the middle of a move.
-- That a quote for the shared map is its price at that moment.
+- That a quote for the shared map or a part is its price at that moment.
+- That a part's map is the same as the whole shared map, if its buyer has all the points outside it.
 - Reading commands, the map's guesses and shades, the words of the replies and the log, the limit of
   500 players, and getting what a player is told onto their connection.
