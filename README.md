@@ -105,42 +105,36 @@ The true height of a point is whatever `Terrain.height_at` returns. That lookup 
 so are the amounts: the claims take the prices, the payout, the starting coins and the top-up from
 the same constants as the code.
 
-### Proved of the hall, where players meet the game (src/hall.stet and src/secrecy.stet)
+### Proved of the hall (src/hall.stet and src/secrecy.stet)
 
-- **No answer gives away a height that you haven't bought.** Take two games that agree on what's
-  public (NOTES.md says what that is) and on your own coins, points and bets, however else their
-  landscapes differ. Any command gets you the same points in both. If you then hold the same list
-  of heights, you get the same answer, whether that's a map, a receipt or a refusal. For `done`,
-  whose answer counts the players who were cut off, the games must also agree on who has quit and
-  on who has a point or a bet.
+The hall is the part of the server that seats the players, answers their lines and keeps the clock.
+
+- **No answer gives away a height that you haven't bought.** Take two games with different
+  landscapes that agree on what's public (NOTES.md says what that is) and on your own coins, points
+  and bets. Any command gets you the same points in both, and if their heights agree, the same
+  answer. For `done`, the games must also agree on who has quit, and who has a point or a bet.
 - Until the round closes, a player's line is answered to its sender alone, with that answer or with
-  what was wrong with the line. What a player is told is queued for them in order, unless they're
-  leaving or have fallen too far behind. With the same exceptions, it stays queued until it's
-  collected, even if they join again from another connection.
+  what was wrong with the line.
+- A player's messages are queued in order, unless they're leaving or have fallen too far behind.
+  That they then arrive, even if the player joins again from another connection, is only tested.
 - **Only your own commands cost you coins,** and only a purchase or a bet that goes through. A
   player's line changes no other player's coins, points or bets, unless it ends the round.
 - A command can buy only the points, part or bets that it names, and neither the shared map nor a
   part costs more than you offered. Reading the command from the line is only tested.
 - Until the server stops, a name that the game remembers can be joined exactly when its key is
-  given. A connection sends lines and collects replies only with the ticket that it got by joining or
-  hosting, and a ticket that has lapsed can do neither.
-- A ticket lapses when its player leaves or joins again, and is never valid afterward. Neither of
-  those unseats anyone else.
+  given. A connection can speak and listen only as the player or host that it came in as.
+- Once a player leaves or joins again, their old connection can never speak or listen for them.
+  Neither of those unseats anyone else.
 - Within a round, the hall never changes the landscape, takes back a point, drops a bet before the
   close, or reopens the betting. When it closes a round, it settles every player.
-- **The others being done doesn't close a round on you** while you have a point or a bet in it,
-  unless you've said `done` or `quit`. Only your own line says those for you, and coming back takes
-  back a `quit`. That a `done` lapses with its round is only tested.
+- **The early close waits for you** while you have a point or a bet in the round, unless you've said
+  `done` or `quit`. Only your own line says those for you, and coming back takes back a `quit`. That
+  a `done` lapses with its round is only tested.
 - Stopping the hall settles every player if a round is running or on hold, and otherwise leaves the
   game as it was.
 - Nobody is forgotten unless the game is full and a newcomer joins. Then it's one absent player who
   has no points or bets, and the poorest of those. A new name that comes without a key is refused
   only if the server is stopping, or the game is full and there's no such player.
-
-These proofs are about the hall's methods, and trust Stet's `shared_state` to keep the hall from one
-call to the next. The first is about a single command, so it leaves out what's sent unasked: the
-welcome, the start of a round, the warning and the log. Those, and whole rounds of play, are tested
-by replaying them on other landscapes that fit the points that a player bought.
 
 ### Proved of a hosted game (src/hall.stet, src/hosting.stet and src/secrecy.stet)
 
@@ -148,26 +142,37 @@ by replaying them on other landscapes that fit the points that a player bought.
   nothing is bought, bet or settled, and only `time` changes the time left. Nothing is bought, bet
   or settled while the game waits for `start`, either.
 - **Only someone who gave the host's key can start, hold, resume or retime a round.** Until the
-  server stops, a client becomes the host exactly when their word is the key, and any earlier host's
-  ticket then lapses. Neither the players nor the passing of time starts a round, holds one, or
-  moves its deadline. Reading the key from the option and the word from the line is only tested.
+  server stops, a client becomes the host exactly when their word is the key, and any earlier host
+  is then unseated. Neither the players nor the passing of time starts a round, holds one, or moves
+  its deadline. Reading the key from the option and the word from the line is only tested.
 - Each of those four commands does its job when it comes at the right moment. `start` needs a
   connected player and gives the full time, and `hold` and `resume` keep the time that was left.
-- **The host can't spend your coins, or cut your time to under 10 seconds.** While a round stays
-  under way, no line of theirs changes anyone's coins, points or bets. Only `resume` can close a
-  round, and only if everyone with a point or a bet has said `done` or `quit`.
+- **The host can't spend your coins, or set your time to under 10 seconds.** While a round stays
+  under way, no line of theirs changes anyone's coins, points or bets. Of their commands, only
+  `resume` can close a round, and only if everyone with a point or a bet has said `done` or `quit`.
 - **No answer gives the host a height.** Two games that agree on the round, its level and its clock,
   the scores, who is connected and who is awaited give the host the same answer, whatever their
-  landscapes. The host's welcome and what they're sent unasked are only tested.
+  landscapes.
 - The host's coming and going changes nothing but their own seat.
+
+### What the proofs of the hall and of a hosted game leave out
+
+- **That a round lasts until its deadline is only tested.** So is that players can't move the
+  deadline in a game with no host.
+- The two proofs that no answer gives away a height assume that both games have the same messages
+  waiting to be sent. So they wouldn't catch an answer that copied from another player's messages.
+- Those two are also about a single command, so they leave out what's sent unasked: the welcome, the
+  start of a round, the warning and the log. Those, and whole rounds of play, are tested by
+  replaying them on other landscapes that fit the points that a player bought.
+- The proofs trust Stet's `shared_state` to keep the hall from one call to the next.
 
 ### Checked
 
 The compiler checks that only the game's rules can read the terrain, that only a player's command
 can buy heights, that only the hall's `close_round` can settle a game, that only the clock, a stop
-or the early close calls it, that joining and hosting are the only ways to get a ticket, and that
-only making room forgets a player. It doesn't stop the hall from closing a copy of itself to look at
-the result. That a closed round isn't closed again is checked on every call.
+or the early close calls it, that joining and hosting are the only ways to get a seat, and that only
+making room for a newcomer forgets a player. It doesn't stop the hall from closing a copy of itself
+to look at the result. That a closed round isn't closed again is checked on every call.
 
 ### Only tested
 
