@@ -55,3 +55,49 @@ the program, and the tests weren't run against them.
   everyone.
 - The clock closes a round 9 seconds before its deadline, so the host's `time 10` leaves 1 second.
 - Joining again throws away what was queued for the player, such as their results.
+
+## 2027-01-07, a second review, at 500517c
+
+**No bug found.** This one ran the release build, and looked where the first hadn't.
+
+### For the owner to decide
+
+The five gaps above still stand, since no code has changed. These were seen too.
+
+1. **Free quotes let a player bet on someone else's survey.** NOTES.md makes it public which points
+   are on the shared map, and `shared C4 C4` tells that for one point. Ann probes 12 spread points,
+   and then the corners of five `~~~` cells. Eve quotes all 160 points, buys nothing, and bets on
+   each cell whose four corners are on the shared map. Over 200 games she won 53% of 1,119 bets,
+   where a blind bet won 28% and 33% breaks even. That's 16 coins a round. No height is given away.
+2. **One client can keep out the teacher and a player who was cut off,** without taking a name. With
+   a limit of 1,024 open files, it opened 704 connections and sent a blank line on each. `host WORD`
+   and `join ann KEY` then both got `The server is full.`, with the round on hold. With a limit of
+   256, it took 160. Connections that send nothing do give way. This is the library's way of holding
+   off callers, so it isn't counted.
+3. **A log that's piped to `tee` lacks the last round's settlements.** Run the server with
+   `2>&1 | tee game.log`, send `bet A1`, and press Ctrl-C, which ends `tee` too. The player gets
+   their results, but the file ends at `placed bets`. README.md could suggest `2> game.log`.
+4. **The host's key stays in the server's command line,** where `ps` would show it. That matters if
+   students can sign in to the machine that runs the game.
+
+### What was tried
+
+- 44,000 random moves over 900 rounds with no host, on the real clock, against a separate model:
+  `done`, `quit`, dropped and reset connections, rejoining, the early close, top-ups, an empty game
+  between rounds, and a stop after everyone had left. Coins, scores, the number awaited and the
+  log's count of settlements all agreed.
+- 7,000 of those players' maps, redrawn with exact fractions. One differed, by rounding: with 614 at
+  K1, 284 at F3 and a level of 450, H2's guess is exactly 350, and is shaded `.` and not `-`. It's
+  only a guess, so that isn't counted.
+- Other clients: typing a byte at a time across a round's close, telnet's opening bytes, a byte
+  order mark, backspaces, upper case, a half-closed connection, a last line with no end, and 5,000
+  bets sent after `quit`.
+- 30 stops while every player, and in half of them the host, sent lines without a break. All got
+  their results and then `The server is stopping.` So did a player whose server logged to a full
+  disk. Clients that hadn't joined, even with half a line typed, got that last line too.
+- A full game in which 20 players flooded `bet`, `shared`, `shared 999` or `scores`. Another player's
+  answers took under 10 ms. A host's flood cut off a player who wasn't reading, and not one who was.
+- 75 connections giving one player's key at once, each with a probe; rejoining before and after a
+  close while the old connection had stopped reading; and an old key after a restart.
+- The server suspended past a deadline with a bet waiting, the 30-second warning and the 5-minute
+  silence on the real clock, IPv6, a port in use, and misspelled options, which don't echo the key.
