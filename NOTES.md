@@ -1,7 +1,7 @@
 # Notes
 
 ## Open questions
-- Should a part's shades and `~~~` marks match the whole shared map's, even when its buyer lacks some of that map's points? The ticket asks for that, but each guess on the whole map is made from all of its heights, so it would break rules 1 and 7. A part with no points in it would show the contour there for nothing. For now the rules win, and the buyer's map is guessed from their own points alone, so two students' screens may differ. To make them always match, the buyer would have to be given the points outside the part too, or those rules would have to go.
+None.
 
 ## Rules that must always hold
 1. My map is drawn only from points that were revealed to me, never from the hidden surface.
@@ -22,7 +22,7 @@
 ## Other rules
 - Coins carry over from round to round, and they're the score. The game is kept in memory, so stopping the server ends it, along with its coins.
 - A stop by Ctrl-C or SIGTERM closes the round if it's running or on hold, and otherwise settles nothing. No next round is announced or opened, nobody else gets in, and the last thing that a client is sent is `The server is stopping.` One that isn't reading holds up nobody's results, and the server exits within 4 seconds.
-- These are public: the round, its level and its clock, everyone's coins, who is here or done, who the round is waiting for, whether an absent player has paid or quit, and which points are on the shared map (but not their heights). A player may learn of them, as from the scores, or the price of the shared map or of a part.
+- These are public: the round, its level and its clock, everyone's coins, who is here or done, who the round is waiting for, whether an absent player has paid or quit, and which points are on the shared map (but not their heights). A player may learn of them, as from the scores, or from a quote for the shared map or a part, which is free.
 - The true surface is never drawn, even at the close, which lists the contour's cells in words.
 - A height lasts for its round, since the next has a new landscape.
 - Heights are whole metres, and every landscape runs from 100 to 900. The level is 400, 450, 500, 550 or 600, and is chosen without looking at the landscape.
@@ -32,7 +32,7 @@
 - A command with one bad point or cell in it does nothing.
 - The shared map holds the points that any player has bought in this round. Buying it reveals them as they stand at that moment, and they stay on the buyer's own map for the round.
 - A part of the shared map is a rectangle, edges included, named by any two opposite corners in either order. It may be one row, one column, one point or the whole grid. Its quote names the top left corner and then the bottom right. It's priced, refused, kept and logged like the whole shared map, but its quote and its refusal for a low offer call it `that part`.
-- The map that comes with a part is the buyer's own. Its shades and `~~~` marks match the whole shared map's if they now hold all of that map's points. Otherwise, only the cells whose four corners they hold are sure to match.
+- The map that comes with a part is guessed from the buyer's own points, as rules 1 and 7 require. Its shades and `~~~` marks match the whole shared map's if they now hold all of that map's points. Otherwise, only the cells whose four corners they hold are sure to match.
 - If `shared` is followed by two or three words, the first two are corners, and a bad corner gets its advice ahead of a bad offer. One word is an offer, and four or more aren't a command.
 - Nothing can be bought or bet between rounds, but the last round's map can still be drawn.
 - A player with fewer than 50 coins is topped up to 50 when the next round opens.
