@@ -2,34 +2,9 @@
 // it during the next, first without a host and then with one. Tests of behavior and races are in
 // src/main.tests.
 import exec
-import net
-import settings
-import streams
+import ./harness { Client }
 
 const player_count = 500
-
-type Client { socket: net.Conn, lines: streams.LineReader }
-
-fn Client.new(port: net.Port) -> Client {
-  Client { socket: net.connect("127.0.0.1", port), lines: streams.LineReader.new(16 << 10) }
-}
-
-fn Client.say(self, line: Str) { @socket.add("{line}\n") }
-
-// Skips lines until one contains `text`, and returns that one.
-fn Client.read_until(edit self, text: Str) -> Text {
-  while @socket.next_line(edit @lines) {
-    if @lines.line().contains(text) { return @lines.line().utf8_lossy() }
-  }
-
-  panic("the connection closed before \"{text}\"")
-}
-
-fn Client.number_after(edit self, text: Str) -> Int {
-  line = @read_until(text)
-  word = line.cut_text(text).1?.words().first() else panic("nothing after \"{text}\"")
-  word.trim_suffix(".").to_int() else panic("no number after \"{text}\"")
-}
 
 // Names `count` of the 160 points, beginning with the one at `start`.
 fn point_names(start: Int, count: Size) -> Text {
@@ -78,8 +53,8 @@ fn share_part(edit clients: List<Client>) {
 }
 
 // The host gets into a full game, and each of their commands reaches every player.
-fn host_first_round(port: net.Port, edit clients: List<Client>) -> Client {
-  var host = Client(port)
+fn host_first_round(edit clients: List<Client>) -> Client {
+  var host = Client()
   host.say("host theodolite\nstart\nhold\ntime 3600\nresume\nwho")
   for heading in ["Connected: ", "Waiting for: "] {
     if host.read_until(heading).count(", ") != player_count - 1 { panic("`who` missed a player") }
@@ -95,28 +70,23 @@ fn host_first_round(port: net.Port, edit clients: List<Client>) -> Client {
 }
 
 fn play_game(is_hosted: Bool) {
-  program = Env.get("PROGRAM") else panic("PROGRAM isn't set")
-  port = settings.port("PORT") else panic("PORT isn't set")
-  var options: List<Text> = ["--listen", "127.0.0.1:{port}", "--pause", "1s"]
-  if is_hosted { options.append(["--host-key", "theodolite"]) }
-  command = exec.any_program(program, options)
-  :started(server) =
-    exec.start(command, exec.Start { output: :pipe }) else panic("the server didn't start")
-  if Exec.stream(server, :output)?.next() is none { panic("the server didn't start") }
+  var options: List<Text> = ["--pause", "1s"]
+  if is_hosted { options.append(harness.hosted) }
+  server = harness.start(harness.command(options))
 
   var clients = List<Client>()
   for i in 0..player_count {
-    var client = Client(port)
+    var client = Client()
     client.say("join p{i}")
     _ = client.read_until(if is_hosted { "Round 1 starts when" } else { "Round 1: " })
     clients.push(take client)
   }
 
-  var latecomer = Client(port)
+  var latecomer = Client()
   latecomer.say("join late")
   _ = latecomer.read_until("The game is full.")
 
-  var host: Client? = if is_hosted { host_first_round(port, edit clients) } else { none }
+  var host: Client? = if is_hosted { host_first_round(edit clients) } else { none }
   play_round(edit clients)
   if host is some(teacher) { teacher.say("start") }
   for edit client in clients {

@@ -1,0 +1,44 @@
+// What the scripts share: starting the built server, and a line client for it.
+import exec
+import net
+import settings
+import streams
+
+pub const hosted: List<Text> = ["--host-key", "theodolite"]
+
+fn port() -> net.Port { settings.port("PORT") else panic("PORT isn't set") }
+
+pub fn command(options: [Text] = []) -> exec.Command {
+  program = Env.get("PROGRAM") else panic("PROGRAM isn't set")
+  exec.any_program(program, ["--listen", "127.0.0.1:{port()}"] + options)
+}
+
+// Returns once the server is listening.
+pub fn start(command: exec.Command, how: exec.Start = exec.Start { output: :pipe }) -> exec.Child {
+  :started(server) = exec.start(command, how) else panic("the server didn't start")
+  if Exec.stream(server, :output)?.next() is none { panic("the server didn't start") }
+  server
+}
+
+pub type Client { socket: net.Conn, lines: streams.LineReader }
+
+pub fn Client.new() -> Client {
+  Client { socket: net.connect("127.0.0.1", port()), lines: streams.LineReader.new(16 << 10) }
+}
+
+pub fn Client.say(self, line: Str) { @socket.add("{line}\n") }
+
+// Skips lines until one contains `text`, and returns that one.
+pub fn Client.read_until(edit self, text: Str) -> Text {
+  while @socket.next_line(edit @lines) {
+    if @lines.line().contains(text) { return @lines.line().utf8_lossy() }
+  }
+
+  panic("the connection closed before \"{text}\"")
+}
+
+pub fn Client.number_after(edit self, text: Str) -> Int {
+  line = @read_until(text)
+  word = line.cut_text(text).1?.words().first() else panic("nothing after \"{text}\"")
+  word.trim_suffix(".").to_int() else panic("no number after \"{text}\"")
+}
