@@ -42,3 +42,10 @@ pub fn Client.number_after(edit self, text: Str) -> Int {
   word = line.cut_text(text).1?.words().first() else panic("nothing after \"{text}\"")
   word.trim_suffix(".").to_int() else panic("no number after \"{text}\"")
 }
+
+// Everything that's left to read, up to the end of the connection.
+pub fn Client.rest(edit self) -> Text {
+  var text = ""
+  while @socket.next_line(edit @lines) { text.add("{@lines.line().utf8_lossy()}\n") }
+  text
+}
