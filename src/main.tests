@@ -612,15 +612,33 @@ fn Lesson.expect_nothing_lost(edit self, since: scenarios.Checkpoint) {
   }
 }
 
+type Stop = sigterm | ctrl_c | hangup
+
+// Each way of stopping the server. A terminal that closes may hang up more than once.
+fn Stop.send(self, server: scenarios.HostProcess) {
+  match self {
+    :sigterm => server.signal(:term)
+    :ctrl_c => server.signal(:int)
+    :hangup => {
+      server.signal(:hup)
+      wait(50ms)
+      server.signal(:hup)
+    }
+  }
+
+  expect server.wait_for_exit(4s) == 0
+}
+
 // Plays the moves, and stops the server just as the last one is made.
-fn play_and_stop(moves: [Move], last: Move) {
-  settings: List<Text> = ["--listen", "127.0.0.1:8090", "--round", "10s", "--pause", "2s"]
-  scenarios.run(main, settings: settings, () => {
+fn play_and_stop(moves: [Move], last: Move, stop: Stop) {
+  scenarios.run(main, autostart: false, () => {
+    server = scenarios.start_command("--listen 127.0.0.1:8090 --round 10s --pause 2s")
+    scenarios.wait_for(1s, () => server.stdout().contains("listening on"))
     since = checkpoint()
     var lesson = Lesson {}
     for guest in Guest.all { lesson.make(:arrive(guest)) }
     for move in moves { lesson.make(move) }
-    _ = simulate(only: [], () => tasks.all(() => lesson.make(last), () => send_sigterm()))
+    _ = simulate(only: [], () => tasks.all(() => lesson.make(last), () => stop.send(server)))
     lesson.expect_nothing_lost(since)
   })
 }
@@ -628,18 +646,19 @@ fn play_and_stop(moves: [Move], last: Move) {
 test "whenever the server stops, each bet is settled once and each player there is told" (
   moves: List<Move>,
   last: Move,
+  stop: Stop,
 ) with scenarios {
-  play_and_stop(moves, last)
+  play_and_stop(moves, last, stop)
 }
 
 test "a stop after 150 rounds loses nothing" with scenarios {
-  play_and_stop([Move.pass(75)] + List.filled(103, Move.pass(174)), :drop(:bob))
+  play_and_stop([Move.pass(75)] + List.filled(103, Move.pass(174)), :drop(:bob), :sigterm)
 }
 
 test "a stop just as the last player finishes closes the round once" with scenarios {
   last: Move = each(:done(:ann), :quit(:ann), :drop(:ann), :bet(:ann, Cell { column: 1, row: 1 }))
   bets = Guest.all.map(guest => Move.bet(guest, Cell { column: 0, row: 0 }))
-  play_and_stop(bets + [:done(:bob), :done(:cy)], last)
+  play_and_stop(bets + [:done(:bob), :done(:cy)], last, each(Stop.all))
 }
 
 test "a stop just as a round closes or opens on time closes it once" with scenarios {
