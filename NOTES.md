@@ -7,12 +7,12 @@ None.
 1. My map is drawn only from points that were revealed to me, never from the hidden surface.
 2. My coins never go below zero.
 3. A purchase or a bet that I can't pay for is refused whole, and costs me nothing.
-4. Each of my bets is settled exactly once, against the true surface, when its round closes, even if the server is stopped during that round or just as it closes.
+4. Each of my bets is settled exactly once, against the true surface, when its round closes, even if the server is stopped during that round or just as it closes, whether by Ctrl-C, by SIGTERM or by closing its terminal.
 5. A point that I've bought tells me the same, true height for the whole round.
 6. Nobody else can spend my coins.
 7. Until a round closes, nothing that I'm told depends on a height that wasn't revealed to me.
 8. Each round has a new landscape.
-9. If I'm connected and reading when a round closes, I'm told my results.
+9. If I'm connected and reading when a round closes, I'm told my results, even if it's one of those stops that closes it.
 10. If I've paid for something in a round, the others can't close it early until I've said `done` or `quit`.
 11. While the round is on hold, its clock doesn't run, and nothing is bought, bet or settled, unless the server is stopped.
 12. Only someone who gave the host's key can start, hold, resume or retime a round.
@@ -21,7 +21,8 @@ None.
 
 ## Other rules
 - Coins carry over from round to round, and they're the score. The game is kept in memory, so stopping the server ends it, along with its coins.
-- A stop by Ctrl-C or SIGTERM closes the round if it's running or on hold, and otherwise settles nothing. No next round is announced or opened, nobody else gets in, and the last thing that a client is sent is `The server is stopping.` One that isn't reading holds up nobody's results, and the server exits within 4 seconds.
+- A stop by Ctrl-C, SIGTERM or SIGHUP closes the round if it's running or on hold, and otherwise settles nothing. No next round is announced or opened, nobody else gets in, and the last thing that a client is sent is `The server is stopping.` One that isn't reading holds up nobody's results, and the server exits within 4 seconds.
+- A stop doesn't need a log that can still be written, and a repeated SIGHUP changes nothing. A server that's process 1, as in a container, ignores SIGHUP.
 - These are public: the round, its level and its clock, everyone's coins, who is here or done, who the round is waiting for, whether an absent player has paid or quit, and which points are on the shared map (but not their heights). A player may learn of them, as from the scores, or from a quote for the shared map or a part, which is free.
 - The true surface is never drawn, even at the close, which lists the contour's cells in words.
 - A height lasts for its round, since the next has a new landscape.

@@ -14,8 +14,9 @@ scores are posted.
 `--round` is how long betting stays open and `--pause` is the time between rounds, and both default
 to the times above. Purchases, bets and settlements are logged to standard error.
 
-Ctrl-C or SIGTERM stops the server. A round that's under way closes first, so its bets are settled
-and the players get their results and the final scores. The game isn't saved.
+Ctrl-C, SIGTERM, SIGHUP or closing its terminal stops the server. A round that's under way closes
+first, so its bets are settled and the players get their results and the final scores. The game
+isn't saved. To have it play on after its terminal closes, start it under `nohup`.
 
 **Run it only for a room whose players you trust to take one name each.** Nothing stops one person
 from using several. Three spare names can buy every height for a fourth, and one client can take all
@@ -182,7 +183,8 @@ to look at the result. That a closed round isn't closed again is checked on ever
   compared with a plain model of the game, which also says when a hosted round's warning comes.
 - The names that `who` lists, and that the host's key is never logged or sent.
 - That a signal stops the hall, that nothing is played after that, and that each connected player
-  gets their results first. Generated play is stopped in the middle of a move.
+  gets their results first. Generated play is stopped in the middle of a move, by each of the three
+  signals. A closed terminal and `nohup` are tried on the built server.
 - That a quote for the shared map or a part is its price at that moment.
 - That a part's map is the same as the whole shared map, if its buyer has all the points outside it.
 - Reading commands, the map's guesses and shades, the words of the replies and the log, the limit of

@@ -3,10 +3,12 @@
 import cli
 import net
 import tasks
+import unix { ProcessControl }
 import server/listener
 import ./command { HostKey }
 import ./game
 import ./hall
+import ./hangup
 import ./schedule
 import ./seats
 import ./talk
@@ -41,6 +43,9 @@ claim never uses hall.Hall.close_round except [
 // Nothing else forgets a player, and their coins with them.
 claim never uses game.Game.remove_player except [hall.Hall.make_room]
 
+// The server signals no process but its own.
+claim never uses ProcessControl except [hangup.terminate_self]
+
 data Options is cli.Cli {
   listen: net.Address,    // where players connect
   round: Duration = 3m,   // how long betting stays open
@@ -61,14 +66,16 @@ fn main() {
   })
 
   with hall.Venue = hall.new(schedule.Timing { round, pause }, host_key) {
-    has_listened = listener.serve(
-      address.host,
-      address.port,
-      talk.options,
-      port => Console.line("listening on {address.line_with_port(port)}"),
-      talk.handle_connection,
-      talk.send_goodbye,
-      background: hall.run,
+    has_listened = hangup.as_sigterm(
+      () => listener.serve(
+        address.host,
+        address.port,
+        talk.options,
+        port => Console.line("listening on {address.line_with_port(port)}"),
+        talk.handle_connection,
+        talk.send_goodbye,
+        background: hall.run,
+      )
     )
     if not has_listened { tasks.quit(1) }
   }
