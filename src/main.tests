@@ -1343,3 +1343,50 @@ test "parts that are bought as the price rises cost their new points, within the
     }
   })
 }
+
+const wrong_key = "That isn't the key for that name.\n"
+
+test "a flood of names doesn't erase a player who paid in an earlier round" with scenarios {
+  with_hosted_server([], () => {
+    comeback = join_for_key("ann")
+    _ = start_lesson(["bob"])
+    _ = say("ann", "probe A1 A2 A3\ndone")
+    _ = say("bob", "done")
+    expect say("teacher", "start").contains("Round 2: ")
+    scenarios.close("ann")
+
+    for i in 0..500 {
+      expect say("prankster", "join n{i}").contains("Welcome, n{i}.")
+      scenarios.close("prankster")
+    }
+
+    welcome = say("ann", comeback)
+    expect welcome.contains("Welcome back, ann.\n") and welcome.ends_with("You have 144 coins.\n")
+    expect listed_under(say("ann", "scores"), "Scores:")?.size == 3 * 500
+  })
+}
+
+test "once 500 names have paid, no newcomer gets in, and taking nothing isn't paying"
+    with scenarios {
+  has_p7_paid = each(true, false)
+  with_hosted_server([], () => {
+    comebacks = List.filled_by(500, i => join_for_key("p{i}"))
+    _ = host("teacher")
+    _ = say("teacher", "start")
+    _ = say("p7", if has_p7_paid { "probe A1\ndone" } else { "shared 0\ndone" })
+    for i in 0..500 {
+      if i != 7 { _ = say("p{i}", "probe A1\ndone") }
+    }
+
+    for i in 1..500 { scenarios.close("p{i}") }
+    expect say("teacher", "start").contains("Round 2: ")
+
+    expect join("zed").contains(if has_p7_paid { "The game is full.\n" } else { "Welcome, zed." })
+    for i in 1..500 {
+      reply = say("p{i}", comebacks[i])
+      expect reply.ends_with(
+        if i != 7 or has_p7_paid { "You have 148 coins.\n" } else { wrong_key }
+      )
+    }
+  })
+}
