@@ -17,8 +17,12 @@ pub type Player {
   pub readonly coins: Int,
   pub readonly survey: Map<Point, Height> = Map(),  // The points that they've bought in this round.
   pub readonly bets: Set<Cell> = Set(),             // The bets that have yet to be settled.
+  pub readonly has_paid: Bool = false,              // Whether they've paid a coin, in any round.
 }
   claim @coins >= 0
+
+  // A player who has never paid has nothing that a newcomer doesn't.
+  claim @has_paid or (@coins == starting_coins and @is_idle())
 
 pub type Game {
   terrain: Terrain,
@@ -46,6 +50,11 @@ pub type Game {
 
   // Only the close and the allowance pay anything out.
   claim every method except [close, open_next_round] { pays_nobody(old self, self) }
+
+  // A player counts as having paid from when they first lose a coin, and is then never forgotten.
+  claim every method {
+    marks_payers(old self, self) and keeps_payers(old self, self)
+  }
 
 // The landscape and everyone's points are kept, nothing is paid and no bet goes before the close,
 // and a round that has closed stays closed.
@@ -101,6 +110,20 @@ spec fn keeps_bets(was: Game, now: Game) -> Bool {
 spec fn pays_nobody(was: Game, now: Game) -> Bool {
   every name, player in was.players {
     if now.players.has(name) { now.players[name].coins <= player.coins }
+  }
+}
+
+spec fn marks_payers(was: Game, now: Game) -> Bool {
+  every name, player in now.players {
+    player.has_paid
+      == (was.players.get(name) is some(before)
+        and (before.has_paid or player.coins < before.coins))
+  }
+}
+
+pub spec fn keeps_payers(was: Game, now: Game) -> Bool {
+  every name, player in was.players {
+    if player.has_paid { now.players.has(name) and now.players[name].has_paid }
   }
 }
 
@@ -286,6 +309,8 @@ fn Player.quote(self, points: Set<Point>, unit_price: Int) -> Receipt {
 }
 
 fn Player.buy(edit self, points: Set<Point>, unit_price: Int, terrain: Terrain) -> Receipt {
+  proved require unit_price > 0
+
   spec terms = (old self).quote(points, unit_price)
   spec cost = terms.price
   claim if cost > old @coins {
@@ -294,6 +319,7 @@ fn Player.buy(edit self, points: Set<Point>, unit_price: Int, terrain: Terrain) 
     succeeds
       and result == terms
       and @coins == old @coins - cost
+      and @has_paid == (old @has_paid or cost > 0)
       and @survey.size == old @survey.size + terms.count
   }
 
@@ -365,8 +391,11 @@ pub fn Game.bet(edit self, name: Str, cells: Set<Cell>) -> Receipt fails Refusal
 }
 
 fn Player.pay(edit self, price: Int) fails Refusal {
+  proved require price >= 0
+
   if price > @coins { fail Refusal.cannot_pay(price) }
   @coins -= price
+  if price > 0 { @has_paid = true }
 }
 
 // Closes the round, and settles every bet against the true surface.
@@ -469,7 +498,10 @@ pub fn Game.open_next_round(edit self, take terrain: Terrain, level: Height) {
     and @level == level
     and identical(@terrain, old terrain)
 
-  for _, edit player in @players { player = Player { coins: max(player.coins, allowance) } }
+  for _, edit player in @players {
+    player = Player { coins: max(player.coins, allowance), has_paid: player.has_paid }
+  }
+
   @terrain = terrain
   @level = level
   @round += 1

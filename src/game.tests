@@ -40,7 +40,7 @@ test "a cell is staked once, and bets that cost too much are all refused" {
   expect game.bet("ann", cells("A1 B1")) == Receipt { count: 2, price: 10 }
   expect game.bet("ann", cells("B1 C1")) == Receipt { count: 1, price: 5 }
   expect game.bet("ann", Set.of(grid.all_cells().first_items(31))) fails :cannot_pay(140)
-  expect game.players["ann"] == Player { coins: 135, bets: cells("A1 B1 C1") }
+  expect game.players["ann"] == Player { coins: 135, bets: cells("A1 B1 C1"), has_paid: true }
 }
 
 test "the close pays for the cells that the contour crosses, and then nothing is sold" {
@@ -54,7 +54,7 @@ test "the close pays for the cells that the contour crosses, and then nothing is
   expect results.contour == contour and results.settlements.keys() == ["ann"]
   expect results.settlements["ann"]
     == Settlement { won: right.keys(), lost: wrong.keys(), winnings: 30 }
-  expect game.players["ann"] == Player { coins: 155 }
+  expect game.players["ann"] == Player { coins: 155, has_paid: true }
   expect game.bet("ann", right) fails :round_closed
   expect game.probe("ann", points("A1")) fails :round_closed
 
@@ -71,8 +71,8 @@ test "a new round forgets the old points, and tops up a player who is nearly bro
   _ = game.close()
   game.open_next_round(Terrain(8), 450)
   expect game.round == 2 and game.level == 450
-  expect game.players["ann"] == Player { coins: 50 }
-    and game.players["bob"] == Player { coins: 130 }
+  expect game.players["ann"] == Player { coins: 50, has_paid: true }
+    and game.players["bob"] == Player { coins: 130, has_paid: true }
 }
 
 // The cells where a player's own map says that the contour runs.

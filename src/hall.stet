@@ -95,6 +95,9 @@ pub type Hall {
   // Only a newcomer's arrival forgets a player, and their coins with them.
   claim every method except [join, enroll, make_room] { forgets_nobody(old @game, @game) }
 
+  // Nothing at all forgets a player who has paid.
+  claim every method { game.keeps_payers(old @game, @game) }
+
   // Only a player's command costs coins.
   claim every method except [hear, answer, obey, probe, buy_shared, bet] {
     every name: Text { is_not_charged(old @game, @game, name) }
