@@ -18,6 +18,7 @@ None.
 12. Only someone who gave the host's key can start, hold, resume or retime a round.
 13. The host can't spend my coins or learn a height, and can't cut my time left to under 10 seconds.
 14. For a part of the shared map, I pay only for the points in my rectangle that are new to me, and never more than I offered.
+15. Once I've paid for anything, nobody else's joining can take my name or my coins.
 
 ## Other rules
 - Coins carry over from round to round, and they're the score. The game is kept in memory, so stopping the server ends it, along with its coins.
@@ -47,7 +48,7 @@ None.
 - Joining with a key disconnects that player's earlier connection, and whatever that had yet to be sent goes to the new one. A wrong key gets just `That isn't the key for that name.`, and closes the connection. Keys travel unencrypted.
 - A key is 32 hexadecimal digits. If `join` is followed by two words and the second isn't of that form, or by more than two, the client is told that a name is one word, whether or not the name is in use. Its connection stays open, and nothing else changes.
 - Anyone who can reach the server may join, and one person may use several names.
-- The game remembers 500 players. When it's full, a newcomer replaces the poorest absent player who has no points or bets in this round, or is refused if there's none.
+- The game remembers 500 players. When it's full, a newcomer replaces any one absent player who has never paid a coin, or is refused if there's none. A purchase that was refused or cost nothing isn't paying.
 - A client is disconnected if it's silent for 5 minutes before joining or hosting, sends a line of over 1,024 bytes, or stops reading what it's sent.
 - The log never shows a height, a point, a cell or a key.
 
@@ -59,7 +60,7 @@ None.
 - A round opens only by `start`, which needs a connected player and no round under way. The top-up comes then, and the round has its full time, whatever `time` did to the last one.
 - `hold` needs a running round, `resume` a held one, and `time` either. At any other moment, they and `start` get `Refused: not now.`, and change nothing. Each that succeeds is logged.
 - `time` may shorten a held round, as far as 10 seconds.
-- A player's points keep their place in a full game until `start`. So if all 500 bought points and all have left, no newcomer gets in and no round starts until one of them comes back.
+- If all 500 players have paid and all have left, no round starts until one of them comes back.
 - Players may join and leave during a hold, but the round doesn't close, even if it's waiting for nobody. If it's due to close early, `resume` closes it.
 - Whenever the clock isn't running, `probe`, `shared`, `bet` and `done` get `Refused: wait for the host.` The players' other commands still work.
 - A badly formed command, such as `time 9` or `probe Z9`, gets its advice at any moment, in place of either refusal.

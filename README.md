@@ -20,7 +20,8 @@ isn't saved. To have it play on after its terminal closes, start it under `nohup
 
 **Run it only for a room whose players you trust to take one name each.** Nothing stops one person
 from using several. Three spare names can buy every height for a fourth, and one client can take all
-500 places.
+500 places. The game never forgets a player who has paid a coin, so once 500 names have paid, no
+newcomer gets in until the server is restarted.
 
 ## Playing
 
@@ -99,6 +100,8 @@ Each proof is about one call that returns. None says that a call can't panic, or
 - A bet stays until its round closes. The close pays for each bet whose cell the contour crosses,
   and leaves no bet to be settled again. Nothing else adds to a player's starting coins, apart from
   the top-up when a round opens.
+- A player counts as having paid from the first coin that they spend, in every later round too.
+  Until then they have just the starting coins, with no points or bets.
 - The close finds just the cells that the contour crosses, and rightly lists each of a player's bets
   as won or lost. Wording those lists, and sending each player their own, is only tested.
 
@@ -133,9 +136,11 @@ The hall is the part of the server that seats the players, answers their lines a
   a `done` lapses with its round is only tested.
 - Stopping the hall settles every player if a round is running or on hold, and otherwise leaves the
   game as it was.
+- **Once you've paid for anything, you're never forgotten,** and nobody's joining changes your key
+  or costs you a coin.
 - Nobody is forgotten unless the game is full and a newcomer joins. Then it's one absent player who
-  has no points or bets, and the poorest of those. A new name that comes without a key is refused
-  only if the server is stopping, or the game is full and there's no such player.
+  has never paid. A new name that comes without a key is refused only if the server is stopping, or
+  the game is full and there's no such player.
 
 ### Proved of a hosted game (src/hall.stet, src/hosting.stet and src/secrecy.stet)
 

@@ -183,7 +183,7 @@ pub fn Game.stakeholders(self) -> List<Text> {
 }
 
 pub fn Game.remove_player(edit self, name: Str) {
-  require @players.has(name) and @players[name].is_idle()
+  require @players.has(name) and not @players[name].has_paid
 
   claim not @players.has(name) and leaves_others_alone(old self, self, name)
 

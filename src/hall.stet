@@ -92,7 +92,7 @@ pub type Hall {
     }
   }
 
-  // Only a newcomer's arrival forgets a player, and their coins with them.
+  // Only a newcomer's arrival forgets a player.
   claim every method except [join, enroll, make_room] { forgets_nobody(old @game, @game) }
 
   // Nothing at all forgets a player who has paid.
@@ -401,25 +401,20 @@ fn Hall.enroll(edit self, name: Str) -> Text {
 }
 
 spec fn Hall.can_spare_nobody(self) -> Bool {
-  every name, player in @game.players { @seats.has(name) or not player.is_idle() }
+  every name, player in @game.players { @seats.has(name) or player.has_paid }
 }
 
-// Forgets the absent player who has the least to lose.
+// Forgets an absent player who has never paid, and so has nothing to lose but their name.
 fn Hall.make_room(edit self) {
-  spec was = old @game.players
   claim fails == (old self).can_spare_nobody()
   claim forgets_one_at_most(old @game, @game)
-  claim every name, player in was {
-    if not @game.players.has(name) {
-      not @seats.has(name) and player.is_idle() and every other, rival in was {
-        @seats.has(other) or not rival.is_idle() or player.coins <= rival.coins
-      }
-    }
+  claim every name, player in old @game.players {
+    if not @game.players.has(name) { not @seats.has(name) and not player.has_paid }
   }
 
   players = @game.players
-  candidates = players.keys().filter(name => players[name].is_idle() and not @seats.has(name))
-  name = copy (candidates.min_by(name => players[name].coins) else fail JoinRefusal.full)
+  candidates = players.keys().filter(name => not players[name].has_paid and not @seats.has(name))
+  name = copy (candidates.first() else fail JoinRefusal.full)
   @keys.remove(name)
   @finished.swap_remove(name)
   @quitters.remove(name)

@@ -113,24 +113,31 @@ test "a full game forgets only a player who is absent and has nothing at stake" 
   expect hall.admit("p2 {forgotten_key}") fails JoinRefusal.wrong_key
 }
 
-test "a full game forgets its poorest absent player first" {
+test "a full game keeps whoever has paid in an earlier round, and replaces the other absent ones" {
   var hall = empty_hall()
   tickets = List.filled_by(max_players, i => hall.admit("p{i}"))
+  crossed = hall.true_contour()
+  missed = grid.all_cells().filter(cell => not crossed.has(cell))
 
-  // The poorest absent player is neither the first nor the last to join, and p4 is poorer but here.
-  for i, points in ["A1", "A1 A2 A3", "A1 A2", "A1", "A1 A2 A3 A4"] {
-    hall.say(tickets[i], "probe {points}")
-  }
-
+  // The first four pay, and p3 wins back just what it staked. The last three are charged nothing.
+  lines: List<Text> = [
+    "probe A1",
+    "shared 1",
+    "shared A1 B2 1",
+    "bet {crossed[0].name()} {missed[0].name()} {missed[1].name()}",
+    "shared 0",
+    "shared C3 D4 9",
+    "bet {grid.all_cells().map(cell => cell.name()).join(" ")}",
+  ]
+  for i, line in lines { hall.say(tickets[i], line) }
   hall.pass_time(3m)
   hall.pass_time(20s)
-  for i in [0, 1, 2, 5] { hall.hang_up(tickets[i]) }
-  for poorest in ["p1", "p2", "p0", "p5"] {
-    before = Set.of(hall.game.players.keys())
-    _ = hall.admit("after-{poorest}")
-    expect before.difference(Set.of(hall.game.players.keys())).keys() == [poorest]
-  }
+  expect hall.game.players["p3"].coins == 150
 
+  for ticket in tickets[..lines.size] { hall.hang_up(ticket) }
+  before = Set.of(hall.game.players.keys())
+  for i in 0..3 { _ = hall.admit("new{i}") }
+  expect before.difference(Set.of(hall.game.players.keys())).keys() == ["p4", "p5", "p6"]
   expect hall.admit("late") fails JoinRefusal.full
 }
 
@@ -290,6 +297,7 @@ data Entrant {
   bets: Set<Cell> = Set(),
   is_here: Bool = true,
   is_done: Bool = false,
+  has_paid: Bool = false,
   was_cut_off: Bool = false,  // Whether they last left without a `quit`.
 }
 
@@ -306,6 +314,7 @@ fn Entrant.buy(edit self, points: [Point], unit_price: Int, offer: Int) {
   price = Set.of(points).difference(@points).size * unit_price
   if price > min(@coins, offer) { return }
   @coins -= price
+  if price > 0 { @has_paid = true }
   @points.extend(points)
 }
 
@@ -313,6 +322,7 @@ fn Entrant.bet(edit self, cells: [Cell]) {
   price = Set.of(cells).difference(@bets).size * 5
   if price > @coins { return }
   @coins -= price
+  if price > 0 { @has_paid = true }
   @bets.extend(cells)
 }
 
@@ -388,7 +398,11 @@ fn Model.close(edit self, contour: [Cell]) {
 
 fn Model.open(edit self) {
   for edit entrant in @entrants {
-    entrant = Entrant { coins: max(entrant.coins, 50), is_here: entrant.is_here }
+    entrant = Entrant {
+      coins: max(entrant.coins, 50),
+      is_here: entrant.is_here,
+      has_paid: entrant.has_paid,
+    }
   }
 
   @is_open = true
@@ -419,8 +433,8 @@ fn Hall.expect_like(self, model: Model) {
     == (model.seconds_left.map(left => Duration.from_seconds(left)) else forever)
   for who, entrant in model.entrants {
     player = @game.players["p{who}"]
-    expect (player.coins, Set.of(player.survey.keys()), player.bets)
-      == (entrant.coins, entrant.points, entrant.bets)
+    expect (player.coins, Set.of(player.survey.keys()), player.bets, player.has_paid)
+      == (entrant.coins, entrant.points, entrant.bets, entrant.has_paid)
   }
 }
 

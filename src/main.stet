@@ -40,7 +40,7 @@ claim never uses hall.Hall.close_round except [
   hall.Hall.close_if_all_finished,
 ]
 
-// Nothing else forgets a player, and their coins with them.
+// Nothing else forgets a player.
 claim never uses game.Game.remove_player except [hall.Hall.make_room]
 
 // The server signals no process but its own.

@@ -1362,7 +1362,7 @@ test "a flood of names doesn't erase a player who paid in an earlier round" with
 
     welcome = say("ann", comeback)
     expect welcome.contains("Welcome back, ann.\n") and welcome.ends_with("You have 144 coins.\n")
-    expect listed_under(say("ann", "scores"), "Scores:")?.size == 3 * 500
+    expect say("ann", "scores").lines()[1..].size == 500
   })
 }
 
