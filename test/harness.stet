@@ -28,6 +28,8 @@ pub fn Client.new() -> Client {
 
 pub fn Client.say(self, line: Str) { @socket.add("{line}\n") }
 
+pub fn Client.close(self) { Net.close(@socket) }
+
 // Skips lines until one contains `text`, and returns that one.
 pub fn Client.read_until(edit self, text: Str) -> Text {
   while @socket.next_line(edit @lines) {
