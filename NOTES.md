@@ -19,6 +19,7 @@ None.
 13. The host can't spend my coins or learn a height, and can't cut my time left to under 10 seconds.
 14. For a part of the shared map, I pay only for the points in my rectangle that are new to me, and never more than I offered.
 15. Once I've paid for anything, nobody else's joining can take my name or my coins.
+16. Once I've joined or hosted, I'm never disconnected to make room for someone else.
 
 ## Other rules
 - Coins carry over from round to round, and they're the score. The game is kept in memory, so stopping the server ends it, along with its coins.
@@ -49,7 +50,8 @@ None.
 - A key is 32 hexadecimal digits. If `join` is followed by two words and the second isn't of that form, or by more than two, the client is told that a name is one word, whether or not the name is in use. Its connection stays open, and nothing else changes.
 - Anyone who can reach the server may join, and one person may use several names.
 - The game remembers 500 players. When it's full, a newcomer replaces any one absent player who has never paid a coin, or is refused if there's none. A purchase that was refused or cost nothing isn't paying.
-- A client is disconnected if it's silent for 5 minutes before joining or hosting, sends a line of over 1,024 bytes, or stops reading what it's sent.
+- A client is disconnected if it's silent for 5 minutes before joining or hosting, sends a line of over 1,024 bytes, or stops reading what it's sent, so that nothing more can be sent for 60 seconds (10 before joining or hosting).
+- When the server has no room, a connection that hasn't joined or hosted gives way to a new one once it has been silent for 15 seconds, and usually after 5, when it's told `You were silent for too long.` Only one that hasn't sent a whole line may give way in under 5. Part of a line breaks a silence. If none can give way, the new one gets `The server is full.`
 - The log never shows a height, a point, a cell or a key.
 
 ## Other rules of a hosted game

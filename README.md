@@ -23,6 +23,11 @@ from using several. Three spare names can buy every height for a fourth, and one
 500 places. The game never forgets a player who has paid a coin, so once 500 names have paid, no
 newcomer gets in until the server is restarted.
 
+The limit on open files decides how many connections fit. When there's no room, one that hasn't
+joined or hosted, and has been silent for 15 seconds or sometimes less, gives way to a new one. A
+player's or the host's never does. A client that keeps sending, or joins under many names, can still
+fill the server.
+
 ## Playing
 
 Connect with any line client, as in `nc 127.0.0.1 9000`. You start with 150 coins.
@@ -190,6 +195,8 @@ to look at the result. That a closed round isn't closed again is checked on ever
 - That a signal stops the hall, that nothing is played after that, and that each connected player
   gets their results first. Generated play is stopped in the middle of a move, by each of the three
   signals. A closed terminal and `nohup` are tried on the built server.
+- That a silent connection gives way when the server is full, and that a player's or the host's
+  never does. Generated crowds try this on a server with four places.
 - That a quote for the shared map or a part is its price at that moment.
 - That a part's map is the same as the whole shared map, if its buyer has all the points outside it.
 - Reading commands, the map's guesses and shades, the words of the replies and the log, the limit of

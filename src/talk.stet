@@ -9,8 +9,15 @@ import ./seats { Ticket }
 
 const max_line_size = 1024
 
+// The listener can't evict a connection that's stuck on a write, so one that hasn't joined may only
+// be stuck for this long.
+const arrival_write_timeout = 10s
+
 pub const options: listener.Options = listener.Options {
-  idle_timeout: 5m,  // This only applies until a client has joined.
+  // These two only apply until a client has joined or hosted.
+  idle_timeout: 5m,
+  evict_when_full: :any_idle,  // After 5 seconds of silence.
+
   shutdown_timeout: 4s,
   files_per_connection: 0,
   memory_per_connection: 64 << 10,
@@ -27,11 +34,11 @@ pub fn handle_connection(edit connection: listener.Connection) {
   claim before hall.Hall.hear_host(_, _, ticket, _) { is_own_as_host(ticket) }
   claim before hall.Hall.take_output(_, ticket) { is_own(ticket) }
 
+  connection.write_timeout = arrival_write_timeout
   is_hosted = shared_state.read(Venue, state => state.is_hosted())
   send(edit connection, "Hidden Hill. To play, type: join NAME\n")
   loop {
-    connection.mark_idle()
-    line = connection.read_line(max_line_size)
+    line = read_line_idly(edit connection)
     arrival = command.parse_arrival(line, is_hosted) catch mistake {
       send(edit connection, "{mistake.advice}\n")
       continue
@@ -48,6 +55,19 @@ pub fn handle_connection(edit connection: listener.Connection) {
 
     presence = Presence { ticket }
     return play(edit connection, presence.ticket)
+  }
+}
+
+// A full listener would evict a client who takes 5 seconds over a line, even while they're typing.
+// Marking the connection idle after each piece has it count from their last byte instead.
+fn read_line_idly(edit connection: listener.Connection) -> List<u8> {
+  loop {
+    connection.mark_idle()
+    if connection.buffered().has('\n') or connection.buffered_size() > max_line_size {
+      return connection.read_line(max_line_size)
+    }
+
+    connection.fill_buffer()
   }
 }
 
@@ -71,6 +91,8 @@ table explain(reason: hall.JoinRefusal) -> Str {
 // without waiting for their results. It's the hall that sends them away.
 fn play(edit connection: listener.Connection, ticket: Ticket) {
   connection.idle_timeout = forever  // A player may only watch. TCP keepalive drops a dead one.
+  connection.evict_when_full = :never
+  connection.write_timeout = options.write_timeout
   loop {
     output = shared_state.change(Venue, (state, _) => state.take_output(ticket))
     send(edit connection, output.text)
