@@ -1526,3 +1526,34 @@ test "a client that hasn't joined is told of a stop, even with half a line typed
     expect receive("lurker") == stopping
   })
 }
+
+fn guess(connection: Str, word: Str) {
+  refusal = write_bytes(connection, "host {word}\n", 1s)
+  expect refusal.bytes().ends_with("\nThat isn't the host's key.\r\n") and refusal.is_closed()
+}
+
+test "guesses at the host's key are logged without the word, and don't lock the host out"
+    with scenarios {
+  with_hosted_server([], () => {
+    since = checkpoint()
+    _ = tasks.map_index(100, i => {
+      _ = tasks.sleep(500ms * (i / 10))
+      guess("guesser{i}", "wrongword")
+    })
+
+    expect since.log_lines() == ["warn: wrong host key round=1"]
+    expect host("teacher").contains("You are the host.\n")
+
+    wait(11s - Duration.from_ms(checkpoint().at - since.at))
+    guess("guesser", "wrongword")
+    expect since.log_lines() == List.filled(2, "warn: wrong host key round=1")
+  })
+}
+
+test "a game with no host's key logs no guess" with scenarios {
+  with_server(() => {
+    since = checkpoint()
+    expect say("guesser", "host wrongword").ends_with("\nTo play, type: join NAME\n")
+    expect since.log_lines().is_empty()
+  })
+}
