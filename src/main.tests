@@ -1557,3 +1557,29 @@ test "a game with no host's key logs no guess" with scenarios {
     expect since.log_lines().is_empty()
   })
 }
+
+type Knock = wrong_host_key | right_host_key | wrong_player_key | new_player
+
+// The log is read just after each knock, which comes on a whole second.
+test "a wrong host's key is logged at once, unless one was less than 10 seconds before" (
+  knocks: List<(Seconds, Knock)>,
+) with scenarios {
+  with_hosted_server([], () => {
+    since = checkpoint()
+    var second = 0, logged_at = List<Int>()
+    for i, (gap, knock) in knocks {
+      second += gap + 1
+      wait(Duration.from_seconds(second) - Duration.from_ms(checkpoint().at - since.at))
+      match knock {
+        :wrong_host_key => guess("c{i}", "guess{i}")
+        :right_host_key => _ = host("c{i}")
+        :wrong_player_key => _ = say("c{i}", "join ann {"0".repeat(32)}")
+        :new_player => _ = join("c{i}")
+      }
+
+      is_quiet = logged_at.last() is some(last) and second - last < 10
+      if knock is :wrong_host_key and not is_quiet { logged_at.push(second) }
+      expect since.log_lines() == List.filled(logged_at.size, "warn: wrong host key round=1")
+    }
+  })
+}
