@@ -57,6 +57,7 @@ None.
 ## Other rules of a hosted game
 - The host's key has 8 to 32 letters or digits, in ASCII and in either case, or the exit code is 2. It's never logged or sent.
 - `host WORD` disconnects any earlier host, who is told `You've joined elsewhere.`, and whatever they had yet to be sent goes to the new one. A wrong word closes the connection. With no word or several, or in a game with no host's key, the answer is `To play, type: join NAME`.
+- A wrong word is logged at once as the warning `wrong host key`, unless that was logged less than 10 seconds before. The word is never logged, and guesses are unlimited.
 - The host isn't a player. They have no coins or score, take none of the 500 places, and don't count as somebody connected. Their leaving changes nothing. A player may be named `host`, or have a name that's spelled like the host's key.
 - The host is sent what every player is sent unasked, without the personal results or `You have N coins.` To each side, the other's commands aren't commands.
 - A round opens only by `start`, which needs a connected player and no round under way. The top-up comes then, and the round has its full time, whatever `time` did to the last one.

@@ -70,7 +70,8 @@ of someone who bought it all, even inside the part.
 
 With `--host-key WORD`, a teacher runs the game, and no round starts until they say so. `--pause` is
 then unused. WORD has 8 to 32 letters or digits, and case doesn't matter. Keep it off the projector,
-and make it hard to guess, since a student can try as many words as they like.
+and make it hard to guess, since a student can try as many words as they like. The log then says
+`wrong host key`, at most once in 10 seconds, and never shows the word.
 
 Connect as a player would, and type `host WORD` in place of `join`. That disconnects any earlier
 host. The host isn't a player, and is sent each round's notices, contour and scores.
@@ -192,6 +193,7 @@ to look at the result. That a closed round isn't closed again is checked on ever
   everyone is done, and how many players they wait for. Generated play, with a host and without, is
   compared with a plain model of the game, which also says when a hosted round's warning comes.
 - The names that `who` lists, and that the host's key is never logged or sent.
+- That a wrong host's key is logged, without the word, and at most once in 10 seconds.
 - That a signal stops the hall, that nothing is played after that, and that each connected player
   gets their results first. Generated play is stopped in the middle of a move, by each of the three
   signals. A closed terminal and `nohup` are tried on the built server.

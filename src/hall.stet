@@ -33,6 +33,7 @@ pub type Hall {
   finished: Set<Text> = Set(),          // The players who are ready for this round to close.
   quitters: Table<Text, ()> = Table(),  // Those who said `quit`, and haven't come back.
   unlogged: List<journal.Entry> = [],
+  guess_logged_at: MonotonicTime? = none,  // When a wrong host's key was last logged.
 }
   // Every player's name is guarded by a key.
   claim every name: Text { @keys.has(name) == @game.players.has(name) }

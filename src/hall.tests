@@ -710,3 +710,12 @@ test "whatever anyone does, the host is told nothing of the landscape" (
       == hosts_experience_on(Terrain(seed), started)
   }
 }
+
+test "a guess is logged again at 10 seconds, and not before" {
+  is_due = each(false, true)
+  var hall = class_on(Terrain(7)).hall
+  hall.note_guess()
+  hall.pass_time(if is_due { 10s } else { 10s - 1us })
+  hall.note_guess()
+  expect hall.unlogged.size == if is_due { 2 } else { 1 }
+}

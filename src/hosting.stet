@@ -5,6 +5,8 @@ part of hall
 // The name on the host's ticket. No player can have it, since a player's is one word.
 const host_name = "the host"
 
+const guess_log_interval = 10s
+
 pub fn is_hosts(ticket: Ticket) -> Bool { ticket.name == host_name }
 
 pub fn Hall.is_hosted(self) -> Bool { @host_key is not none }
@@ -31,6 +33,17 @@ pub fn Hall.admit_host(edit self, edit tx: Tx, word: Str) -> Ticket fails JoinRe
   @tell_host(edit tx, report.host_welcome())
   @tell_host(edit tx, @round_status())
   ticket
+}
+
+// Logs that somebody gave a wrong host's key, unless that would flood the log. This has to be a
+// change of its own, since the one that refused them was undone.
+pub fn Hall.note_guess(edit self) {
+  // It changes nothing that could keep the host out.
+  claim identical(self, Hall { ..old self, guess_logged_at: @guess_logged_at, unlogged: @unlogged })
+
+  if @guess_logged_at is some(last) and @now - last < guess_log_interval { return }
+  @guess_logged_at = @now
+  @record(:wrong_host_key)
 }
 
 // What's said while no host is connected isn't kept.

@@ -13,6 +13,7 @@ pub type Event =
   | host_held
   | host_resumed
   | host_set_clock(seconds: Int)
+  | wrong_host_key
   | closed
   | settled(player: Text, settlement: Settlement)
 
@@ -31,6 +32,7 @@ pub fn log(entry: Entry) {
       :host_set_clock(seconds) => {
         logging.log(:info, "host set the clock", numbers: [("seconds", seconds)])
       }
+      :wrong_host_key => logging.warn("wrong host key")
       :closed => logging.info("round closed")
       :settled(player, Settlement { won, lost, winnings }) => {
         log_for(player, "settled bets", [

@@ -1560,7 +1560,8 @@ test "a game with no host's key logs no guess" with scenarios {
 
 type Knock = wrong_host_key | right_host_key | wrong_player_key | new_player
 
-// The log is read just after each knock, which comes on a whole second.
+// A knock may arrive a millisecond late, so a second here is a little long, to keep clear of a tie.
+// hall.tests has the exact boundary.
 test "a wrong host's key is logged at once, unless one was less than 10 seconds before" (
   knocks: List<(Seconds, Knock)>,
 ) with scenarios {
@@ -1569,7 +1570,7 @@ test "a wrong host's key is logged at once, unless one was less than 10 seconds 
     var second = 0, logged_at = List<Int>()
     for i, (gap, knock) in knocks {
       second += gap + 1
-      wait(Duration.from_seconds(second) - Duration.from_ms(checkpoint().at - since.at))
+      wait(1005ms * second - Duration.from_ms(checkpoint().at - since.at))
       match knock {
         :wrong_host_key => guess("c{i}", "guess{i}")
         :right_host_key => _ = host("c{i}")

@@ -48,6 +48,7 @@ pub fn handle_connection(edit connection: listener.Connection) {
       :player(request) => state.join(edit tx, request)
       :host(word) => state.admit_host(edit tx, word)
     }) catch reason {
+      if reason is :wrong_host_key { hall.change((state, _) => state.note_guess()) }
       send(edit connection, "{explain(reason)}\n")
       if reason is :name_taken { continue }
       return
