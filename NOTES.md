@@ -23,7 +23,7 @@ None.
 
 ## Other rules
 - Coins carry over from round to round, and they're the score. The game is kept in memory, so stopping the server ends it, along with its coins.
-- A stop by Ctrl-C, SIGTERM or SIGHUP closes the round if it's running or on hold, and otherwise settles nothing. No next round is announced or opened, nobody else gets in, and the last thing that a client is sent is `The server is stopping.` One that isn't reading holds up nobody's results, and the server exits within 4 seconds.
+- A stop by Ctrl-C, SIGTERM or SIGHUP closes the round if it's running or on hold, and otherwise settles nothing. No next round is announced or opened, nobody else gets in, and the last thing that a client is sent is `The server is stopping.` One that isn't reading holds up nobody's results, and the server exits within 4 seconds, or within 10 if the log goes to a pipe that has filled. The players get their results at once even then, and log lines that still aren't read are lost.
 - A stop doesn't need a log that can still be written, and a repeated SIGHUP changes nothing. A server that's process 1, as in a container, ignores SIGHUP.
 - These are public: the round, its level and its clock, everyone's coins, who is here or done, who the round is waiting for, whether an absent player has paid or quit, and which points are on the shared map (but not their heights). A player may learn of them, as from the scores, or from a quote for the shared map or a part, which is free.
 - The true surface is never drawn, even at the close, which lists the contour's cells in words.

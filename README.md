@@ -18,6 +18,10 @@ Ctrl-C, SIGTERM, SIGHUP or closing its terminal stops the server. A round that's
 first, so its bets are settled and the players get their results and the final scores. The game
 isn't saved. To have it play on after its terminal closes, start it under `nohup`.
 
+The server exits within 4 seconds of a stop. If the log goes to a pipe that has filled, it waits
+nearly 6 seconds more for that to be read, so the limit is then 10 seconds. The players still get
+their results at once.
+
 **Run it only for a room whose players you trust to take one name each.** Nothing stops one person
 from using several. Three spare names can buy every height for a fourth, and one client can take all
 500 places. The game never forgets a player who has paid a coin, so once 500 names have paid, no
@@ -196,7 +200,7 @@ to look at the result. That a closed round isn't closed again is checked on ever
 - That a wrong host's key is logged, without the word, and at most once in 10 seconds.
 - That a signal stops the hall, that nothing is played after that, and that each connected player
   gets their results first. Generated play is stopped in the middle of a move, by each of the three
-  signals. A closed terminal and `nohup` are tried on the built server.
+  signals. A closed terminal, `nohup` and a log that nobody reads are tried on the built server.
 - That a silent connection gives way when the server is full, and that a player's or the host's
   never does. Generated crowds try this on a server with four places.
 - That a quote for the shared map or a part is its price at that moment.

@@ -20,6 +20,13 @@ pub fn start(command: exec.Command, how: exec.Start = exec.Start { output: :pipe
   server
 }
 
+// Names `count` of the 160 points, beginning with the one at `start`.
+pub fn point_names(start: Int, count: Size) -> Text {
+  List
+    .filled_by(count, i => "{Char(u8('A' + (start + i) % 16))}{(start + i) / 16 % 10 + 1}")
+    .join(" ")
+}
+
 pub type Client { socket: net.Conn, lines: streams.LineReader }
 
 pub fn Client.new() -> Client {

@@ -2,16 +2,9 @@
 // it during the next, first without a host and then with one. Tests of behavior and races are in
 // src/main.tests.
 import exec
-import ./harness { Client }
+import ./harness { Client, point_names }
 
 const player_count = 500
-
-// Names `count` of the 160 points, beginning with the one at `start`.
-fn point_names(start: Int, count: Size) -> Text {
-  List
-    .filled_by(count, i => "{Char(u8('A' + (start + i) % 16))}{(start + i) / 16 % 10 + 1}")
-    .join(" ")
-}
 
 // Everyone spends every coin, and between them they reveal the whole grid.
 fn play_round(edit clients: List<Client>) {

@@ -13,13 +13,13 @@ fn join_and_bet(name: Str) -> Client {
   player
 }
 
-// Reads the last that a player who bet on A1 is sent.
-fn expect_results(edit player: Client, name: Str) {
+// Reads the last that a player who bet on A1 is sent. `spent` is what they paid for points.
+fn expect_results(edit player: Client, name: Str, spent: Int = 0) {
   _ = player.read_until("Round 1 has closed.")
   results = player.rest()
   is_crossed = results.cut_text("Scores:").0.words().has("A1")
   (coins, paid) = if is_crossed { (160, 15) } else { (145, 0) }
-  if results.cut_text(". {name} ").1?.words().first() != "{coins}"
+  if results.cut_text(". {name} ").1?.words().first() != "{coins - spent}"
       or results.count("Your bets paid ") != 1
       or not results.ends_with("Your bets paid {paid} coins.\n{stopping}") {
     panic("wrong results: {results}")
@@ -74,7 +74,32 @@ fn hang_up_twice_on_hold(is_under_nohup: Bool) {
   if io.read_text("game.log").count("settled bets") != 1 { panic("the log lacks one settlement") }
 }
 
+// The longest stop waits for a client that isn't reading, and then for the log.
+fn stop_with_log_unread(has_deaf_client: Bool) {
+  server = harness.start(harness.command(), exec.Start { output: :pipe, error: :pipe })
+  var players = List.filled_by(30, i => join_and_bet("p{i}"))
+  for edit player in players {
+    for i in 0..60 {
+      player.say("probe {harness.point_names(i, 1)}")
+      _ = player.read_until("You paid 2 coins")
+    }
+  }
+
+  deaf = Client()
+  if has_deaf_client {
+    deaf.say("join deaf{"\nmap".repeat(10_000)}")
+    _ = tasks.sleep(2s)
+  }
+
+  stopped_at = Clock.monotonic()
+  _ = Exec.signal(server, :term, false)
+  for i, edit player in players { expect_results(edit player, "p{i}", spent: 120) }
+  if Clock.monotonic() - stopped_at > 1s { panic("the log held up the players' results") }
+  expect_exit(server, stopped_at + 10s)
+}
+
 fn main() {
   close_terminal()
   for is_under_nohup in [false, true] { hang_up_twice_on_hold(is_under_nohup) }
+  for has_deaf_client in [false, true] { stop_with_log_unread(has_deaf_client) }
 }
