@@ -51,7 +51,7 @@ None.
 - Anyone who can reach the server may join, and one person may use several names.
 - The game remembers 500 players. When it's full, a newcomer replaces any one absent player who has never paid a coin, or is refused if there's none. A purchase that was refused or cost nothing isn't paying.
 - A client is disconnected if it's silent for 5 minutes before joining or hosting, sends a line of over 1,024 bytes, or stops reading what it's sent, so that nothing more can be sent for 60 seconds (10 before joining or hosting).
-- When the server has no room, a connection that hasn't joined or hosted gives way to a new one once it has been silent for 15 seconds, and usually after 5, when it's told `You were silent for too long.` Only one that hasn't sent a whole line may give way in under 5. Part of a line breaks a silence. If none can give way, the new one gets `The server is full.`
+- When the server has no room, a connection that hasn't joined or hosted gives way to a new one once it has been silent for 15 seconds, and usually after 5, when it's told `You were silent for too long.` Only one that hasn't sent a whole line may give way in under 5. Part of a line breaks a silence, and so does slowly reading a backlog of answers. If none can give way, the new one gets `The server is full.`
 - The log never shows a height, a point, a cell or a key.
 
 ## Other rules of a hosted game

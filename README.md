@@ -30,7 +30,7 @@ newcomer gets in until the server is restarted.
 The limit on open files decides how many connections fit. When there's no room, one that hasn't
 joined or hosted, and has been silent for 15 seconds or sometimes less, gives way to a new one. A
 player's or the host's never does. A client that keeps sending, or joins under many names, can still
-fill the server.
+fill the server. So can one that sends a flood of lines and then keeps reading the answers slowly.
 
 ## Playing
 
@@ -189,6 +189,8 @@ can buy heights, that only the hall's `close_round` can settle a game, that only
 or the early close calls it, that joining and hosting are the only ways to get a seat, and that only
 making room for a newcomer forgets a player. It doesn't stop the hall from closing a copy of itself
 to look at the result. That a closed round isn't closed again is checked on every call.
+
+Only one function can send a signal, and it's proved to send only SIGTERM, to the server itself.
 
 ### Only tested
 
