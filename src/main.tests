@@ -4,19 +4,39 @@ import tasks
 import server/listener
 import server/scenarios { checkpoint, send_sigterm, wait, write_bytes }
 import ./grid { Cell, Point }
-
-fn with_server(scenario: fn()) {
-  scenarios.run(main, settings: ["--listen", "127.0.0.1:8090"], scenario)
+import ./scenes/client {
+  count_logged, first_cells, first_points, held, host, join, join_for_key, key_in, level_in,
+  listed_under, not_a_command, number_after, receive, round_closed, say, send, start_lesson,
+  stopping, time_since, wait_for_host, wait_until, word_after,
 }
 
-// Sends text on the named connection, which stays open, and returns what arrives within a second.
-fn send(connection: Str, text: Str) -> Text {
-  write_bytes(connection, text, 1s).bytes().utf8_lossy().replace("\r\n", "\n")
+const loopback = "127.0.0.1"
+const address = "{loopback}:{scenarios.port}"
+
+fn with_options(options: [Text], scenario: fn()) {
+  settings: List<Text> = ["--listen", address]
+  scenarios.run(main, settings: settings + options, scenario)
 }
 
-fn say(connection: Str, line: Str) -> Text { send(connection, "{line}\n") }
+fn with_server(scenario: fn()) { with_options([], scenario) }
 
-fn join(name: Str) -> Text { say(name, "join {name}") }
+fn with_hosted_server(options: [Text], scenario: fn()) {
+  hosted: List<Text> = ["--host-key", "theodolite"]
+  with_options(hosted + options, scenario)
+}
+
+// For a scene that starts the server itself, by one of the next two.
+fn with_no_server(scenario: fn()) { scenarios.run(main, autostart: false, scenario) }
+
+fn start_server(options: Str) -> scenarios.HostProcess {
+  server = scenarios.start_command("--listen {address} {options}")
+  scenarios.wait_for(1s, () => server.stdout().contains("listening on"))
+  server
+}
+
+fn run_server(options: Str) -> scenarios.CommandResult {
+  scenarios.run_command("--listen {address} {options}")
+}
 
 test "a client has to join before it can play" with scenarios {
   with_server(() => {
@@ -84,8 +104,8 @@ test "bets are paid for and marked on the map, or refused whole" with scenarios 
     marked = say("ann", "map")
     expect marked.lines()[3] == "      $       $"
 
-    too_many = grid.all_cells().first_items(31).map(cell => cell.name()).join(" ")
-    expect say("ann", "bet {too_many}") == "Refused: that costs 145 coins, and you have 140.\n"
+    expect say("ann", "bet {first_cells(31)}")
+      == "Refused: that costs 145 coins, and you have 140.\n"
     expect say("ann", "map") == marked
   })
 }
@@ -107,28 +127,45 @@ test "the shared map is quoted, and never costs more than the offer" with scenar
   })
 }
 
-fn receive(connection: Str) -> Text { send(connection, "") }
-
-fn word_after(text: Str, before: Str) -> Text {
-  rest = text.cut_text(before).1 else panic("no \"{before}\" in {text}")
-  copy (rest.words().first() else panic("nothing after \"{before}\""))
-}
-
-fn number_after(text: Str, before: Str) -> Int {
-  word_after(text, before).trim_suffix(".").to_int() else panic("no number after \"{before}\"")
-}
-
-// Works out from spot heights alone how many of the cells from A1 to O1 the contour crosses.
-fn crossings_in_top_row(name: Str) -> Int {
-  level = number_after(say(name, "status"), "find the ")
-  readings = say(name, "probe {grid.all_points().first_items(32).map(p => p.name()).join(" ")}")
-  "ABCDEFGHIJKLMNO".bytes.count(left => {
-    corners = ["{Char(left)}1", "{Char(left)}2", "{Char(left + 1)}1", "{Char(left + 1)}2"]
-    0 < corners.count(corner => number_after(readings, " {corner} is ") < level) < 4
-  })
-}
-
 const top_row = "A1 B1 C1 D1 E1 F1 G1 H1 I1 J1 K1 L1 M1 N1 O1"
+
+// Has a player buy the points, and returns their heights by name.
+fn probe_heights(player: Str, points: [Point]) -> Map<Text, Int> {
+  names = points.map(point => point.name())
+  readings = say(player, "probe {names.join(" ")}")
+  Map.of(names, name => (copy name, number_after(readings, " {name} is ")))
+}
+
+// Has three new players buy every point between them and leave.
+fn survey_everything() -> Map<Text, Int> {
+  var heights = Map<Text, Int>()
+  for i, share in grid.all_points().chunks(54).list() {
+    _ = join("surveyor{i}")
+    for name, height in probe_heights("surveyor{i}", share) { heights[name] = height }
+    _ = say("surveyor{i}", "quit")
+  }
+
+  heights
+}
+
+// Works out from spot heights alone which cells of the top rows are crossed, in reading order.
+fn contour_from(heights: Map<Text, Int>, level: Int, rows: Int = 9) -> List<Text> {
+  var crossed = List<Text>()
+  for row in 1..=rows {
+    for left in "ABCDEFGHIJKLMNO".bytes {
+      corners =
+        [Char(left), Char(left + 1)].flat_map(letter => ["{letter}{row}", "{letter}{row + 1}"])
+      if 0 < corners.count(corner => heights[corner] < level) < 4 { crossed.push(corners[0]) }
+    }
+  }
+
+  crossed
+}
+
+fn crossings_in_top_row(player: Str) -> Int {
+  level = level_in(say(player, "status"))
+  contour_from(probe_heights(player, grid.all_points()[..32]), level, rows: 1).size
+}
 
 test "a round warns, closes on time, settles once and gives way to the next" with scenarios {
   with_server(() => {
@@ -148,7 +185,7 @@ test "a round warns, closes on time, settles once and gives way to the next" wit
     expect results.contains("Your bets paid {wins * 15} coins.\n")
       and results.contains("\nScores:\n")
     expect results.ends_with("Round 2 starts in 0:20. You have {11 + wins * 15} coins.\n")
-    expect say("ann", "bet A2") == "Refused: this round has closed. The next one starts soon.\n"
+    expect say("ann", "bet A2") == round_closed
 
     wait(20s)
     expect receive("ann").starts_with("Round 2: find the ")
@@ -160,48 +197,10 @@ test "a round warns, closes on time, settles once and gives way to the next" wit
   })
 }
 
-// Has three new players buy every point between them and leave, and returns the heights by name.
-fn survey_everything() -> Map<Text, Int> {
-  var heights = Map<Text, Int>()
-  for i, share in grid.all_points().chunks(54).list() {
-    _ = join("surveyor{i}")
-    names = share.map(point => point.name())
-    readings = say("surveyor{i}", "probe {names.join(" ")}\nquit")
-    for name in names { heights[name] = number_after(readings, " {name} is ") }
-  }
-
-  heights
-}
-
-// Works out the names of the crossed cells from spot heights alone, in reading order.
-fn contour_from(heights: Map<Text, Int>, level: Int) -> List<Text> {
-  var crossed = List<Text>()
-  for row in 1..=9 {
-    for left in "ABCDEFGHIJKLMNO".bytes {
-      corners =
-        [Char(left), Char(left + 1)].flat_map(letter => ["{letter}{row}", "{letter}{row + 1}"])
-      if 0 < corners.count(corner => heights[corner] < level) < 4 { crossed.push(corners[0]) }
-    }
-  }
-
-  crossed
-}
-
-// The words on the indented lines that follow a heading, or none if there's no such heading.
-fn listed_under(text: Str, heading: Str) -> List<Text>? {
-  var words = List<Text>()
-  for line in (try text.cut_text("{heading}\n").1).lines() {
-    if not line.starts_with("  ") { break }
-    words.append(line.words().map(word => copy word))
-  }
-
-  words
-}
-
 test "the close lists the true contour, and tells each player of their own bets" with scenarios {
   with_server(() => {
     for name in ["ann", "bob", "cy"] { _ = join(name) }
-    level = number_after(say("ann", "status"), "find the ")
+    level = level_in(say("ann", "status"))
     crossed = contour_from(survey_everything(), level)
     missed = grid.all_cells().map(cell => cell.name()).filter(name => not crossed.has(name))
     _ = say("ann", "bet {missed[0]} {crossed[0]} {missed[1]} {crossed[1]} {missed[2]}")
@@ -290,7 +289,7 @@ test "players who act at once are each charged and settled once" with scenarios 
         == 150 - 2 - shared_cost - 75 + number_after(transcript, "Your bets paid ")
     }
 
-    expect since.log_lines().count(line => line.contains("settled bets")) == 3
+    expect count_logged(since, "settled bets") == 3
   })
 }
 
@@ -306,8 +305,7 @@ test "help fits a terminal, and a new player gets it" with scenarios {
 
 test "the options set the times, and only a round of over 30 seconds warns" with scenarios {
   seconds = each(30, 31)
-  settings: List<Text> = ["--listen", "127.0.0.1:8090", "--round", "{seconds}s", "--pause", "7s"]
-  scenarios.run(main, settings: settings, () => {
+  with_options(["--round", "{seconds}s", "--pause", "7s"], () => {
     expect join("ann").contains("0:{seconds} left.")
     wait(Duration.from_seconds(seconds))
     heard = receive("ann")
@@ -317,9 +315,9 @@ test "the options set the times, and only a round of over 30 seconds warns" with
 }
 
 test "a round that's too short is a bad option" with scenarios {
-  scenarios.run(main, autostart: false, () => {
+  with_no_server(() => {
     option = each("--round", "--pause")
-    expect scenarios.run_command("--listen 127.0.0.1:8090 {option} 0s").exit_code == 2
+    expect run_server("{option} 0s").exit_code == 2
   })
 }
 
@@ -333,8 +331,8 @@ test "of the clients that ask for a name at once, only one gets it" with scenari
 
 test "only its key gets a name back, with its coins and its points" with scenarios {
   with_server(() => {
-    key = word_after(join("ann"), "  join ann ")
-    others_key = word_after(join("bob"), "  join bob ")
+    key = join_for_key("ann")
+    others_key = join_for_key("bob")
     reading = say("ann", "probe C4").lines()[0] + "\n"
     scenarios.close("ann")
 
@@ -351,8 +349,8 @@ test "a key is sent to its owner alone, and the log shows no key, height, point 
     with scenarios {
   with_server(() => {
     since = checkpoint()
-    level = number_after(join("bob"), "find the ")
-    key = word_after(join("ann"), "  join ann ")
+    level = level_in(join("bob"))
+    key = join_for_key("ann")
     _ = say("again", "join ann {key}\nprobe C4 C5\nbet C4\ndone")
     expect not say("bob", "shared 2\nscores\nstatus\ndone").contains(key)
     paid = number_after(receive("again"), "Your bets paid ")
@@ -369,7 +367,7 @@ test "a key is sent to its owner alone, and the log shows no key, height, point 
 
 test "a player's new connection takes over from the old one" with scenarios {
   with_server(() => {
-    key = word_after(join("ann"), "  join ann ")
+    key = join_for_key("ann")
     _ = say("again", "join ann {key}")
     old_one = write_bytes("ann", "", 1s)
     expect old_one.bytes() == "You've joined elsewhere.\r\n" and old_one.is_closed()
@@ -410,21 +408,15 @@ test "a shutdown tells the players, and doesn't wait for them" with scenarios {
     since = checkpoint()
     send_sigterm()
     expect since.exit_codes() == [0]
-    expect checkpoint().at - since.at < 3000
+    expect time_since(since) < 3s
     expect send("ann", "").ends_with("\nYou made no bets.\nThe server is stopping.\n")
   })
-}
-
-const stopping = "The server is stopping.\n"
-
-fn count_logged(since: scenarios.Checkpoint, text: Str) -> Int {
-  since.log_lines().count(line => line.contains(text))
 }
 
 test "a stop closes the round, settles every bet and tells whoever is there" with scenarios {
   with_server(() => {
     since = checkpoint()
-    level = number_after(join("ann"), "find the ")
+    level = level_in(join("ann"))
     for name in ["bob", "cy"] { _ = join(name) }
     _ = say("ann", "bet C4 D4")
     _ = say("bob", "bet E5\nquit")
@@ -508,7 +500,7 @@ test "neither a client that isn't reading nor half a line holds up a stop" with 
     (_, results) = tasks.all(() => send_sigterm(), () => receive("ann"))
     expect results.contains("Your bets paid ") and results.ends_with(stopping)
     expect count_logged(since, "settled bets") == 2
-    expect since.exit_codes() == [0] and checkpoint().at - since.at <= 4000
+    expect since.exit_codes() == [0] and time_since(since) <= 4s
   })
 }
 
@@ -557,7 +549,7 @@ fn Lesson.arrive(edit self, guest: Guest) {
   connection = "{guest.name}{@visits.size}"
   heard = say(connection, "join {guest.name} {@keys.get(guest) else ""}")
   if not heard.contains("Welcome") { return }
-  if not @keys.has(guest) { @keys[guest] = word_after(heard, "  join {guest.name} ") }
+  if not @keys.has(guest) { @keys[guest] = key_in(heard, guest.name) }
   @visits.push(Visit { guest, connection, heard })
 }
 
@@ -632,9 +624,8 @@ fn Stop.send(self, server: scenarios.HostProcess) {
 
 // Plays the moves, and stops the server just as the last one is made.
 fn play_and_stop(moves: [Move], last: Move, stop: Stop) {
-  scenarios.run(main, autostart: false, () => {
-    server = scenarios.start_command("--listen 127.0.0.1:8090 --round 10s --pause 2s")
-    scenarios.wait_for(1s, () => server.stdout().contains("listening on"))
+  with_no_server(() => {
+    server = start_server("--round 10s --pause 2s")
     since = checkpoint()
     var lesson = Lesson {}
     for guest in Guest.all { lesson.make(:arrive(guest)) }
@@ -669,25 +660,22 @@ test "a stop just as a round closes or opens on time closes it once" with scenar
     var lesson = Lesson {}
     lesson.make(:arrive(:ann))
     lesson.make(:bet(:ann, Cell { column: 0, row: 0 }))
-    wait(stop_at - Duration.from_ms(checkpoint().at - since.at))
+    wait_until(stop_at, since)
     simulate(only: [], () => send_sigterm())
     lesson.expect_nothing_lost(since)
   })
 }
 
-// Joins, and returns the line that brings that player back.
-fn join_for_key(name: Str) -> Text { "join {name} {word_after(join(name), "  join {name} ")}" }
-
 test "a round waits for a player who paid for points and was cut off" with scenarios {
   with_server(() => {
     _ = join("ann")
-    comeback = join_for_key("bob")
+    key = join_for_key("bob")
     _ = say("bob", "probe A1 B1 C1 D1 E1")
     _ = say("ann", "done")
     scenarios.close("bob")
     expect receive("ann") == ""
 
-    welcome = say("bob", comeback)
+    welcome = say("bob", "join bob {key}")
     expect welcome.contains("Round 1: find the ") and welcome.ends_with("You have 140 coins.\n")
     expect say("bob", "bet D4") == "1 new bet. You paid 5 coins, and have 135.\n"
     expect say("bob", "done").starts_with("Everyone is done.\nRound 1 has closed.")
@@ -697,7 +685,7 @@ test "a round waits for a player who paid for points and was cut off" with scena
 test "a round doesn't wait for a player who quit, or left with nothing at stake" with scenarios {
   with_server(() => {
     for name in ["ann", "cy", "di"] { _ = join(name) }
-    comeback = join_for_key("bob")
+    key = join_for_key("bob")
     _ = say("bob", "bet C4")
     scenarios.close("bob")
     _ = say("cy", "probe A1\nquit")
@@ -705,7 +693,7 @@ test "a round doesn't wait for a player who quit, or left with nothing at stake"
     expect receive("ann") == ""
     expect say("ann", "done") == "Waiting for 1 more player.\n"
 
-    _ = say("bob", comeback)
+    _ = say("bob", "join bob {key}")
     expect say("bob", "quit") == "Goodbye.\n"
     expect receive("ann").starts_with("Round 1 has closed.")
   })
@@ -714,27 +702,26 @@ test "a round doesn't wait for a player who quit, or left with nothing at stake"
 test "a player who quit, came back and was cut off is waited for" with scenarios {
   with_server(() => {
     _ = join("ann")
-    comeback = join_for_key("bob")
+    key = join_for_key("bob")
     _ = say("bob", "probe A1\nquit")
-    _ = say("again", comeback)
+    _ = say("again", "join bob {key}")
     scenarios.close("again")
     expect receive("ann") == ""
     expect say("ann", "done") == "Waiting for 1 more player.\n"
 
-    _ = say("again", comeback)
+    _ = say("again", "join bob {key}")
     expect say("again", "done").starts_with("Everyone is done.\nRound 1 has closed.")
   })
 }
 
 test "the wait for a missing player ends at the deadline, and doesn't carry over" with scenarios {
-  settings: List<Text> = ["--listen", "127.0.0.1:8090", "--round", "5s", "--pause", "1s"]
-  scenarios.run(main, settings: settings, () => {
+  with_options(["--round", "5s", "--pause", "1s"], () => {
     since = checkpoint()
     for name in ["ann", "bob"] { _ = join(name) }
     _ = say("bob", "bet C4")
     scenarios.close("bob")
     expect say("ann", "done") == "Waiting for 1 more player.\n"
-    wait(4500ms - Duration.from_ms(checkpoint().at - since.at))
+    wait_until(4500ms, since)
     expect count_logged(since, "round closed") == 0
     expect receive("ann").starts_with("Round 1 has closed.")
 
@@ -762,24 +749,17 @@ test "a full name gets advice and another try, and a wrong key doesn't" with sce
 test "a player who changes connections just as the round closes is told their results"
     with scenarios {
   with_server(() => {
-    comeback = join_for_key("ann")
+    key = join_for_key("ann")
     _ = join("bob")
     _ = receive("again")
     _ = say("ann", "bet C4\ndone")
-    (_, welcome) =
-      simulate(only: [], () => tasks.all(() => say("bob", "done"), () => say("again", comeback)))
+    (_, welcome) = simulate(
+      only: [],
+      () => tasks.all(() => say("bob", "done"), () => say("again", "join ann {key}")),
+    )
     expect (receive("ann") + welcome).count("Your bets paid ") == 1
   })
 }
-
-fn with_hosted_server(options: [Text], scenario: fn()) {
-  settings: List<Text> = ["--listen", "127.0.0.1:8090", "--host-key", "theodolite"]
-  scenarios.run(main, settings: settings + options, scenario)
-}
-
-fn host(connection: Str) -> Text { say(connection, "host theodolite") }
-
-const not_a_command = "That isn't a command. For the list, type: help\n"
 
 test "only the key makes a host, a new host takes over, and the key is never shown" with scenarios {
   with_hosted_server([], () => {
@@ -804,17 +784,17 @@ test "only the key makes a host, a new host takes over, and the key is never sho
 }
 
 test "a host's key that isn't 8 to 32 letters or digits is a bad option" with scenarios {
-  scenarios.run(main, autostart: false, () => {
+  with_no_server(() => {
     word = each("short", "seven77", "x".repeat(33), "theo-dolite", "théodolite", "''")
     since = checkpoint()
-    expect scenarios.run_command("--listen 127.0.0.1:8090 --host-key {word}").exit_code == 2
+    expect run_server("--host-key {word}").exit_code == 2
     expect count_logged(since, "--host-key has to be") == 1 and count_logged(since, word) == 0
   })
 }
 
 test "a host's key may have 8 or 32 characters, in either case" with scenarios {
   word = each("Level123", "Ab3d".repeat(8))
-  scenarios.run(main, settings: ["--listen", "127.0.0.1:8090", "--host-key", word], () => {
+  with_options(["--host-key", word], () => {
     typed = each(word, word.lower_ascii(), word.upper_ascii())
     expect say("teacher", "host {typed}").contains("You are the host.\n")
   })
@@ -861,7 +841,6 @@ test "of the clients that give the host's key at once, one is left as the host" 
   })
 }
 
-const wait_for_host = "Refused: wait for the host.\n"
 const not_now = "Refused: not now.\n"
 
 fn expect_no_play(name: Str) {
@@ -870,15 +849,6 @@ fn expect_no_play(name: Str) {
   ] {
     expect say(name, line) == wait_for_host
   }
-}
-
-// Seats the players and a host called "teacher", starts round 1, and returns its level.
-fn start_lesson(names: [Str]) -> Int {
-  for name in names { _ = join(name) }
-  _ = host("teacher")
-  level = number_after(say("teacher", "start"), "find the ")
-  for name in names { _ = receive(name) }
-  level
 }
 
 test "a hosted round starts when the host says so, with its full time" with scenarios {
@@ -892,7 +862,7 @@ test "a hosted round starts when the host says so, with its full time" with scen
     wait(each(2s, 1h))
     expect say("teacher", "host THEODOLITE").ends_with("\nRound 1 starts when the host is ready.\n")
     status = say("teacher", "start")
-    level = number_after(status, "find the ")
+    level = level_in(status)
     expect status == "Round 1: find the {level} m contour. 3:00 left.\n"
     expect receive("ann") == "{status.trim()} You have 150 coins.\n"
     expect say("teacher", "scores") == "Scores:\n   1. ann                150\n"
@@ -918,7 +888,7 @@ test "a start needs a connected player, and no round under way" with scenarios {
 test "the host is told the public results, and the top-up waits for the next start" with scenarios {
   with_hosted_server(["--pause", "1s"], () => {
     _ = start_lesson(["ann"])
-    _ = say("ann", "probe {grid.all_points().first_items(75).map(p => p.name()).join(" ")}")
+    _ = say("ann", "probe {first_points(75)}")
     results = say("ann", "done").trim_prefix("Everyone is done.\n")
     between = "Round 2 starts when the host is ready."
     (public, personal) = results.cut_text("You made no bets.\n")
@@ -959,8 +929,6 @@ test "a stop before any start closes nothing, and tells the host too" with scena
   })
 }
 
-const held = "The host has put the round on hold.\n"
-
 test "a hold stops the clock and the play, until the host resumes" with scenarios {
   with_hosted_server(["--round", "3s"], () => {
     level = start_lesson(["ann"])
@@ -981,7 +949,7 @@ test "a hold stops the clock and the play, until the host resumes" with scenario
     expect say("teacher", "resume") == "{status}\n"
     expect receive("ann") == "{status} You have 148 coins.\n"
     expect say("ann", "bet C4") == "1 new bet. You paid 5 coins, and have 143.\n"
-    wait(2s - Duration.from_ms(checkpoint().at - resumed.at))
+    wait_until(2s, resumed)
     expect since.log_lines() == [
       "info: host put the round on hold round=1",
       "info: host resumed the round round=1",
@@ -1057,7 +1025,7 @@ test "`time` sets the deadline, and the warning comes as the clock falls to 0:30
     last_set = checkpoint()
     set = "The host has set the clock to 0:10.\n"
     expect say("teacher", "time 10") == set and receive("ann") == set
-    wait(9900ms - Duration.from_ms(checkpoint().at - last_set.at))
+    wait_until(9900ms, last_set)
     expect since.log_lines()
       == [31, 31, 10].map(seconds => "info: host set the clock seconds={seconds} round=1")
     wait(200ms)
@@ -1110,7 +1078,7 @@ test "`time` needs a host, a round under way, and 10 to 3600 seconds" with scena
 test "`who` lists who is awaited, and a held round closes early only when resumed" with scenarios {
   with_hosted_server([], () => {
     since = checkpoint()
-    comeback = join_for_key("cy")
+    key = join_for_key("cy")
     _ = start_lesson(["bob", "ann"])
     expect say("teacher", "who") == "Connected: ann, bob, cy\nWaiting for: ann, bob, cy\n"
     expect say("ann", "who") == not_a_command
@@ -1123,7 +1091,7 @@ test "`who` lists who is awaited, and a held round closes early only when resume
     _ = say("teacher", "hold")
     expect say("teacher", "who") == "Connected: ann, bob\nWaiting for: bob, cy\n"
     _ = say("bob", "quit")
-    _ = say("cy", "{comeback}\nquit")
+    _ = say("cy", "join cy {key}\nquit")
     expect say("teacher", "who") == "Connected: ann\nWaiting for: nobody\n"
     expect receive("ann") == held and count_logged(since, "round closed") == 0
 
@@ -1233,7 +1201,7 @@ fn shows_a1_to_b2(map: Str, readings: Str) -> Bool {
 
 test "a part is paid for once, and its points stay on the buyer's map" with scenarios {
   with_ann_and_bob(() => {
-    level = number_after(say("ann", "status"), "find the ")
+    level = level_in(say("ann", "status"))
     readings = say("bob", "probe A1 B1 A2 B2 P10")
     since = checkpoint()
     bought = say("ann", "shared A1 B2 9")
@@ -1268,8 +1236,8 @@ test "a part costs only its new points, and never more than the offer" with scen
 test "a part that can't be paid for is refused whole, and the last coin can be spent"
     with scenarios {
   with_ann_and_bob(() => {
-    _ = say("bob", "probe {top_row} P1")
-    _ = say("ann", "bet {grid.all_cells().first_items(29).map(cell => cell.name()).join(" ")}")
+    _ = say("bob", "probe {first_points(16)}")
+    _ = say("ann", "bet {first_cells(29)}")
     expect say("ann", "shared A1 F1 6") == "Refused: that costs 6 coins, and you have 5.\n"
     expect say("ann", "shared A1 E1 6").ends_with("\n5 new points. You paid 5 coins, and have 0.\n")
   })
@@ -1296,15 +1264,13 @@ test "a part with no points in it shows nothing of the points around it" with sc
 test "a part is neither quoted nor sold in the pause" with scenarios {
   with_ann_and_bob(() => {
     for name in ["bob", "ann"] { _ = say(name, "done") }
-    for line in ["shared A1 B2", "shared A1 B2 4"] {
-      expect say("ann", line) == "Refused: this round has closed. The next one starts soon.\n"
-    }
+    for line in ["shared A1 B2", "shared A1 B2 4"] { expect say("ann", line) == round_closed }
   })
 }
 
 test "a round waits for a player who bought a part and was cut off" with scenarios {
   with_server(() => {
-    comeback = join_for_key("ann")
+    key = join_for_key("ann")
     _ = join("bob")
     readings = say("bob", "probe A1 B1 A2 B2")
     since = checkpoint()
@@ -1312,7 +1278,7 @@ test "a round waits for a player who bought a part and was cut off" with scenari
     scenarios.close("ann")
     expect say("bob", "done") == "Waiting for 1 more player.\n"
 
-    _ = say("again", comeback)
+    _ = say("again", "join ann {key}")
     expect shows_a1_to_b2(say("again", "map"), readings)
     expect since.log_lines()
       == ["info: bought the shared map player=\"ann\" count=4 price=4 round=1"]
@@ -1349,7 +1315,7 @@ const wrong_key = "That isn't the key for that name.\n"
 
 test "a flood of names doesn't erase a player who paid in an earlier round" with scenarios {
   with_hosted_server([], () => {
-    comeback = join_for_key("ann")
+    key = join_for_key("ann")
     _ = start_lesson(["bob"])
     _ = say("ann", "probe A1 A2 A3\ndone")
     _ = say("bob", "done")
@@ -1361,7 +1327,7 @@ test "a flood of names doesn't erase a player who paid in an earlier round" with
       scenarios.close("prankster")
     }
 
-    welcome = say("ann", comeback)
+    welcome = say("ann", "join ann {key}")
     expect welcome.contains("Welcome back, ann.\n") and welcome.ends_with("You have 144 coins.\n")
     expect say("ann", "scores").lines()[1..].size == 500
   })
@@ -1371,7 +1337,7 @@ test "once 500 names have paid, no newcomer gets in, and taking nothing isn't pa
     with scenarios {
   has_p7_paid = each(true, false)
   with_hosted_server([], () => {
-    comebacks = List.filled_by(500, i => join_for_key("p{i}"))
+    keys = List.filled_by(500, i => join_for_key("p{i}"))
     _ = host("teacher")
     _ = say("teacher", "start")
     _ = say("p7", if has_p7_paid { "probe A1\ndone" } else { "shared 0\ndone" })
@@ -1384,7 +1350,7 @@ test "once 500 names have paid, no newcomer gets in, and taking nothing isn't pa
 
     expect join("zed").contains(if has_p7_paid { "The game is full.\n" } else { "Welcome, zed." })
     for i in 1..500 {
-      reply = say("p{i}", comebacks[i])
+      reply = say("p{i}", "join p{i} {keys[i]}")
       expect reply.ends_with(
         if i != 7 or has_p7_paid { "You have 148 coins.\n" } else { wrong_key }
       )
@@ -1399,7 +1365,7 @@ fn small_server() -> u8 {
   with hall.Venue = hall.new(schedule.Timing { round: 3m, pause: 20s }, "theodolite") {
     options = listener.Options { ..talk.options, max_connections: slot_count }
     _ = listener.serve(
-      "127.0.0.1",
+      loopback,
       scenarios.port,
       options,
       _ => {},
@@ -1419,15 +1385,20 @@ type Seconds = Int where 0 <= it <= 20
 type CrowdStep = connect(Utterance) | speak(who: u8, Utterance) | stay_silent(Seconds)
 
 // A connection that the server had room for. `spoke_at` is just before its last byte was sent.
-data Caller { name: Text, spoke_at: Int, has_sent_line: Bool = false, has_joined: Bool = false }
+data Caller {
+  name: Text,
+  spoke_at: scenarios.Checkpoint,
+  has_sent_line: Bool = false,
+  has_joined: Bool = false,
+}
 
-fn Caller.silence(self) -> Duration { Duration.from_ms(checkpoint().at - @spoke_at) }
+fn Caller.silence(self) -> Duration { time_since(@spoke_at) }
 
 // Half a line is a space, so it doesn't spoil the next. Only the first caller ever hosts, since a
 // second host would displace them.
 fn Caller.utter(edit self, utterance: Utterance) {
   if utterance is :nothing { return }
-  @spoke_at = checkpoint().at
+  @spoke_at = checkpoint()
   reply = write_bytes(
     @name,
     match utterance {
@@ -1452,7 +1423,7 @@ fn play_crowd(steps: [CrowdStep]) {
       var newcomer: Caller? = none
       match step {
         :connect(utterance) => {
-          var caller = Caller { name: "c{i}", spoke_at: checkpoint().at }
+          var caller = Caller { name: "c{i}", spoke_at: checkpoint() }
           if receive(caller.name) == "The server is full.\n" {
             expect was_full and not is_one_stale
           } else {
@@ -1544,7 +1515,7 @@ test "guesses at the host's key are logged without the word, and don't lock the 
     expect since.log_lines() == ["warn: wrong host key round=1"]
     expect host("teacher").contains("You are the host.\n")
 
-    wait(11s - Duration.from_ms(checkpoint().at - since.at))
+    wait_until(11s, since)
     guess("guesser", "wrongword")
     expect since.log_lines() == List.filled(2, "warn: wrong host key round=1")
   })
@@ -1570,7 +1541,7 @@ test "a wrong host's key is logged at once, unless one was less than 10 seconds 
     var second = 0, logged_at = List<Int>()
     for i, (gap, knock) in knocks {
       second += gap + 1
-      wait(1005ms * second - Duration.from_ms(checkpoint().at - since.at))
+      wait_until(1005ms * second, since)
       match knock {
         :wrong_host_key => guess("c{i}", "guess{i}")
         :right_host_key => _ = host("c{i}")
