@@ -9,17 +9,6 @@ import ./client {
   start_lesson, stopping, time_since, wait_until,
 }
 
-test "a shutdown tells the players, and doesn't wait for them" with scenarios {
-  with_server(() => {
-    _ = join("ann")
-    since = checkpoint()
-    send_sigterm()
-    expect since.exit_codes() == [0]
-    expect time_since(since) < 3s
-    expect send("ann", "").ends_with("\nYou made no bets.\nThe server is stopping.\n")
-  })
-}
-
 test "a stop closes the round, settles every bet and tells whoever is there" with scenarios {
   with_server(() => {
     since = checkpoint()
@@ -27,7 +16,11 @@ test "a stop closes the round, settles every bet and tells whoever is there" wit
     for name in ["bob", "cy"] { _ = join(name) }
     _ = say("ann", "bet C4 D4")
     _ = say("bob", "bet E5\nquit")
+    signaled = checkpoint()
     send_sigterm()
+
+    // The server doesn't wait for the players to hang up.
+    expect since.exit_codes() == [0] and time_since(signaled) < 3s
 
     for name in ["ann", "cy"] {
       results = receive(name)
@@ -46,8 +39,6 @@ test "a stop closes the round, settles every bet and tells whoever is there" wit
     for name in ["ann", "bob"] {
       expect count_logged(since, "settled bets player=\"{name}\"") == 1
     }
-
-    expect since.exit_codes() == [0]
   })
 }
 
