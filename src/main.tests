@@ -1,16 +1,15 @@
 // These tests run the real main on a simulated network and clock, so a wait takes no time and a
 // race can be repeated.
 import tasks
-import server/listener
 import server/scenarios { checkpoint, wait, write_bytes }
 import ./grid { Point }
 import ./scenes/client {
   count_logged, first_cells, first_points, host, join, join_for_key, level_in, listed_under,
-  not_a_command, number_after, receive, round_closed, say, send, start_lesson, time_since,
-  wait_until, word_after,
+  not_a_command, number_after, receive, round_closed, say, send, start_lesson, wait_until,
+  word_after,
 }
 
-const loopback = "127.0.0.1"
+pub const loopback = "127.0.0.1"
 const address = "{loopback}:{scenarios.port}"
 
 pub fn with_options(options: [Text], scenario: fn()) {
@@ -375,33 +374,6 @@ test "a player's new connection takes over from the old one" with scenarios {
   })
 }
 
-test "quitting or an endless line closes the connection" with scenarios {
-  with_server(() => {
-    _ = join("ann")
-    goodbye = write_bytes("ann", "quit\nscores\n", 1s)
-    expect goodbye.bytes() == "Goodbye.\r\n" and goodbye.is_closed()
-
-    _ = join("bob")
-    refusal = write_bytes("bob", "x".repeat(5000), 1s)
-    expect refusal.bytes() == "That line is too long.\r\n" and refusal.is_closed()
-  })
-}
-
-test "five minutes of silence ends a connection, unless it has joined" with scenarios {
-  with_server(() => {
-    _ = receive("lurker")
-    _ = join("ann")
-    wait(295s)
-    expect not write_bytes("lurker", "", 1s).is_closed()
-    wait(10s)
-    goodbye = write_bytes("lurker", "", 1s)
-    expect goodbye.bytes() == "You were silent for too long.\r\n" and goodbye.is_closed()
-    wait(1h)
-    _ = receive("ann")
-    expect say("ann", "status").ends_with("You have 150 coins.\n")
-  })
-}
-
 test "a round waits for a player who paid for points and was cut off" with scenarios {
   with_server(() => {
     _ = join("ann")
@@ -497,28 +469,6 @@ test "a player who changes connections just as the round closes is told their re
   })
 }
 
-test "only the key makes a host, a new host takes over, and the key is never shown" with scenarios {
-  with_hosted_server([], () => {
-    since = checkpoint()
-    for connection in ["first", "second", "thief"] { _ = receive(connection) }
-    welcome = host("first")
-    expect welcome == "You are the host.\n{say("first", "help")}\n{say("first", "status")}"
-    expect welcome.lines().all(line => line.size < 80) and not welcome.contains("theodolite")
-
-    word = each("wrongword", "theodolit", "theodolites", "x")
-    refusal = write_bytes("thief", "host {word}\nstatus\n", 1s)
-    expect refusal.bytes() == "That isn't the host's key.\r\n" and refusal.is_closed()
-    expect say("first", "scores") == "Scores:\n"
-
-    expect host("second").starts_with("You are the host.\n")
-    old_one = write_bytes("first", "", 1s)
-    expect old_one.bytes() == "You've joined elsewhere.\r\n" and old_one.is_closed()
-    goodbye = write_bytes("second", "quit\nscores\n", 1s)
-    expect goodbye.bytes() == "Goodbye.\r\n" and goodbye.is_closed()
-    expect count_logged(since, "theodolite") == 0
-  })
-}
-
 test "a host's key that isn't 8 to 32 letters or digits is a bad option" with scenarios {
   with_no_server(() => {
     word = each("short", "seven77", "x".repeat(33), "theo-dolite", "théodolite", "''")
@@ -533,47 +483,6 @@ test "a host's key may have 8 or 32 characters, in either case" with scenarios {
   with_options(["--host-key", word], () => {
     typed = each(word, word.lower_ascii(), word.upper_ascii())
     expect say("teacher", "host {typed}").contains("You are the host.\n")
-  })
-}
-
-test "`host` takes one word" with scenarios {
-  with_hosted_server([], () => {
-    _ = receive("teacher")
-    expect say("teacher", each("host", "host theodolite now")) == "To play, type: join NAME\n"
-    expect host("teacher").starts_with("You are the host.\n")
-  })
-}
-
-test "a game with no host's key has no host, and starts by itself" with scenarios {
-  with_server(() => {
-    _ = receive("ann")
-    expect host("ann") == "To play, type: join NAME\n"
-    expect join("ann").ends_with("m contour. 3:00 left. You have 150 coins.\n")
-  })
-}
-
-test "the host isn't a player, and a player named host isn't the host" with scenarios {
-  with_hosted_server([], () => {
-    _ = host("teacher")
-    _ = join("host")
-    _ = receive("teacher")
-    for line in ["probe A1", "probe", "shared", "shared 5", "bet C4", "map", "done", "join ann"] {
-      expect say("teacher", line) == not_a_command
-    }
-
-    expect say("host", "host theodolite") == not_a_command
-    expect say("teacher", "scores") == "Scores:\n   1. host               150\n"
-    expect receive("host") == ""
-  })
-}
-
-test "of the clients that give the host's key at once, one is left as the host" with scenarios {
-  with_hosted_server([], () => {
-    replies = simulate(only: [], () => tasks.map_index(3, i => host("client-{i}")))
-    heard = replies.map(reply => reply.contains("You've joined elsewhere."))
-    expect heard.count(was_replaced => not was_replaced) == 1
-    last = heard.find(false) else panic("no host")
-    expect say("client-{last}", "scores") == "Scores:\n"
   })
 }
 
@@ -778,196 +687,6 @@ test "once 500 names have paid, no newcomer gets in, and taking nothing isn't pa
       expect reply.ends_with(
         if i != 7 or has_p7_paid { "You have 148 coins.\n" } else { wrong_key }
       )
-    }
-  })
-}
-
-const slot_count = 4
-
-// Serves a hosted game as main does, but with room for only a few connections.
-fn small_server() -> u8 {
-  with hall.Venue = hall.new(schedule.Timing { round: 3m, pause: 20s }, "theodolite") {
-    options = listener.Options { ..talk.options, max_connections: slot_count }
-    _ = listener.serve(
-      loopback,
-      scenarios.port,
-      options,
-      _ => {},
-      talk.handle_connection,
-      talk.send_goodbye,
-      background: hall.run,
-    )
-  }
-
-  0
-}
-
-type Utterance = nothing | blank_line | half_line | join | host
-
-type Seconds = Int where 0 <= it <= 20
-
-type CrowdStep = connect(Utterance) | speak(who: u8, Utterance) | stay_silent(Seconds)
-
-// A connection that the server had room for. `spoke_at` is just before its last byte was sent.
-data Caller {
-  name: Text,
-  spoke_at: scenarios.Checkpoint,
-  has_sent_line: Bool = false,
-  has_joined: Bool = false,
-}
-
-fn Caller.silence(self) -> Duration { time_since(@spoke_at) }
-
-// Half a line is a space, so it doesn't spoil the next. Only the first caller ever hosts, since a
-// second host would displace them.
-fn Caller.utter(edit self, utterance: Utterance) {
-  if utterance is :nothing { return }
-  @spoke_at = checkpoint()
-  reply = write_bytes(
-    @name,
-    match utterance {
-      :nothing | :half_line => " "
-      :blank_line => "\n"
-      :host if @name == "c0" => "host theodolite\n"
-      :host | :join => "join {@name}\n"
-    },
-    100ms,
-  )
-  expect not reply.is_closed()
-  if utterance is not :half_line { @has_sent_line = true }
-  if utterance is :join | :host { @has_joined = true }
-}
-
-fn play_crowd(steps: [CrowdStep]) {
-  scenarios.run(small_server, () => {
-    var callers = List<Caller>()
-    for i, step in steps {
-      was_full = callers.size == slot_count
-      is_one_stale = callers.any(caller => not caller.has_joined and caller.silence() >= 15s)
-      var newcomer: Caller? = none
-      match step {
-        :connect(utterance) => {
-          var caller = Caller { name: "c{i}", spoke_at: checkpoint() }
-          if receive(caller.name) == "The server is full.\n" {
-            expect was_full and not is_one_stale
-          } else {
-            caller.utter(utterance)
-            newcomer = caller
-          }
-        }
-        :speak(who, utterance) if not callers.is_empty() => {
-          callers[who % callers.size].utter(utterance)
-        }
-        :speak(_, _) => {}
-        :stay_silent(seconds) => wait(Duration.from_seconds(seconds))
-      }
-
-      gone = callers.filter(caller => write_bytes(caller.name, "", 1ms).is_closed())
-      for caller in gone {
-        expect not caller.has_joined
-        expect not caller.has_sent_line or caller.silence() >= 5s
-        expect (was_full and newcomer is not none) or caller.silence() >= 5m
-      }
-
-      callers.retain(caller => not gone.has(caller))
-      if newcomer is some(caller) { callers.push(caller) }
-    }
-  })
-}
-
-test "a full server makes room only by a silent connection that hasn't joined" (
-  first: [Utterance; 4],
-  steps: List<CrowdStep>,
-) with scenarios {
-  play_crowd(first.map(utterance => CrowdStep.connect(utterance)) + steps)
-}
-
-test "a connection gives way after 15 silent seconds, unless it's a player's or the host's"
-    with scenarios {
-  kind = each(Utterance.all)
-  play_crowd([
-    :connect(:host),
-    :connect(:join),
-    :connect(:join),
-    :connect(kind),
-    :speak(each(0, 1, 3), each(:nothing, :half_line)),
-    :stay_silent(each(4, 15)),
-    :connect(:join),
-    :connect(:join),
-  ])
-}
-
-test "a client that's slowly typing its second line isn't silent" with scenarios {
-  letter: List<CrowdStep> = [:speak(0, :half_line), :stay_silent(3), :connect(:join)]
-  others = List.filled(slot_count - 1, CrowdStep.connect(:join))
-  play_crowd([CrowdStep.connect(:blank_line)] + others + letter + letter + letter + letter)
-}
-
-test "a client that floods and doesn't read gives way, unless it has joined" with scenarios {
-  has_joined = each(false, true)
-  scenarios.run(small_server, () => {
-    for i in 1..slot_count { _ = join("p{i}") }
-    _ = say("deaf", if has_joined { "join deaf" } else { "" })
-    _ = write_bytes("deaf", if has_joined { "map\n".repeat(200) } else { "\n".repeat(10_000) }, 0s)
-    wait(15s)
-    expect host("teacher").contains(if has_joined { "The server is full." } else { "the host." })
-  })
-}
-
-fn guess(connection: Str, word: Str) {
-  refusal = write_bytes(connection, "host {word}\n", 1s)
-  expect refusal.bytes().ends_with("\nThat isn't the host's key.\r\n") and refusal.is_closed()
-}
-
-test "guesses at the host's key are logged without the word, and don't lock the host out"
-    with scenarios {
-  with_hosted_server([], () => {
-    since = checkpoint()
-    _ = tasks.map_index(100, i => {
-      _ = tasks.sleep(500ms * (i / 10))
-      guess("guesser{i}", "wrongword")
-    })
-
-    expect since.log_lines() == ["warn: wrong host key round=1"]
-    expect host("teacher").contains("You are the host.\n")
-
-    wait_until(11s, since)
-    guess("guesser", "wrongword")
-    expect since.log_lines() == List.filled(2, "warn: wrong host key round=1")
-  })
-}
-
-test "a game with no host's key logs no guess" with scenarios {
-  with_server(() => {
-    since = checkpoint()
-    expect say("guesser", "host wrongword").ends_with("\nTo play, type: join NAME\n")
-    expect since.log_lines().is_empty()
-  })
-}
-
-type Knock = wrong_host_key | right_host_key | wrong_player_key | new_player
-
-// A knock may arrive a millisecond late, so a second here is a little long, to keep clear of a tie.
-// hall.tests has the exact boundary.
-test "a wrong host's key is logged at once, unless one was less than 10 seconds before" (
-  knocks: List<(Seconds, Knock)>,
-) with scenarios {
-  with_hosted_server([], () => {
-    since = checkpoint()
-    var second = 0, logged_at = List<Int>()
-    for i, (gap, knock) in knocks {
-      second += gap + 1
-      wait_until(1005ms * second, since)
-      match knock {
-        :wrong_host_key => guess("c{i}", "guess{i}")
-        :right_host_key => _ = host("c{i}")
-        :wrong_player_key => _ = say("c{i}", "join ann {"0".repeat(32)}")
-        :new_player => _ = join("c{i}")
-      }
-
-      is_quiet = logged_at.last() is some(last) and second - last < 10
-      if knock is :wrong_host_key and not is_quiet { logged_at.push(second) }
-      expect since.log_lines() == List.filled(logged_at.size, "warn: wrong host key round=1")
     }
   })
 }

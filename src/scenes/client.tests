@@ -73,3 +73,6 @@ pub fn wait_until(time: Duration, since: Checkpoint) { wait(time - time_since(si
 pub fn count_logged(since: Checkpoint, text: Str) -> Int {
   since.log_lines().count(line => line.contains(text))
 }
+
+// A wait that a test draws, which reaches past the limits of 5, 10 and 15 seconds.
+pub type Seconds = Int where 0 <= it <= 20
