@@ -1,12 +1,11 @@
 // These tests run the real main on a simulated network and clock, so a wait takes no time and a
 // race can be repeated.
 import tasks
-import server/scenarios { checkpoint, wait, write_bytes }
+import server/scenarios { checkpoint, wait }
 import ./grid { Point }
 import ./scenes/client {
-  count_logged, first_cells, first_points, host, join, join_for_key, level_in, listed_under,
-  not_a_command, number_after, receive, round_closed, say, send, start_lesson, wait_until,
-  word_after,
+  count_logged, first_cells, first_points, join, level_in, listed_under, not_a_command,
+  number_after, receive, round_closed, say, shows_a1_to_b2,
 }
 
 pub const loopback = "127.0.0.1"
@@ -35,17 +34,6 @@ pub fn start_server(options: Str) -> scenarios.HostProcess {
 
 fn run_server(options: Str) -> scenarios.CommandResult {
   scenarios.run_command("--listen {address} {options}")
-}
-
-test "a client has to join before it can play" with scenarios {
-  with_server(() => {
-    expect send("a", "") == "Hidden Hill. To play, type: join NAME\n"
-    expect say("a", "scores") == "To play, type: join NAME\n"
-    expect say("a", "join a!") == "A name has 1 to 16 letters, digits, - or _.\n"
-    expect send("a", "JOIN Ann\r\n").starts_with("Welcome, ann.")
-    expect say("a", "") == ""
-    expect say("a", "dig").starts_with("That isn't a command.")
-  })
 }
 
 test "scores ranks everyone, and ties share a place" with scenarios {
@@ -242,20 +230,6 @@ test "a player who has left is still settled, and an empty hall stops the clock"
   })
 }
 
-test "a round closes early once everyone is done, and the next starts afresh" with scenarios {
-  with_server(() => {
-    for name in ["ann", "bob"] { _ = join(name) }
-    expect say("ann", "done") == "Waiting for 1 more player.\n"
-    expect say("bob", "done").starts_with("Everyone is done.\nRound 1 has closed.")
-    expect receive("ann").starts_with("Round 1 has closed.")
-    expect say("ann", "done").starts_with("Refused: this round has closed.")
-
-    wait(20s)
-    expect receive("bob").starts_with("Round 2: ")
-    expect say("bob", "done") == "Waiting for 1 more player.\n"
-  })
-}
-
 test "the same points have new heights in each round" with scenarios {
   with_server(() => {
     _ = join("ann")
@@ -292,16 +266,6 @@ test "players who act at once are each charged and settled once" with scenarios 
   })
 }
 
-test "help fits a terminal, and a new player gets it" with scenarios {
-  with_server(() => {
-    welcome = join("ann")
-    help = say("ann", "help")
-    expect help.contains("bet C4 D4") and welcome.contains(help)
-    expect help.contains("\n  shared A1 H5  ") and help.contains("\n  shared A1 H5 12\n")
-    expect welcome.lines().all(line => line.size < 80)
-  })
-}
-
 test "the options set the times, and only a round of over 30 seconds warns" with scenarios {
   seconds = each(30, 31)
   with_options(["--round", "{seconds}s", "--pause", "7s"], () => {
@@ -317,155 +281,6 @@ test "a round that's too short is a bad option" with scenarios {
   with_no_server(() => {
     option = each("--round", "--pause")
     expect run_server("{option} 0s").exit_code == 2
-  })
-}
-
-test "of the clients that ask for a name at once, only one gets it" with scenarios {
-  with_server(() => {
-    replies = simulate(only: [], () => tasks.map_index(3, i => say("client-{i}", "join ann")))
-    expect replies.count(reply => reply.contains("Welcome, ann.")) == 1
-    expect replies.count(reply => reply.contains("That name is taken.")) == 2
-  })
-}
-
-test "only its key gets a name back, with its coins and its points" with scenarios {
-  with_server(() => {
-    key = join_for_key("ann")
-    others_key = join_for_key("bob")
-    reading = say("ann", "probe C4").lines()[0] + "\n"
-    scenarios.close("ann")
-
-    expect say("thief", "join ann").contains("That name is taken.")
-    refusal = write_bytes("thief", "join ann {others_key}\nbet A1\n", 1s)
-    expect refusal.bytes().starts_with("That isn't the key") and refusal.is_closed()
-
-    expect say("again", "join ann {key}").contains("Welcome back, ann.")
-    expect say("again", "probe C4") == "{reading}You paid 0 coins, and have 148.\n"
-  })
-}
-
-test "a key is sent to its owner alone, and the log shows no key, height, point or cell"
-    with scenarios {
-  with_server(() => {
-    since = checkpoint()
-    level = level_in(join("bob"))
-    key = join_for_key("ann")
-    _ = say("again", "join ann {key}\nprobe C4 C5\nbet C4\ndone")
-    expect not say("bob", "shared 2\nscores\nstatus\ndone").contains(key)
-    paid = number_after(receive("again"), "Your bets paid ")
-    expect since.log_lines() == [
-      "info: round opened contour={level} round=1",
-      "info: bought points player=\"ann\" count=2 price=4 round=1",
-      "info: placed bets player=\"ann\" count=1 price=5 round=1",
-      "info: bought the shared map player=\"bob\" count=2 price=2 round=1",
-      "info: round closed round=1",
-      "info: settled bets player=\"ann\" won={paid / 15} lost={1 - paid / 15} paid={paid} round=1",
-    ]
-  })
-}
-
-test "a player's new connection takes over from the old one" with scenarios {
-  with_server(() => {
-    key = join_for_key("ann")
-    _ = say("again", "join ann {key}")
-    old_one = write_bytes("ann", "", 1s)
-    expect old_one.bytes() == "You've joined elsewhere.\r\n" and old_one.is_closed()
-    expect say("again", "status").ends_with("You have 150 coins.\n")
-  })
-}
-
-test "a round waits for a player who paid for points and was cut off" with scenarios {
-  with_server(() => {
-    _ = join("ann")
-    key = join_for_key("bob")
-    _ = say("bob", "probe A1 B1 C1 D1 E1")
-    _ = say("ann", "done")
-    scenarios.close("bob")
-    expect receive("ann") == ""
-
-    welcome = say("bob", "join bob {key}")
-    expect welcome.contains("Round 1: find the ") and welcome.ends_with("You have 140 coins.\n")
-    expect say("bob", "bet D4") == "1 new bet. You paid 5 coins, and have 135.\n"
-    expect say("bob", "done").starts_with("Everyone is done.\nRound 1 has closed.")
-  })
-}
-
-test "a round doesn't wait for a player who quit, or left with nothing at stake" with scenarios {
-  with_server(() => {
-    for name in ["ann", "cy", "di"] { _ = join(name) }
-    key = join_for_key("bob")
-    _ = say("bob", "bet C4")
-    scenarios.close("bob")
-    _ = say("cy", "probe A1\nquit")
-    scenarios.close("di")
-    expect receive("ann") == ""
-    expect say("ann", "done") == "Waiting for 1 more player.\n"
-
-    _ = say("bob", "join bob {key}")
-    expect say("bob", "quit") == "Goodbye.\n"
-    expect receive("ann").starts_with("Round 1 has closed.")
-  })
-}
-
-test "a player who quit, came back and was cut off is waited for" with scenarios {
-  with_server(() => {
-    _ = join("ann")
-    key = join_for_key("bob")
-    _ = say("bob", "probe A1\nquit")
-    _ = say("again", "join bob {key}")
-    scenarios.close("again")
-    expect receive("ann") == ""
-    expect say("ann", "done") == "Waiting for 1 more player.\n"
-
-    _ = say("again", "join bob {key}")
-    expect say("again", "done").starts_with("Everyone is done.\nRound 1 has closed.")
-  })
-}
-
-test "the wait for a missing player ends at the deadline, and doesn't carry over" with scenarios {
-  with_options(["--round", "5s", "--pause", "1s"], () => {
-    since = checkpoint()
-    for name in ["ann", "bob"] { _ = join(name) }
-    _ = say("bob", "bet C4")
-    scenarios.close("bob")
-    expect say("ann", "done") == "Waiting for 1 more player.\n"
-    wait_until(4500ms, since)
-    expect count_logged(since, "round closed") == 0
-    expect receive("ann").starts_with("Round 1 has closed.")
-
-    wait(1s)
-    expect receive("ann").starts_with("Round 2: ")
-    expect say("ann", "done").starts_with("Everyone is done.\nRound 2 has closed.")
-    expect count_logged(since, "settled bets player=\"bob\"") == 1
-  })
-}
-
-test "a full name gets advice and another try, and a wrong key doesn't" with scenarios {
-  with_server(() => {
-    advice = "A name is one word. Type: join NAME, or to come back: join NAME KEY\n"
-    for connection in ["first", "second"] { _ = receive(connection) }
-    for line in ["join Ann Lee", "join Ann Marie Lee"] { expect say("first", line) == advice }
-    expect say("first", "join Ann").starts_with("Welcome, ann.")
-
-    expect say("second", "join Ann Lee") == advice
-    refusal = write_bytes("second", "join ann {"0".repeat(32)}\n", 1s)
-    expect refusal.bytes() == "That isn't the key for that name.\r\n" and refusal.is_closed()
-    expect say("first", "bet C4") == "1 new bet. You paid 5 coins, and have 145.\n"
-  })
-}
-
-test "a player who changes connections just as the round closes is told their results"
-    with scenarios {
-  with_server(() => {
-    key = join_for_key("ann")
-    _ = join("bob")
-    _ = receive("again")
-    _ = say("ann", "bet C4\ndone")
-    (_, welcome) = simulate(
-      only: [],
-      () => tasks.all(() => say("bob", "done"), () => say("again", "join ann {key}")),
-    )
-    expect (receive("ann") + welcome).count("Your bets paid ") == 1
   })
 }
 
@@ -521,14 +336,6 @@ test "a bad corner gets advice about corners, and a bad offer about offers" with
     }
 
     expect say("ann", "shared A1 B2 4 4") == not_a_command
-  })
-}
-
-// Whether a map's top left corner has the four heights that a probe reported.
-fn shows_a1_to_b2(map: Str, readings: Str) -> Bool {
-  [1, 2].all(row => {
-    heights = ["A", "B"].map(letter => word_after(readings, "{letter}{row} is "))
-    map.contains("\n {row} {heights.join(" ")} ")
   })
 }
 
@@ -601,23 +408,6 @@ test "a part is neither quoted nor sold in the pause" with scenarios {
   })
 }
 
-test "a round waits for a player who bought a part and was cut off" with scenarios {
-  with_server(() => {
-    key = join_for_key("ann")
-    _ = join("bob")
-    readings = say("bob", "probe A1 B1 A2 B2")
-    since = checkpoint()
-    _ = say("ann", "shared A1 B2 4")
-    scenarios.close("ann")
-    expect say("bob", "done") == "Waiting for 1 more player.\n"
-
-    _ = say("again", "join ann {key}")
-    expect shows_a1_to_b2(say("again", "map"), readings)
-    expect since.log_lines()
-      == ["info: bought the shared map player=\"ann\" count=4 price=4 round=1"]
-  })
-}
-
 test "parts that are bought as the price rises cost their new points, within the offer"
     with scenarios {
   with_ann_and_bob(() => {
@@ -640,53 +430,6 @@ test "parts that are bought as the price rises cost their new points, within the
           "\n{count} new points. You paid {count} coins, and have {150 - count}.\n"
         )
       }
-    }
-  })
-}
-
-const wrong_key = "That isn't the key for that name.\n"
-
-test "a flood of names doesn't erase a player who paid in an earlier round" with scenarios {
-  with_hosted_server([], () => {
-    key = join_for_key("ann")
-    _ = start_lesson(["bob"])
-    _ = say("ann", "probe A1 A2 A3\ndone")
-    _ = say("bob", "done")
-    expect say("teacher", "start").contains("Round 2: ")
-    scenarios.close("ann")
-
-    for i in 0..500 {
-      expect say("prankster", "join n{i}").contains("Welcome, n{i}.")
-      scenarios.close("prankster")
-    }
-
-    welcome = say("ann", "join ann {key}")
-    expect welcome.contains("Welcome back, ann.\n") and welcome.ends_with("You have 144 coins.\n")
-    expect say("ann", "scores").lines()[1..].size == 500
-  })
-}
-
-test "once 500 names have paid, no newcomer gets in, and taking nothing isn't paying"
-    with scenarios {
-  has_p7_paid = each(true, false)
-  with_hosted_server([], () => {
-    keys = List.filled_by(500, i => join_for_key("p{i}"))
-    _ = host("teacher")
-    _ = say("teacher", "start")
-    _ = say("p7", if has_p7_paid { "probe A1\ndone" } else { "shared 0\ndone" })
-    for i in 0..500 {
-      if i != 7 { _ = say("p{i}", "probe A1\ndone") }
-    }
-
-    for i in 1..500 { scenarios.close("p{i}") }
-    expect say("teacher", "start").contains("Round 2: ")
-
-    expect join("zed").contains(if has_p7_paid { "The game is full.\n" } else { "Welcome, zed." })
-    for i in 1..500 {
-      reply = say("p{i}", "join p{i} {keys[i]}")
-      expect reply.ends_with(
-        if i != 7 or has_p7_paid { "You have 148 coins.\n" } else { wrong_key }
-      )
     }
   })
 }

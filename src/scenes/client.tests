@@ -76,3 +76,11 @@ pub fn count_logged(since: Checkpoint, text: Str) -> Int {
 
 // A wait that a test draws, which reaches past the limits of 5, 10 and 15 seconds.
 pub type Seconds = Int where 0 <= it <= 20
+
+// Whether a map's top left corner has the four heights that a probe reported.
+pub fn shows_a1_to_b2(map: Str, readings: Str) -> Bool {
+  [1, 2].all(row => {
+    heights = ["A", "B"].map(letter => word_after(readings, "{letter}{row} is "))
+    map.contains("\n {row} {heights.join(" ")} ")
+  })
+}
