@@ -66,3 +66,12 @@ test "a host's key may have 8 or 32 characters, in either case" with scenarios {
     expect say("teacher", "host {typed}").contains("You are the host.\n")
   })
 }
+
+test "a second server on the same address fails, and the first plays on" with scenarios {
+  with_server(() => {
+    _ = join("ann")
+    second = run_server("")
+    expect second.exit_code == 1 and second.stderr.contains("already in use")
+    expect say("ann", "status").ends_with("You have 150 coins.\n")
+  })
+}

@@ -4,6 +4,7 @@ import server/scenarios { Checkpoint, checkpoint, wait, write_bytes }
 import ../grid
 
 pub const not_a_command = "That isn't a command. For the list, type: help\n"
+pub const point_advice = "Name points from A1 to P10, as in: probe C4 H7\n"
 pub const round_closed = "Refused: this round has closed. The next one starts soon.\n"
 pub const wait_for_host = "Refused: wait for the host.\n"
 pub const held = "The host has put the round on hold.\n"

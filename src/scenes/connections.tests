@@ -6,7 +6,7 @@ import ../hall
 import ../main { loopback, with_server }
 import ../schedule
 import ../talk
-import ./client { Seconds, host, join, receive, say, time_since }
+import ./client { Seconds, host, join, receive, say, send, time_since }
 
 test "quitting or an endless line closes the connection" with scenarios {
   with_server(() => {
@@ -162,5 +162,19 @@ test "a client that floods and doesn't read gives way, unless it has joined" wit
     _ = write_bytes("deaf", if has_joined { "map\n".repeat(200) } else { "\n".repeat(10_000) }, 0s)
     wait(15s)
     expect host("teacher").contains(if has_joined { "The server is full." } else { "the host." })
+  })
+}
+
+test "a line may have 1,024 bytes, not counting its ending" with scenarios {
+  ending = each("\n", "\r\n")
+  with_server(() => {
+    for connection in ["ann", "stranger"] { _ = receive(connection) }
+    expect send("ann", "join ann".pad_end(1024) + ending).starts_with("Welcome, ann.")
+    expect send("ann", "status".pad_end(1024) + ending).ends_with("You have 150 coins.\n")
+
+    for (connection, line) in [("stranger", "join ann"), ("ann", "status")] {
+      refusal = write_bytes(connection, line.pad_end(1025) + ending, 1s)
+      expect refusal.bytes() == "That line is too long.\r\n" and refusal.is_closed()
+    }
   })
 }

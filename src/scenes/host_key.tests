@@ -2,7 +2,10 @@
 import tasks
 import server/scenarios { checkpoint, write_bytes }
 import ../main { with_hosted_server, with_server }
-import ./client { Seconds, count_logged, host, join, not_a_command, receive, say, wait_until }
+import ./client {
+  Seconds, count_logged, held, host, join, not_a_command, point_advice, receive, say, wait_for_host,
+  wait_until,
+}
 
 test "only the key makes a host, a new host takes over, and the key is never shown" with scenarios {
   with_hosted_server([], () => {
@@ -122,5 +125,19 @@ test "a wrong host's key is logged at once, unless one was less than 10 seconds 
       if knock is :wrong_host_key and not is_quiet { logged_at.push(second) }
       expect since.log_lines() == List.filled(logged_at.size, "warn: wrong host key round=1")
     }
+  })
+}
+
+test "a player whose name is spelled like the host's key is only a player" with scenarios {
+  with_hosted_server([], () => {
+    expect join("theodolite").contains("Welcome, theodolite.")
+    expect say("theodolite", "start") == not_a_command
+    expect host("teacher").contains("You are the host.\n")
+    expect say("teacher", "who") == "Connected: theodolite\nWaiting for: nobody\n"
+
+    _ = say("teacher", "start\nhold")
+    expect receive("theodolite").ends_with(held)
+    expect say("theodolite", "probe Z9") == point_advice
+    expect say("theodolite", "probe A1") == wait_for_host
   })
 }

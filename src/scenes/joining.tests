@@ -156,3 +156,11 @@ test "once 500 names have paid, no newcomer gets in, and taking nothing isn't pa
     }
   })
 }
+
+test "before joining, even `help` and `quit` get the way to join" with scenarios {
+  with_server(() => {
+    _ = receive("a")
+    for line in ["help", "quit", ""] { expect say("a", line) == "To play, type: join NAME\n" }
+    expect say("a", "join abcdefghijklmnop").starts_with("Welcome, abcdefghijklmnop.")
+  })
+}

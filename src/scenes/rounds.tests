@@ -4,7 +4,8 @@ import server/scenarios { checkpoint, wait }
 import ../grid { Point }
 import ../main { with_server }
 import ./client {
-  count_logged, join, level_in, listed_under, number_after, receive, round_closed, say,
+  count_logged, first_points, join, level_in, listed_under, number_after, point_advice, receive,
+  round_closed, say,
 }
 
 const top_row = "A1 B1 C1 D1 E1 F1 G1 H1 I1 J1 K1 L1 M1 N1 O1"
@@ -170,5 +171,24 @@ test "scores ranks everyone, and ties share a place" with scenarios {
          3. ann                148
 
       """
+  })
+}
+
+fn scores_in(text: Str) -> Text? { listed_under(text, "Scores:")?.join(" ") }
+
+test "only a player with under 50 coins is topped up, and not until the next round" with scenarios {
+  with_server(() => {
+    for name in ["ann", "bob", "cy"] { _ = join(name) }
+    _ = say("cy", "probe P10")
+    for name in ["ann", "bob"] { _ = say(name, "shared 1") }
+    _ = say("ann", "probe {first_points(50)}\ndone")
+    _ = say("bob", "probe {first_points(49)}\ndone")
+    expect scores_in(say("cy", "done")) == "1. cy 148 2. bob 51 3. ann 49"
+    _ = receive("ann")
+    expect say("ann", "probe Z9") == point_advice
+
+    wait(20s)
+    expect receive("ann").starts_with("Round 2: ")
+    expect scores_in(say("ann", "scores")) == "1. cy 148 2. bob 51 3. ann 50"
   })
 }

@@ -156,3 +156,13 @@ test "parts that are bought as the price rises cost their new points, within the
     }
   })
 }
+
+test "an offer that's too low is refused for that, ahead of a lack of coins" with scenarios {
+  with_ann_and_bob(() => {
+    _ = say("bob", "probe A1 B1 C1 D1 E1 F1")
+    expect say("ann", "bet {first_cells(29)}").ends_with("and have 5.\n")
+    expect say("ann", "shared 5") == "Refused: the shared map now costs 6 coins.\n"
+    expect say("ann", "shared A1 F1 5") == "Refused: that part now costs 6 coins.\n"
+    expect say("ann", "shared 6") == "Refused: that costs 6 coins, and you have 5.\n"
+  })
+}
