@@ -217,40 +217,92 @@ type Step =
   | babble(Who, List<u8>)
   | wait(seconds: u8)
 
-// Keeps each player's latest ticket, so a player who has left goes on trying a lapsed one.
-fn Hall.take_step(edit self, edit tickets: List<Ticket>, step: Step) {
+type HostQuestion = who | status | scores | help
+
+type Direction = start | hold | resume | time(seconds: u8) | ask(HostQuestion)
+
+type HostedStep = play(Step) | direct(Direction)
+
+// A hall with three players, p0 to p2, and a host if it's hosted. It keeps each player's latest
+// ticket, so a player who has left goes on trying a lapsed one.
+data Class { hall: Hall, tickets: List<Ticket>, host: Ticket? = none }
+
+fn class_in(take hall: Hall) -> Class {
+  tickets = List.filled_by(3, who => hall.admit("p{who}"))
+  Class { hall, tickets }
+}
+
+fn class_on(take landscape: Terrain) -> Class { class_in(hall_on(landscape)) }
+
+// The host has yet to start the first round.
+fn hosted_class_on(take landscape: Terrain) -> Class {
+  var class = class_in(Hall { ..hall_on(landscape), host_key: "theodolite", phase: :awaiting_host })
+  class.host = class.hall.seat_host()
+  class
+}
+
+fn Hall.seat_host(edit self) -> Ticket {
+  var tx = Tx.for_test()
+  @admit_host(edit tx, "theodolite")
+}
+
+fn Class.hosts_ticket(self) -> Ticket { @host else panic("this class has no host") }
+
+fn Class.say(edit self, who: Who, line: Str) { @hall.say(@tickets[who], line) }
+
+// What a player or the host has been told since they last looked.
+fn Class.output(edit self, who: Who) -> Outbox { @hall.take_output(@tickets[who]) }
+
+fn Class.hosts_output(edit self) -> Outbox { @hall.take_output(@hosts_ticket()) }
+
+fn Class.play(edit self, step: Step) {
   match step {
-    :arrive(who) => tickets[who] = @admit("p{who} {@keys.at("p{who}")}")
-    :depart(who) => @hang_up(tickets[who])
+    :arrive(who) => @tickets[who] = @hall.admit("p{who} {@hall.keys.at("p{who}")}")
+    :depart(who) => @hall.hang_up(@tickets[who])
     :quit(who) => {
-      @say(tickets[who], "quit")
-      @hang_up(tickets[who])
+      @say(who, "quit")
+      @hall.hang_up(@tickets[who])
     }
-    :probe(who, points) => @say(tickets[who], "probe {points.map(p => p.name()).join(" ")}")
-    :bet(who, cells) => @say(tickets[who], "bet {cells.map(c => c.name()).join(" ")}")
-    :shared(who, offer) => @say(tickets[who], "shared {offer}")
-    :quote_part(who, one, other) => @say(tickets[who], "shared {one.name()} {other.name()}")
-    :buy_part(who, one, other, offer) => {
-      @say(tickets[who], "shared {one.name()} {other.name()} {offer}")
-    }
-    :done(who) => @say(tickets[who], "done")
-    :ask(who, question) => @say(tickets[who], question.name)
-    :babble(who, line) => @say(tickets[who], line.utf8_lossy())
-    :wait(seconds) => @pass_time(Duration.from_seconds(seconds))
+    :probe(who, points) => @say(who, "probe {points.map(p => p.name()).join(" ")}")
+    :bet(who, cells) => @say(who, "bet {cells.map(c => c.name()).join(" ")}")
+    :shared(who, offer) => @say(who, "shared {offer}")
+    :quote_part(who, one, other) => @say(who, "shared {one.name()} {other.name()}")
+    :buy_part(who, one, other, offer) => @say(who, "shared {one.name()} {other.name()} {offer}")
+    :done(who) => @say(who, "done")
+    :ask(who, question) => @say(who, question.name)
+    :babble(who, line) => @say(who, line.utf8_lossy())
+    :wait(seconds) => @hall.pass_time(Duration.from_seconds(seconds))
+  }
+}
+
+fn Hall.direct(edit self, ticket: Ticket, direction: Direction) {
+  var tx = Tx.for_test()
+  @hear_host(edit tx, ticket, match direction {
+    :start => "start"
+    :hold => "hold"
+    :resume => "resume"
+    :time(seconds) => "time {seconds}"
+    :ask(question) => "{question.name}"
+  })
+}
+
+fn Class.take_step(edit self, step: HostedStep) {
+  match step {
+    :play(move) => @play(move)
+    :direct(direction) => @hall.direct(@hosts_ticket(), direction)
   }
 }
 
 test "whatever players do, the log shows each round's bets settled once" (steps: List<Step>) {
-  var hall = empty_hall()
-  var tickets = List.filled_by(3, who => hall.admit("p{who}"))
+  var class = class_on(Terrain(7))
   for step in steps {
-    hall.take_step(edit tickets, step)
-    expect hall.game.is_open == (hall.phase is not :paused(_))
+    class.play(step)
+    expect class.hall.game.is_open == (class.hall.phase is not :paused(_))
   }
 
-  hall.pass_time(3m)
+  class.hall.pass_time(3m)
   var placed = Map<(Int, Text), Int>(), settled = Map<(Int, Text), Int>()
-  for entry in hall.unlogged {
+  for entry in class.hall.unlogged {
     if entry.event is :bet(name, receipt) {
       placed.get_or_insert((entry.round, copy name), 0) += receipt.count
     } else if entry.event is :settled(name, outcome) {
@@ -265,27 +317,26 @@ test "once the hall has stopped, nobody gets in, and nothing is sold, opened or 
   before: List<Step>,
   after: List<Step>,
 ) {
-  var hall = empty_hall(), tx = Tx.for_test()
-  var tickets = List.filled_by(3, who => hall.admit("p{who}"))
-  for step in before { hall.take_step(edit tickets, step) }
+  var class = class_on(Terrain(7)), tx = Tx.for_test()
+  for step in before { class.play(step) }
 
   // A player who has quit has already had their last line.
-  present = tickets.filter(ticket => not hall.take_output(ticket).is_last)
-  hall.stop(edit tx)
-  stopped = copy hall
+  present = class.tickets.filter(ticket => not class.hall.take_output(ticket).is_last)
+  class.hall.stop(edit tx)
+  stopped = copy class.hall
   for step in after + [:wait(255)] {
     if step is :arrive(_) {
-      expect hall.take_step(edit tickets, step) fails JoinRefusal.stopping
+      expect class.play(step) fails JoinRefusal.stopping
     } else {
-      hall.take_step(edit tickets, step)
+      class.play(step)
     }
   }
 
-  expect hall.admit("late") fails JoinRefusal.stopping
-  expect hall.game.players == stopped.game.players and hall.unlogged == stopped.unlogged
+  expect class.hall.admit("late") fails JoinRefusal.stopping
+  expect class.hall.game.players == stopped.game.players and class.hall.unlogged == stopped.unlogged
   for ticket in present {
-    if not hall.seats.is_valid(ticket) { continue }
-    output = hall.take_output(ticket)
+    if not class.hall.seats.is_valid(ticket) { continue }
+    output = class.hall.take_output(ticket)
     expect output.is_last and output.text.ends_with("The server is stopping.\n")
   }
 }
@@ -415,14 +466,13 @@ fn Hall.true_contour(self) -> List<Cell> {
 }
 
 test "the hall agrees with a plain model" (steps: List<Step>) {
-  var hall = empty_hall(), model = Model { entrants: List.filled(3, Entrant {}) }
-  var tickets = List.filled_by(3, who => hall.admit("p{who}"))
+  var class = class_on(Terrain(7)), model = Model { entrants: List.filled(3, Entrant {}) }
   for step in steps {
     // The model reads no text, so it can't follow babble that happens to be a command.
     if step is :babble(_, line) and is_command(line.utf8_lossy()) { continue }
-    model.take_step(step, hall.true_contour())
-    hall.take_step(edit tickets, step)
-    hall.expect_like(model)
+    model.take_step(step, class.hall.true_contour())
+    class.play(step)
+    class.hall.expect_like(model)
   }
 }
 
@@ -441,17 +491,24 @@ fn Hall.expect_like(self, model: Model) {
 test "nobody who has paid in a round has it closed early before they say done or quit" (
   steps: List<Step>,
 ) {
-  var hall = empty_hall(), at_risk = Set<Who>(), done = Set<Who>()
-  var tickets = List.filled_by(3, who => hall.admit("p{who}"))
+  var class = class_on(Terrain(7)), at_risk = Set<Who>(), done = Set<Who>()
   for step in steps {
     if step is :babble(_, line) and is_command(line.utf8_lossy()) { continue }
-    was = copy hall.game.value
-    if step is :done(who) and hall.seats.is_valid(tickets[who]) and was.is_open { done.add(who) }
-    if step is :quit(who) and hall.seats.is_valid(tickets[who]) { at_risk.swap_remove(who) }
-    hall.take_step(edit tickets, step)
-    if hall.game.is_open {
+    was = copy class.hall.game.value
+    if step is :done(who) and class.hall.seats.is_valid(class.tickets[who]) and was.is_open {
+      done.add(who)
+    }
+
+    if step is :quit(who) and class.hall.seats.is_valid(class.tickets[who]) {
+      at_risk.swap_remove(who)
+    }
+
+    class.play(step)
+    if class.hall.game.is_open {
       for who in 0..3 {
-        if hall.game.players["p{who}"].coins < was.players["p{who}"].coins { at_risk.add(who) }
+        if class.hall.game.players["p{who}"].coins < was.players["p{who}"].coins {
+          at_risk.add(who)
+        }
       }
     } else {
       expect step is :wait(_) or done.has_all(at_risk)
@@ -472,20 +529,17 @@ data Experience { messages: List<Text>, log: List<journal.Entry>, survey: Map<Po
 
 fn experience_on(take landscape: Terrain, steps: [Step]) -> Experience {
   with Random = FakeRandom {} {  // So that every landscape's players get the same keys.
-    var hall = hall_on(landscape), messages = List<Text>()
-    var tickets = List.filled_by(3, who => hall.admit("p{who}"))
+    var class = class_on(landscape), messages = List<Text>()
     for step in steps {
-      hall.take_step(edit tickets, step)
-      messages.push(hall.take_output(tickets[0]).text.cut_text("Round 1 has closed.").0)
-      if not hall.game.is_open { break }
+      class.play(step)
+      messages.push(class.output(0).text.cut_text("Round 1 has closed.").0)
+      if not class.hall.game.is_open { break }
     }
 
-    ticket = hall.admit("p0 {hall.keys.at("p0")}")
-    _ = hall.take_output(ticket)
-    hall.say(ticket, "map")
-    messages.push(hall.take_output(ticket).text)
-    log = hall.unlogged.filter(entry => entry.event is not :settled(_, _))
-    Experience { messages, log, survey: hall.game.players["p0"].survey }
+    class.play(:arrive(0))
+    messages.push(class.reply_to(0, "map"))
+    log = class.hall.unlogged.filter(entry => entry.event is not :settled(_, _))
+    Experience { messages, log, survey: class.hall.game.players["p0"].survey }
   }
 }
 
@@ -540,10 +594,10 @@ test "a part gives away none of the shared map's heights outside it" (
   ])
 }
 
-fn Hall.reply_to(edit self, ticket: Ticket, line: Str) -> Text {
-  _ = @take_output(ticket)
-  @say(ticket, line)
-  @take_output(ticket).text
+fn Class.reply_to(edit self, who: Who, line: Str) -> Text {
+  _ = @output(who)
+  @say(who, line)
+  @output(who).text
 }
 
 test "a part's quote is its price, and the line that it suggests buys just its new points" (
@@ -552,21 +606,20 @@ test "a part's quote is its price, and the line that it suggests buys just its n
   one: Point,
   other: Point,
 ) {
-  var hall = empty_hall()
-  var tickets = List.filled_by(2, who => hall.admit("p{who}"))
-  for step in [Step.probe(1, probed), :probe(0, own)] { hall.take_step(edit tickets, step) }
-  before = copy hall.game.players["p0"]
-  news = hall.game.players["p1"].survey.keys().filter(point => {
+  var class = class_on(Terrain(7))
+  for step in [Step.probe(1, probed), :probe(0, own)] { class.play(step) }
+  before = copy class.hall.game.players["p0"]
+  news = class.hall.game.players["p1"].survey.keys().filter(point => {
     lies_between(point, one, other) and not before.survey.has(point)
   })
 
-  quote = hall.reply_to(tickets[0], "shared {one.name()} {other.name()}")
+  quote = class.reply_to(0, "shared {one.name()} {other.name()}")
   expect (quote == "That part has no points that are new to you.\n") == news.is_empty()
   line = quote.cut_text("To buy it: ").1 else return
   expect line.ends_with(" {news.size}\n")
-  hall.say(tickets[0], line)
+  class.say(0, line)
   bought = if news.size <= before.coins { news } else { [] }
-  after = hall.game.players["p0"]
+  after = class.hall.game.players["p0"]
   expect after.coins == before.coins - bought.size
   expect Set.of(after.survey.keys()) == Set.of(before.survey.keys() + bought)
 }
@@ -576,54 +629,15 @@ test "a part's map is the whole shared map's, if its buyer has the points outsid
   one: Point,
   other: Point,
 ) {
-  var hall = empty_hall()
-  var tickets = List.filled_by(3, who => hall.admit("p{who}"))
-  hall.take_step(edit tickets, :probe(2, probed))
-  shared = hall.game.players["p2"].survey.keys()
-  hall.take_step(
-    edit tickets,
-    :probe(0, shared.filter(point => not lies_between(point, one, other))),
-  )
-  part = hall.reply_to(tickets[0], "shared {one.name()} {other.name()} 150").lines()
-  whole = hall.reply_to(tickets[1], "shared 150").lines()
+  var class = class_on(Terrain(7))
+  class.play(:probe(2, probed))
+  shared = class.hall.game.players["p2"].survey.keys()
+  class.play(:probe(0, shared.filter(point => not lies_between(point, one, other))))
+  part = class.reply_to(0, "shared {one.name()} {other.name()} 150").lines()
+  whole = class.reply_to(1, "shared 150").lines()
 
   // The last line is the receipt.
   expect part.size == 23 and part[..22] == whole[..22]
-}
-
-type HostQuestion = who | status | scores | help
-
-type Direction = start | hold | resume | time(seconds: u8) | ask(HostQuestion)
-
-type HostedStep = play(Step) | direct(Direction)
-
-// A hosted game before its first round, with its three players and its host connected.
-data Class { hall: Hall, tickets: List<Ticket>, host: Ticket }
-
-fn class_on(take landscape: Terrain) -> Class {
-  var hall = Hall { ..hall_on(landscape), host_key: "theodolite", phase: :awaiting_host }
-  var tx = Tx.for_test()
-  tickets = List.filled_by(3, who => hall.admit("p{who}"))
-  host = hall.admit_host(edit tx, "theodolite")
-  Class { hall, tickets, host }
-}
-
-fn Hall.direct(edit self, ticket: Ticket, direction: Direction) {
-  var tx = Tx.for_test()
-  @hear_host(edit tx, ticket, match direction {
-    :start => "start"
-    :hold => "hold"
-    :resume => "resume"
-    :time(seconds) => "time {seconds}"
-    :ask(question) => "{question.name}"
-  })
-}
-
-fn Class.take_step(edit self, step: HostedStep) {
-  match step {
-    :play(move) => @hall.take_step(edit @tickets, move)
-    :direct(direction) => @hall.direct(@host, direction)
-  }
 }
 
 fn Model.direct(edit self, direction: Direction, contour: [Cell]) {
@@ -642,7 +656,7 @@ fn Model.direct(edit self, direction: Direction, contour: [Cell]) {
 }
 
 test "a hosted hall agrees with the plain model" (steps: List<HostedStep>) {
-  var class = class_on(Terrain(7)), warnings = 0
+  var class = hosted_class_on(Terrain(7)), warnings = 0
   var model = Model { entrants: List.filled(3, Entrant {}), seconds_left: none, is_hosted: true }
   for step in steps {
     match step {
@@ -653,7 +667,7 @@ test "a hosted hall agrees with the plain model" (steps: List<HostedStep>) {
 
     class.take_step(step)
     class.hall.expect_like(model)
-    warnings += class.hall.take_output(class.host).text.count("Betting closes in ")
+    warnings += class.hosts_output().text.count("Betting closes in ")
     expect warnings == model.warnings and (class.hall.phase is :held(_)) == model.is_held
   }
 }
@@ -662,10 +676,10 @@ test "neither a player's ticket nor a replaced host's directs the game" (
   steps: List<HostedStep>,
   direction: Direction,
 ) {
-  var class = class_on(Terrain(7)), tx = Tx.for_test()
+  var class = hosted_class_on(Terrain(7))
   for step in steps { class.take_step(step) }
-  impostors = [class.hall.admit("host"), class.host] + class.tickets
-  host = class.hall.admit_host(edit tx, "theodolite")
+  impostors = [class.hall.admit("host"), class.hosts_ticket()] + class.tickets
+  host = class.hall.seat_host()
   before = copy class.hall
   for ticket in impostors { class.hall.direct(ticket, direction) }
   expect class.hall.phase == before.phase and class.hall.unlogged == before.unlogged
@@ -678,7 +692,7 @@ test "once a hosted hall has stopped, no host gets in, and nothing is sold or st
   before: List<HostedStep>,
   after: List<HostedStep>,
 ) {
-  var class = class_on(Terrain(7)), tx = Tx.for_test()
+  var class = hosted_class_on(Terrain(7)), tx = Tx.for_test()
   for step in before { class.take_step(step) }
   class.hall.stop(edit tx)
   stopped = copy class.hall
@@ -687,17 +701,17 @@ test "once a hosted hall has stopped, no host gets in, and nothing is sold or st
     if step is not :play(:arrive(_)) { class.take_step(step) }
   }
 
-  expect class.hall.admit_host(edit tx, "theodolite") fails JoinRefusal.stopping
+  expect class.hall.seat_host() fails JoinRefusal.stopping
   expect class.hall.game.players == stopped.game.players and class.hall.unlogged == stopped.unlogged
-  output = class.hall.take_output(class.host)
+  output = class.hosts_output()
   expect output.is_last and output.text.ends_with("The server is stopping.\n")
 }
 
 // What the host was told until the first round closed.
 fn hosts_experience_on(take landscape: Terrain, steps: [HostedStep]) -> Text {
-  var class = class_on(landscape)
+  var class = hosted_class_on(landscape)
   for step in steps { class.take_step(step) }
-  copy class.hall.take_output(class.host).text.cut_text("Round 1 has closed.").0
+  copy class.hosts_output().text.cut_text("Round 1 has closed.").0
 }
 
 test "whatever anyone does, the host is told nothing of the landscape" (
@@ -713,7 +727,7 @@ test "whatever anyone does, the host is told nothing of the landscape" (
 
 test "a guess is logged again at 10 seconds, and not before" {
   is_due = each(false, true)
-  var hall = class_on(Terrain(7)).hall
+  var hall = hosted_class_on(Terrain(7)).hall
   hall.note_guess()
   hall.pass_time(if is_due { 10s } else { 10s - 1us })
   hall.note_guess()
