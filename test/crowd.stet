@@ -20,27 +20,21 @@ fn crowd_in() -> List<Client> {
 fn main() {
   limits: List<exec.ResourceLimit> = [exec.ResourceLimit { resource: :files, soft: 256, hard: 256 }]
   server = harness.start(harness.command(harness.hosted), exec.Start { output: :pipe, limits })
-  var ann = Client(), bob = Client(), host = Client()
-  ann.say("join ann")
-  comeback = ann.read_until("  join ann ")
+  var bob = Client()
   bob.say("join bob")
   _ = bob.read_until("Round 1 starts when")
-  host.say("host theodolite\nstart")
-  _ = ann.read_until("Round 1: ")
-  ann.say("bet A1")
-  _ = ann.read_until("1 new bet.")
-  host.say("hold")
+  round = harness.hold_after_bet()
   _ = bob.read_until("on hold.")
-  ann.close()
-  host.close()
+  round.ann.close()
+  round.host.close()
 
   _crowd = crowd_in()
   _ = tasks.sleep(15s)
-  host = Client()
+  var host = Client()
   host.say("host theodolite")
   _ = host.read_until("You are the host.")
-  ann = Client()
-  ann.say(comeback)
+  var ann = Client()
+  ann.say(round.comeback)
   _ = ann.read_until("Welcome back, ann.")
   bob.say("status")
   _ = bob.read_until("Round 1 is on hold")

@@ -1,4 +1,4 @@
-// What the scripts share: starting the built server, and a line client for it.
+// What the scripts share: starting the built server, a line client for it, and a round's opening.
 import exec
 import net
 import settings
@@ -57,4 +57,22 @@ pub fn Client.rest(edit self) -> Text {
   var text = ""
   while @socket.next_line(edit @lines) { text.add("{@lines.line().utf8_lossy()}\n") }
   text
+}
+
+// A hosted round that's on hold, in which Ann has bet on A1. `comeback` is the line that she would
+// join again with.
+pub data HeldRound { ann: Client, host: Client, comeback: Text }
+
+pub fn hold_after_bet() -> HeldRound {
+  var ann = Client(), host = Client()
+  ann.say("join ann")
+  comeback = ann.read_until("  join ann ")
+  _ = ann.read_until("Round 1 starts when")
+  host.say("host theodolite\nstart")
+  _ = ann.read_until("Round 1: ")
+  ann.say("bet A1")
+  _ = ann.read_until("1 new bet.")
+  host.say("hold")
+  _ = host.read_until("on hold.")
+  HeldRound { ann, host, comeback }
 }

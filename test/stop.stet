@@ -45,15 +45,7 @@ fn hang_up_twice_on_hold(is_under_nohup: Bool) {
   plain = harness.command(harness.hosted)
   command = if is_under_nohup { exec.any_program("nohup", plain.words()) } else { plain }
   server = harness.start(command, exec.Start { output: :pipe, error: :file("game.log", :truncate) })
-  var ann = Client(), host = Client()
-  ann.say("join ann")
-  _ = ann.read_until("Round 1 starts when")
-  host.say("host theodolite\nstart")
-  _ = ann.read_until("Round 1: ")
-  ann.say("bet A1")
-  _ = ann.read_until("1 new bet.")
-  host.say("hold")
-  _ = host.read_until("on hold.")
+  var round = harness.hold_after_bet()
 
   for _ in 0..2 {
     _ = Exec.signal(server, :hup, false)
@@ -62,14 +54,14 @@ fn hang_up_twice_on_hold(is_under_nohup: Bool) {
 
   if is_under_nohup {
     _ = tasks.sleep(1s)
-    host.say("status")
-    _ = host.read_until("Round 1 is on hold")
+    round.host.say("status")
+    _ = round.host.read_until("Round 1 is on hold")
     _ = Exec.signal(server, :term, false)
   }
 
   deadline = Clock.monotonic() + 4s
-  expect_results(edit ann, "ann")
-  if not host.rest().ends_with(stopping) { panic("the host wasn't told of the stop") }
+  expect_results(edit round.ann, "ann")
+  if not round.host.rest().ends_with(stopping) { panic("the host wasn't told of the stop") }
   expect_exit(server, deadline)
   if io.read_text("game.log").count("settled bets") != 1 { panic("the log lacks one settlement") }
 }
