@@ -2,9 +2,8 @@
 part hosting, secrecy
 
 import codec
-import net { Signal }
 import sha256
-import shared_state { SharedState, Table, Tx, Visitor }
+import shared_state { Table, Tx, Visitor }
 import tasks
 import ./command { Command, HostKey, Join }
 import ./game { Game }
@@ -17,15 +16,13 @@ import ./terrain { Terrain }
 
 const max_players = 500
 const levels: [Height] = [400, 450, 500, 550, 600]
-const phase_changed = tasks.Notify.new()
-
-pub shared port Venue = SharedState<Hall>
+pub const phase_changed = tasks.Notify.new()
 
 pub type Hall {
   game: Frozen<Game>,  // Frozen, so that only the changes that edit it have to copy it.
   timing: Timing,
   host_key: HostKey? = none,
-  phase: Phase = :waiting,
+  pub readonly phase: Phase = :waiting,
   now: MonotonicTime,                 // The time of the change that's being made.
   keys: Table<Text, Text> = Table(),  // What each of the game's players shows to come back.
   seats: Seats = Seats(),
@@ -145,61 +142,25 @@ spec fn is_not_charged(was: Game, now: Game, name: Str) -> Bool {
   }
 }
 
-fn Hall.visit_tables(edit self, edit visitor: Visitor) {
+pub fn Hall.visit_tables(edit self, edit visitor: Visitor) {
   @keys.visit(edit visitor)
   @seats.visit_tables(edit visitor)
   @podium.visit_tables(edit visitor)
   @quitters.visit(edit visitor)
 }
 
-pub fn new(timing: Timing, take host_key: HostKey? = none) -> SharedState<Hall> {
+pub fn Hall.new(timing: Timing, take host_key: HostKey? = none) -> Hall {
   first_round = Game(random_terrain(), random_level())
   phase: Phase = if host_key is none { :waiting } else { :awaiting_host }
-  shared_state.new(
-    Hall { game: Frozen.of(first_round), timing, host_key, phase, now: Clock.monotonic() },
-    Hall.visit_tables,
-  )
+  Hall { game: Frozen.of(first_round), timing, host_key, phase, now: Clock.monotonic() }
 }
 
 fn random_terrain() -> Terrain { Terrain(Random.bytes(8).le64(0) else panic("8 bytes")) }
 
 fn random_level() -> Height { levels[Random.below(levels.size)] }
 
-// Makes a change that may affect the game, and logs what it did once it has been committed.
-pub fn change<R: Owned, E>(action: fn(edit Hall, edit Tx) -> R fails E) -> R fails E {
-  (answer, entries) = shared_state.change(Venue, (hall, tx) => {
-    // This comes first so that a late bet is refused even if `keep_time` hasn't woken yet.
-    hall.catch_up(edit tx, Clock.monotonic())
-    outcome = action(edit hall, edit tx)
-    (outcome, replace(edit hall.unlogged, []))
-  })
-
-  for entry in entries { journal.log(entry) }
-  answer
-}
-
-// Runs the game until Ctrl-C or SIGTERM, and then ends it. If nobody is connected, the listener may
-// cancel this before it sees the signal, and absent players' bets still have to be settled.
-pub fn run() {
-  _ = tasks.cancel_when(() => Signal.wait_for_term(), keep_time)
-  change((hall, tx) => hall.stop(edit tx))
-}
-
-// Moves the rounds along while nobody is typing.
-fn keep_time() {
-  while not tasks.is_canceled() {
-    phase = shared_state.read(Venue, hall => hall.phase)
-    timeout = if phase.end() is some(end) { end - Clock.monotonic() } else { forever }
-    _ = phase_changed.wait_until(
-      timeout,
-      () => shared_state.read(Venue, hall => hall.phase != phase),
-    )
-    change((_, _) => {})
-  }
-}
-
 // Goes through the phases that have ended by `now`.
-fn Hall.catch_up(edit self, edit tx: Tx, now: MonotonicTime) {
+pub fn Hall.catch_up(edit self, edit tx: Tx, now: MonotonicTime) {
   claim @game.round > old @game.round or game.is_later_in_round(old @game, @game)
 
   @now = now
@@ -282,7 +243,7 @@ fn Hall.close_and_pause(edit self, edit tx: Tx) {
 }
 
 // Closes the round if one is under way, and sends everyone away once they have their results.
-fn Hall.stop(edit self, edit tx: Tx) {
+pub fn Hall.stop(edit self, edit tx: Tx) {
   claim if (old @phase) is :waiting | :awaiting_host | :paused(_) | :stopped {
     identical(@game.value, old @game.value)
   } else {
@@ -337,6 +298,8 @@ fn Hall.status(self, name: Str) -> Text { "{@round_status()} {report.purse(@game
 fn Hall.record(edit self, take event: journal.Event) {
   @unlogged.push(journal.Entry { round: @game.round, event })
 }
+
+pub fn Hall.take_unlogged(edit self) -> List<journal.Entry> { replace(edit @unlogged, []) }
 
 pub type JoinRefusal = name_taken | wrong_key | wrong_host_key | full | stopping
 

@@ -36,16 +36,6 @@ test "a bet counts up to the deadline, and not at it" {
   expect hall.game.players["ann"].coins == if is_late { 150 } else { 145 }
 }
 
-test "a late bet is refused even if nothing has woken to close the round" {
-  with Venue = new(Timing { round: 3m, pause: 20s }) {
-    ann = change((hall, tx) => hall.join(edit tx, Join { name: "ann" }))
-    _ = tasks.sleep(3m)
-    change((hall, tx) => hall.hear(edit tx, ann, "bet A1"))
-    expect change((hall, _) => hall.take_output(ann)).text
-      .ends_with("Refused: this round has closed. The next one starts soon.\n")
-  }
-}
-
 test "a server that was stalled for days closes just the one round" {
   var hall = empty_hall()
   ann = hall.admit("ann")
@@ -185,7 +175,7 @@ fn Hall.sample_heights(self) -> List<Height> {
 test "no landscape comes twice, in one server or another, and every level comes up" {
   var landscapes = Set<List<Height>>(), first_levels = Set<Height>(), later_levels = Set<Height>()
   for _ in 0..40 {
-    var hall = copy shared_state.current(new(Timing { round: 3m, pause: 20s }))
+    var hall = Hall(Timing { round: 3m, pause: 20s })
     _ = hall.admit("ann")
     for round in 1..=3 {
       expect hall.game.round == round and hall.game.is_open

@@ -12,6 +12,7 @@ import ./hangup
 import ./schedule
 import ./seats
 import ./talk
+import ./venue
 
 // The only way to get a ticket is to join or to host, and it takes one to spend coins.
 claim never uses seats.Seats.sit except [hall.Hall.join, hall.Hall.admit_host]
@@ -40,6 +41,10 @@ claim never uses hall.Hall.close_round except [
   hall.Hall.close_if_all_finished,
 ]
 
+// Only the venue tells the hall the time, or stops it.
+claim never uses hall.Hall.catch_up except [venue.change]
+claim never uses hall.Hall.stop except [venue.run]
+
 // Nothing else forgets a player.
 claim never uses game.Game.remove_player except [hall.Hall.make_room]
 
@@ -65,7 +70,7 @@ fn main() {
       else fail cli.invalid("hidden-hill", "--host-key has to be 8 to 32 letters or digits")
   })
 
-  with hall.Venue = hall.new(schedule.Timing { round, pause }, host_key) {
+  with venue.Venue = venue.new(schedule.Timing { round, pause }, host_key) {
     has_listened = hangup.as_sigterm(
       () => listener.serve(
         address.host,
@@ -74,7 +79,7 @@ fn main() {
         port => Console.line("listening on {address.line_with_port(port)}"),
         talk.handle_connection,
         talk.send_goodbye,
-        background: hall.run,
+        background: venue.run,
       )
     )
     if not has_listened { tasks.quit(1) }

@@ -3,9 +3,10 @@ import net
 import shared_state
 import server/listener
 import ./command
-import ./hall { Venue }
+import ./hall
 import ./report
 import ./seats { Ticket }
+import ./venue { Venue }
 
 const max_line_size = 1024
 
@@ -26,7 +27,7 @@ pub const options: listener.Options = listener.Options {
 // However a connection ends, even in a panic, its Presence is dropped, and the client leaves.
 unique type Presence { ticket: Ticket } cleanup leave(ticket)
 
-fn leave(ticket: Ticket) { hall.change((state, tx) => state.leave(edit tx, ticket)) }
+fn leave(ticket: Ticket) { venue.change((state, tx) => state.leave(edit tx, ticket)) }
 
 pub fn handle_connection(edit connection: listener.Connection) {
   // A connection speaks and listens only with the ticket that it was given on arrival.
@@ -44,11 +45,11 @@ pub fn handle_connection(edit connection: listener.Connection) {
       continue
     }
 
-    ticket = hall.change((state, tx) => match arrival {
+    ticket = venue.change((state, tx) => match arrival {
       :player(request) => state.join(edit tx, request)
       :host(word) => state.admit_host(edit tx, word)
     }) catch reason {
-      if reason is :wrong_host_key { hall.change((state, _) => state.note_guess()) }
+      if reason is :wrong_host_key { venue.change((state, _) => state.note_guess()) }
       send(edit connection, "{explain(reason)}\n")
       if reason is :name_taken { continue }
       return
@@ -105,7 +106,7 @@ fn play(edit connection: listener.Connection, ticket: Ticket) {
       () => shared_state.read(Venue, state => state.has_output(ticket)),
     ) else continue
     if not line.trim().is_empty() {
-      hall.change((state, tx) => {
+      venue.change((state, tx) => {
         if hall.is_hosts(ticket) {
           state.hear_host(edit tx, ticket, line)
         } else {

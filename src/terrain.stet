@@ -2,12 +2,12 @@
 // is to call the functions here.
 import extra/perlin
 import ./grid { Cell, Height, Point }
-import ./hall
+import ./venue
 
 const hill_spacing = 11.0  // In grid steps. This gives a map about two or three hills and hollows.
 
 // A seal may go into the server's shared state and come back, and can be sent nowhere else.
-sealed Hidden from host to hall.Venue.stage
+sealed Hidden from host to venue.Venue.stage
 
 pub type Terrain { heights: Hidden<[[Height; grid.columns]; grid.rows]> }
 

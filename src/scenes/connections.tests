@@ -2,10 +2,10 @@
 // built server.
 import server/listener
 import server/scenarios { checkpoint, wait, write_bytes }
-import ../hall
 import ../main { loopback, with_server }
 import ../schedule
 import ../talk
+import ../venue
 import ./client { Seconds, host, join, receive, say, send, time_since }
 
 test "quitting or an endless line closes the connection" with scenarios {
@@ -39,7 +39,7 @@ const slot_count = 4
 
 // Serves a hosted game as main does, but with room for only a few connections.
 fn small_server() -> u8 {
-  with hall.Venue = hall.new(schedule.Timing { round: 3m, pause: 20s }, "theodolite") {
+  with venue.Venue = venue.new(schedule.Timing { round: 3m, pause: 20s }, "theodolite") {
     options = listener.Options { ..talk.options, max_connections: slot_count }
     _ = listener.serve(
       loopback,
@@ -48,7 +48,7 @@ fn small_server() -> u8 {
       _ => {},
       talk.handle_connection,
       talk.send_goodbye,
-      background: hall.run,
+      background: venue.run,
     )
   }
 
