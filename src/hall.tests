@@ -36,11 +36,11 @@ test "a client that never reads is cut off, and doesn't fill the memory" {
   expect output.text.size < 257 << 10
 }
 
-type Who = Int where 0 <= it <= 2
+pub type Who = Int where 0 <= it <= 2
 
-type Question = map | shared | status | scores | help
+pub type Question = map | shared | status | scores | help
 
-type Step =
+pub type Step =
   | arrive(Who)
   | depart(Who)
   | quit(Who)
@@ -54,25 +54,25 @@ type Step =
   | babble(Who, List<u8>)
   | wait(seconds: u8)
 
-type HostQuestion = who | status | scores | help
+pub type HostQuestion = who | status | scores | help
 
-type Direction = start | hold | resume | time(seconds: u8) | ask(HostQuestion)
+pub type Direction = start | hold | resume | time(seconds: u8) | ask(HostQuestion)
 
-type HostedStep = play(Step) | direct(Direction)
+pub type HostedStep = play(Step) | direct(Direction)
 
 // A hall with three players, p0 to p2, and a host if it's hosted. It keeps each player's latest
 // ticket, so a player who has left goes on trying a lapsed one.
-data Class { hall: Hall, tickets: List<Ticket>, host: Ticket? = none }
+pub type Class { hall: Hall, tickets: List<Ticket>, host: Ticket? = none }
 
 fn class_in(take hall: Hall) -> Class {
   tickets = List.filled_by(3, who => hall.admit("p{who}"))
   Class { hall, tickets }
 }
 
-fn class_on(take landscape: Terrain) -> Class { class_in(hall_on(landscape)) }
+pub fn class_on(take landscape: Terrain) -> Class { class_in(hall_on(landscape)) }
 
 // The host has yet to start the first round.
-fn hosted_class_on(take landscape: Terrain) -> Class {
+pub fn hosted_class_on(take landscape: Terrain) -> Class {
   var class = class_in(Hall { ..hall_on(landscape), host_key: "theodolite", phase: :awaiting_host })
   class.host = class.hall.seat_host()
   class
@@ -90,9 +90,15 @@ fn Class.say(edit self, who: Who, line: Str) { @hall.say(@tickets[who], line) }
 // What a player or the host has been told since they last looked.
 fn Class.output(edit self, who: Who) -> Outbox { @hall.take_output(@tickets[who]) }
 
-fn Class.hosts_output(edit self) -> Outbox { @hall.take_output(@hosts_ticket()) }
+fn Class.reply_to(edit self, who: Who, line: Str) -> Text {
+  _ = @output(who)
+  @say(who, line)
+  @output(who).text
+}
 
-fn Class.play(edit self, step: Step) {
+pub fn Class.hosts_output(edit self) -> Outbox { @hall.take_output(@hosts_ticket()) }
+
+pub fn Class.play(edit self, step: Step) {
   match step {
     :arrive(who) => @tickets[who] = @hall.admit("p{who} {@hall.keys.at("p{who}")}")
     :depart(who) => @hall.hang_up(@tickets[who])
@@ -123,163 +129,11 @@ fn Hall.direct(edit self, ticket: Ticket, direction: Direction) {
   })
 }
 
-fn Class.take_step(edit self, step: HostedStep) {
+pub fn Class.take_step(edit self, step: HostedStep) {
   match step {
     :play(move) => @play(move)
     :direct(direction) => @hall.direct(@hosts_ticket(), direction)
   }
-}
-
-// A plain model of the game, written from README.md and NOTES.md.
-data Entrant {
-  coins: Int = 150,
-  points: Set<Point> = Set(),
-  bets: Set<Cell> = Set(),
-  is_here: Bool = true,
-  is_done: Bool = false,
-  has_paid: Bool = false,
-  was_cut_off: Bool = false,  // Whether they last left without a `quit`.
-}
-
-data Model {
-  entrants: List<Entrant>,
-  is_open: Bool = true,
-  seconds_left: Int? = 180,  // This is none while the game waits for a first player, or a `start`.
-  is_hosted: Bool = false,
-  is_held: Bool = false,
-  warnings: Int = 0,
-}
-
-fn Entrant.buy(edit self, points: [Point], unit_price: Int, offer: Int) {
-  price = Set.of(points).difference(@points).size * unit_price
-  if price > min(@coins, offer) { return }
-  @coins -= price
-  if price > 0 { @has_paid = true }
-  @points.extend(points)
-}
-
-fn Entrant.bet(edit self, cells: [Cell]) {
-  price = Set.of(cells).difference(@bets).size * 5
-  if price > @coins { return }
-  @coins -= price
-  if price > 0 { @has_paid = true }
-  @bets.extend(cells)
-}
-
-fn Entrant.leave(edit self, was_cut_off: Bool) {
-  if @is_here { @was_cut_off = was_cut_off }
-  @is_here = false
-}
-
-// A point is outside a rectangle if two opposite corners are both on the same side of it.
-fn lies_between(point: Point, one: Point, other: Point) -> Bool {
-  (one.column - point.column) * (other.column - point.column) <= 0
-    and (one.row - point.row) * (other.row - point.row) <= 0
-}
-
-fn Model.waiting_for(self) -> Int {
-  present = @entrants.count(entrant => entrant.is_here and not entrant.is_done)
-  missing = @entrants.filter(entrant => not entrant.is_here and entrant.was_cut_off)
-  present
-    + missing.count(entrant => entrant.points.size + entrant.bets.size > 0 and not entrant.is_done)
-}
-
-fn Model.take_step(edit self, step: Step, contour: [Cell]) {
-  revealed = @entrants.flat_map(entrant => entrant.points.keys())
-  match step {
-    :arrive(who) => @entrants[who].is_here = true
-    :depart(who) => @entrants[who].leave(was_cut_off: true)
-    :quit(who) => @entrants[who].leave(was_cut_off: false)
-    :probe(who, points) if @may_play(who) => @entrants[who].buy(points, 2, Int.max_value())
-    :shared(who, offer) if @may_play(who) => @entrants[who].buy(revealed, 1, offer)
-    :buy_part(who, one, other, offer) if @may_play(who) => {
-      @entrants[who].buy(revealed.filter(point => lies_between(point, one, other)), 1, offer)
-    }
-    :bet(who, cells) if @may_play(who) => @entrants[who].bet(cells)
-    :done(who) if @may_play(who) => @entrants[who].is_done = true
-    :wait(seconds) if not @is_held and @seconds_left is some(left) => {
-      if @is_open and left > 30 and 0 < left - seconds <= 30 { @warnings += 1 }
-      @seconds_left = left - seconds
-    }
-    else => {}
-  }
-
-  if not @is_held { @move_on(contour) }
-}
-
-fn Model.move_on(edit self, contour: [Cell]) {
-  present = @entrants.filter(entrant => entrant.is_here)
-  is_time_up = @seconds_left is some(left) and left <= 0
-  is_everyone_done = not present.is_empty() and @waiting_for() == 0
-  if @is_open and (is_time_up or is_everyone_done) {
-    @close(contour)
-  } else if is_time_up {
-    @open()
-  }
-
-  if @seconds_left is none and not present.is_empty() and not @is_hosted { @seconds_left = 180 }
-}
-
-fn Model.is_under_way(self) -> Bool { @is_open and @seconds_left is not none }
-
-fn Model.may_play(self, who: Who) -> Bool {
-  @is_under_way() and not @is_held and @entrants[who].is_here
-}
-
-fn Model.close(edit self, contour: [Cell]) {
-  for edit entrant in @entrants {
-    entrant.coins += 15 * contour.count(cell => entrant.bets.has(cell))
-    entrant.bets.clear()
-  }
-
-  @is_open = false
-  @seconds_left = if @is_hosted { none } else { 20 }
-}
-
-fn Model.open(edit self) {
-  for edit entrant in @entrants {
-    entrant = Entrant {
-      coins: max(entrant.coins, 50),
-      is_here: entrant.is_here,
-      has_paid: entrant.has_paid,
-    }
-  }
-
-  @is_open = true
-  @seconds_left = none
-}
-
-fn Hall.true_contour(self) -> List<Cell> {
-  var state = copy @game.value
-  if state.is_open { state.close().contour } else { [] }
-}
-
-test "the hall agrees with a plain model" (steps: List<Step>) {
-  var class = class_on(Terrain(7)), model = Model { entrants: List.filled(3, Entrant {}) }
-  for step in steps {
-    // The model reads no text, so it can't follow babble that happens to be a command.
-    if step is :babble(_, line) and is_command(line.utf8_lossy()) { continue }
-    model.take_step(step, class.hall.true_contour())
-    class.play(step)
-    class.hall.expect_like(model)
-  }
-}
-
-fn Hall.expect_like(self, model: Model) {
-  expect @game.is_open == model.is_open
-  expect not model.is_open or @awaited().size == model.waiting_for()
-  expect @phase.time_left(@now)
-    == (model.seconds_left.map(left => Duration.from_seconds(left)) else forever)
-  for who, entrant in model.entrants {
-    player = @game.players["p{who}"]
-    expect (player.coins, Set.of(player.survey.keys()), player.bets, player.has_paid)
-      == (entrant.coins, entrant.points, entrant.bets, entrant.has_paid)
-  }
-}
-
-fn is_command(line: Str) -> Bool {
-  _ = command.parse(line) catch _ { return false }
-  true
 }
 
 // What p0 and the log were told until the round closed, and what p0 had bought by then. If it did
@@ -353,12 +207,6 @@ test "a part gives away none of the shared map's heights outside it" (
   ])
 }
 
-fn Class.reply_to(edit self, who: Who, line: Str) -> Text {
-  _ = @output(who)
-  @say(who, line)
-  @output(who).text
-}
-
 test "a part's quote is its price, and the line that it suggests buys just its new points" (
   probed: List<Point>,
   own: List<Point>,
@@ -397,38 +245,6 @@ test "a part's map is the whole shared map's, if its buyer has the points outsid
 
   // The last line is the receipt.
   expect part.size == 23 and part[..22] == whole[..22]
-}
-
-fn Model.direct(edit self, direction: Direction, contour: [Cell]) {
-  match direction {
-    :start if not @is_under_way() and @entrants.any(entrant => entrant.is_here) => {
-      if not @is_open { @open() }
-      @seconds_left = 180
-    }
-    :hold if @is_under_way() => @is_held = true
-    :resume => @is_held = false
-    :time(seconds) if @is_under_way() and seconds >= 10 => @seconds_left = seconds
-    else => {}
-  }
-
-  if not @is_held { @move_on(contour) }
-}
-
-test "a hosted hall agrees with the plain model" (steps: List<HostedStep>) {
-  var class = hosted_class_on(Terrain(7)), warnings = 0
-  var model = Model { entrants: List.filled(3, Entrant {}), seconds_left: none, is_hosted: true }
-  for step in steps {
-    match step {
-      :play(:babble(_, line)) if is_command(line.utf8_lossy()) => continue
-      :play(move) => model.take_step(move, class.hall.true_contour())
-      :direct(direction) => model.direct(direction, class.hall.true_contour())
-    }
-
-    class.take_step(step)
-    class.hall.expect_like(model)
-    warnings += class.hosts_output().text.count("Betting closes in ")
-    expect warnings == model.warnings and (class.hall.phase is :held(_)) == model.is_held
-  }
 }
 
 test "neither a player's ticket nor a replaced host's directs the game" (
@@ -492,3 +308,30 @@ test "a guess is logged again at 10 seconds, and not before" {
   hall.note_guess()
   expect hall.unlogged.size == if is_due { 2 } else { 1 }
 }
+
+fn Hall.true_contour(self) -> List<Cell> {
+  var state = copy @game.value
+  if state.is_open { state.close().contour } else { [] }
+}
+
+pub fn is_command(line: Str) -> Bool {
+  _ = command.parse(line) catch _ { return false }
+  true
+}
+
+// A point is outside a rectangle if two opposite corners are both on the same side of it.
+pub fn lies_between(point: Point, one: Point, other: Point) -> Bool {
+  (one.column - point.column) * (other.column - point.column) <= 0
+    and (one.row - point.row) * (other.row - point.row) <= 0
+}
+
+// What model.tests compares, since it can't see inside a hall.
+pub fn Class.game(self) -> read Game { @hall.game.value }
+
+pub fn Class.true_contour(self) -> List<Cell> { @hall.true_contour() }
+
+pub fn Class.awaited_count(self) -> Int { @hall.awaited().size }
+
+pub fn Class.time_left(self) -> Duration { @hall.time_left() }
+
+pub fn Class.is_held(self) -> Bool { @hall.phase is :held(_) }
