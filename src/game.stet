@@ -5,7 +5,7 @@ import ./terrain { Terrain }
 pub const starting_coins = 150
 pub const probe_price = 2
 pub const shared_price = 1  // For each point of the shared map that's new to its buyer.
-pub const stake = 5
+pub const bet_price = 5
 
 // What a winning bet returns. A contour crosses about 27% of the cells, so guessing loses money.
 pub const payout = 15
@@ -22,7 +22,7 @@ pub type Player {
   claim @coins >= 0
 
   // A player who has never paid has nothing that a newcomer doesn't.
-  claim @has_paid or (@coins == starting_coins and @is_idle())
+  claim @has_paid or (@coins == starting_coins and not @has_stake())
 
 pub type Game {
   terrain: Terrain,
@@ -70,7 +70,11 @@ pub spec fn is_later_in_round(was: Game, now: Game) -> Bool {
 // Players may come and go, but nothing is bought, bet, settled or topped up.
 pub spec fn stands_still(was: Game, now: Game) -> Bool {
   now.round == was.round and now.is_open == was.is_open and every name, player in now.players {
-    if was.players.has(name) { identical(player, was.players[name]) } else { player.is_idle() }
+    if was.players.has(name) {
+      identical(player, was.players[name])
+    } else {
+      not player.has_stake()
+    }
   }
 }
 
@@ -157,7 +161,9 @@ pub fn Game.new(take terrain: Terrain, level: Height) -> Game { Game { terrain, 
 pub fn Game.add_player(edit self, name: Str) {
   require not @players.has(name)
 
-  claim @players.get(name) is some(player) and player.coins == starting_coins and player.is_idle()
+  claim @players.get(name) is some(player)
+    and player.coins == starting_coins
+    and not player.has_stake()
   claim leaves_others_alone(old self, self, name)
 
   @players[name] = Player { coins: starting_coins }
@@ -170,16 +176,16 @@ pub fn Game.balances(self) -> List<(Text, Int)> {
   @players.map((name, player) => (copy name, player.coins))
 }
 
-// Whether a player has nothing at stake in this round.
-pub fn Player.is_idle(self) -> Bool { @survey.is_empty() and @bets.is_empty() }
+// A stake is a point or a bet in this round. It goes when the next opens, but `has_paid` stays.
+pub fn Player.has_stake(self) -> Bool { not @survey.is_empty() or not @bets.is_empty() }
 
-// The players who have a point or a bet in this round.
+// The players who have a stake.
 pub fn Game.stakeholders(self) -> List<Text> {
   claim every name: Text {
-    result.has(name) == (@players.has(name) and not @players[name].is_idle())
+    result.has(name) == (@players.has(name) and @players[name].has_stake())
   }
 
-  @players.keys().filter(name => not @players[name].is_idle())
+  @players.keys().filter(name => @players[name].has_stake())
 }
 
 pub fn Game.remove_player(edit self, name: Str) {
@@ -358,7 +364,7 @@ pub fn Game.bet(edit self, name: Str, cells: Set<Cell>) -> Receipt fails Refusal
   require @players.has(name)
 
   spec bettor = old @players[name]
-  spec cost = stake * cells.keys().count(cell => not bettor.bets.has(cell))
+  spec cost = bet_price * cells.keys().count(cell => not bettor.bets.has(cell))
   claim succeeds == (@is_open and cost <= bettor.coins)
   claim if not @is_open {
     fails :round_closed
@@ -369,7 +375,7 @@ pub fn Game.bet(edit self, name: Str, cells: Set<Cell>) -> Receipt fails Refusal
   claim if fails { identical(self, old self) }
   claim if succeeds {
     result.price == cost
-      and result.count * stake == cost
+      and result.count * bet_price == cost
       and @players[name].coins == bettor.coins - cost
   }
 
@@ -384,7 +390,7 @@ pub fn Game.bet(edit self, name: Str, cells: Set<Cell>) -> Receipt fails Refusal
   if not @is_open { fail Refusal.round_closed }
   edit player = @players[name]
   count = cells.keys().count(cell => not player.bets.has(cell))
-  price = count * stake
+  price = count * bet_price
   player.pay(price)
   player.bets.add_all(cells)
   Receipt { count, price }
@@ -492,7 +498,7 @@ pub fn Game.open_next_round(edit self, take terrain: Terrain, level: Height) {
     @players.has(name) and @players[name].coins == max(player.coins, allowance)
   }
 
-  claim every _, player in @players { player.is_idle() }
+  claim every _, player in @players { not player.has_stake() }
   claim @is_open
     and @round == old @round + 1
     and @level == level

@@ -39,7 +39,7 @@ pub fn help() -> Text {
       shared A1 H5  Price just the part of that map between two opposite corners.
       shared A1 H5 12
                     Buy that part, if it costs no more than 12 coins.
-      bet C4 D4     Stake {coins(game.stake)} a cell. One that the contour crosses pays {game.payout}.
+      bet C4 D4     Stake {coins(game.bet_price)} a cell. One that the contour crosses pays {game.payout}.
                     Cell C4 is the square whose top left corner is point C4.
       done          The round closes early once everyone has said this.
       status, scores, help, quit
@@ -168,11 +168,11 @@ pub fn settlement(outcome: read Settlement?) -> Text {
 
 // Players with the same number of coins share a place.
 pub fn scores(balances: [(Text, Int)]) -> Text {
-  ranked = balances.map(((name, balance)) => (-balance, copy name)).sorted()
+  ranked = balances.sorted_by(((name, balance)) => (-balance, name[..]))
   var lines: List<Text> = ["Scores:"], place = 1
-  for i, (debt, name) in ranked {
-    if i > 0 and debt != ranked[i - 1].0 { place = i + 1 }
-    lines.push("{"{place}".pad_start(4)}. {name.pad_end(16)} {"{-debt}".pad_start(5)}")
+  for i, (name, balance) in ranked {
+    if i > 0 and balance != ranked[i - 1].1 { place = i + 1 }
+    lines.push("{"{place}".pad_start(4)}. {name.pad_end(16)} {"{balance}".pad_start(5)}")
   }
 
   lines.join("\n")

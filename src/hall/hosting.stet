@@ -82,7 +82,7 @@ pub fn Hall.hear_host(edit self, edit tx: Tx, ticket: Ticket, line: [u8]) {
           and @has_left(Duration.from_seconds(seconds))))
   }
 
-  // Only `resume` ends a hold, and it closes the round only if nobody who has paid is still
+  // Only `resume` ends a hold, and it closes the round only if nobody with a stake is still
   // playing.
   claim if (old @phase) is :held(_) and @phase is not :held(_) {
     command.parse_host(line) returns order and order is :resume
@@ -92,7 +92,7 @@ pub fn Hall.hear_host(edit self, edit tx: Tx, ticket: Ticket, line: [u8]) {
     (old @phase) is :held(_)
       and game.is_later_in_round(old @game, @game)
       and every name, player in old @game.players {
-        player.is_idle() or (old self).has_signed_off(name)
+        not player.has_stake() or (old self).has_signed_off(name)
       }
   }
 
@@ -178,7 +178,9 @@ fn Hall.hold(edit self, edit tx: Tx) {
 fn Hall.resume(edit self, edit tx: Tx) {
   claim @phase.is_running() or @phase is :awaiting_host | :paused(_)
   claim if not @phase.is_running() {
-    every name, player in old @game.players { player.is_idle() or (old self).has_signed_off(name) }
+    every name, player in old @game.players {
+      not player.has_stake() or (old self).has_signed_off(name)
+    }
   }
 
   @enter(edit tx, schedule.running(@now, @time_left()))

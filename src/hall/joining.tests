@@ -42,7 +42,7 @@ test "while there's room, a newcomer gets in at any time with 150 coins, and nob
   expect hall.game.round == 6
 }
 
-test "a full game forgets only a player who is absent and has nothing at stake" {
+test "a full game forgets only a player who is absent and has never paid" {
   var hall = empty_hall()
   tickets = List.filled_by(max_players, i => hall.admit("p{i}"))
   hall.say(tickets[0], "bet A1")

@@ -87,10 +87,10 @@ pub fn Hall.stop(edit self, edit tx: Tx) {
   if @podium.has(host_name) { @podium.dismiss(host_name) }
 }
 
-// A round waits for whoever is here, and for whoever has paid for something and been cut off.
+// A round waits for whoever is here, and for whoever has a stake and has been cut off.
 fn Hall.awaited(self) -> List<Text> {
   claim if result.is_empty() {
-    every name, player in @game.players { player.is_idle() or @has_signed_off(name) }
+    every name, player in @game.players { not player.has_stake() or @has_signed_off(name) }
   }
 
   here = @seats.names().filter(name => not @finished.has(name))
@@ -106,9 +106,11 @@ fn Hall.close_if_all_finished(edit self, edit tx: Tx) {
   claim if @game.is_open { identical(self, old self) }
   claim seats.same_tickets_are_valid(old @seats, @seats)
 
-  // It never closes on a player who has a point or a bet, until they've said `done` or `quit`.
+  // It never closes on a player who has a stake, until they've said `done` or `quit`.
   claim if old @game.is_open and not @game.is_open {
-    every name, player in old @game.players { player.is_idle() or (old self).has_signed_off(name) }
+    every name, player in old @game.players {
+      not player.has_stake() or (old self).has_signed_off(name)
+    }
   }
 
   if not @phase.is_running() or @seats.is_empty() { return }

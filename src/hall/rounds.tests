@@ -84,7 +84,7 @@ test "whatever players do, the log shows each round's bets settled once" (steps:
   expect settled == placed
 }
 
-test "nobody who has paid in a round has it closed early before they say done or quit" (
+test "nobody with a stake in a round has it closed early before they say done or quit" (
   steps: List<Step>,
 ) {
   var class = class_on(Terrain(7)), at_risk = Set<Who>(), done = Set<Who>()

@@ -13,7 +13,7 @@ spec fn look_alike(one: Hall, other: Hall, name: Str) -> Bool {
 }
 
 // The answer to `done` counts the players who were cut off, so it also depends on who has quit, and
-// on who has paid for something. It doesn't depend on what they got.
+// on who has a stake. It doesn't depend on what they got.
 spec fn wait_alike(one: Hall, other: Hall) -> Bool {
   identical(one.quitters, other.quitters)
     and identical(one.game.stakeholders(), other.game.stakeholders())

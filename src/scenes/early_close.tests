@@ -17,7 +17,7 @@ test "a round closes early once everyone is done, and the next starts afresh" wi
   })
 }
 
-test "a round waits for a player who paid for points and was cut off" with scenarios {
+test "a round waits for a player who bought points and was cut off" with scenarios {
   with_server(() => {
     _ = join("ann")
     key = join_for_key("bob")
@@ -50,7 +50,7 @@ test "a round waits for a player who bought a part and was cut off" with scenari
   })
 }
 
-test "a round doesn't wait for a player who quit, or left with nothing at stake" with scenarios {
+test "a round doesn't wait for a player who quit, or left with no stake" with scenarios {
   with_server(() => {
     for name in ["ann", "cy", "di"] { _ = join(name) }
     key = join_for_key("bob")
