@@ -91,9 +91,7 @@ pub fn Hall.hear_host(edit self, edit tx: Tx, ticket: Ticket, line: [u8]) {
   claim if (old @phase).is_under_way() and not @phase.is_under_way() {
     (old @phase) is :held(_)
       and game.is_later_in_round(old @game, @game)
-      and every name, player in old @game.players {
-        not player.has_stake() or (old self).has_signed_off(name)
-      }
+      and (old self).stakeholders_have_signed_off()
   }
 
   // At any other time, all that the host can do is to start a round, which needs a player.
@@ -177,11 +175,7 @@ fn Hall.hold(edit self, edit tx: Tx) {
 
 fn Hall.resume(edit self, edit tx: Tx) {
   claim @phase.is_running() or @phase is :awaiting_host | :paused(_)
-  claim if not @phase.is_running() {
-    every name, player in old @game.players {
-      not player.has_stake() or (old self).has_signed_off(name)
-    }
-  }
+  claim if not @phase.is_running() { (old self).stakeholders_have_signed_off() }
 
   @enter(edit tx, schedule.running(@now, @time_left()))
   @record(:host_resumed)

@@ -89,9 +89,7 @@ pub fn Hall.stop(edit self, edit tx: Tx) {
 
 // A round waits for whoever is here, and for whoever has a stake and has been cut off.
 fn Hall.awaited(self) -> List<Text> {
-  claim if result.is_empty() {
-    every name, player in @game.players { not player.has_stake() or @has_signed_off(name) }
-  }
+  claim if result.is_empty() { @stakeholders_have_signed_off() }
 
   here = @seats.names().filter(name => not @finished.has(name))
   cut_off = @game.stakeholders().filter(name => {
@@ -107,11 +105,7 @@ fn Hall.close_if_all_finished(edit self, edit tx: Tx) {
   claim seats.same_tickets_are_valid(old @seats, @seats)
 
   // It never closes on a player who has a stake, until they've said `done` or `quit`.
-  claim if old @game.is_open and not @game.is_open {
-    every name, player in old @game.players {
-      not player.has_stake() or (old self).has_signed_off(name)
-    }
-  }
+  claim if old @game.is_open and not @game.is_open { (old self).stakeholders_have_signed_off() }
 
   if not @phase.is_running() or @seats.is_empty() { return }
 
@@ -122,3 +116,7 @@ fn Hall.close_if_all_finished(edit self, edit tx: Tx) {
 }
 
 spec fn Hall.has_signed_off(self, name: Str) -> Bool { @finished.has(name) or @quitters.has(name) }
+
+spec fn Hall.stakeholders_have_signed_off(self) -> Bool {
+  every name, player in @game.players { not player.has_stake() or @has_signed_off(name) }
+}
