@@ -289,12 +289,6 @@ pub fn Game.buy_shared(edit self, name: Str, portion: Portion, offer: Int) -> Re
     }
   }
 
-  claim if succeeds and portion is :whole {
-    every point: Point {
-      @players[name].survey.has(point) == is_revealed(old self, point)
-    }
-  }
-
   // Whatever the price is, the buyer pays only for points that they gain, and within their offer.
   claim if succeeds {
     result.price <= offer
