@@ -141,11 +141,7 @@ spec fn is_true_to(survey: Map<Point, Height>, terrain: Terrain) -> Bool {
   every point, height in survey { height == terrain.height_at(point) }
 }
 
-pub type Refusal =
-  | cannot_pay(price: Int)
-  | over_offer(Portion, price: Int)
-  | round_closed
-  | awaiting_host
+pub type Refusal = cannot_pay(price: Int) | over_offer(Portion, price: Int) | round_closed
 
 // How many new things a player got, and what they paid for them all.
 pub data Receipt { count: Int, price: Int }

@@ -9,6 +9,7 @@ const line_width = 78
 pub const stopping = "The server is stopping."
 pub const goodbye = "Goodbye."
 pub const not_now = "Refused: not now."
+pub const wait_for_host = "Refused: wait for the host."
 pub const held = "The host has put the round on hold."
 
 fn coins(amount: Int) -> Text { amount.with_noun("coin", "coins") }
@@ -104,7 +105,6 @@ pub fn refusal(reason: Refusal, player: Player) -> Text {
     :over_offer(:whole, price) => "Refused: the shared map now costs {coins(price)}."
     :over_offer(:part(_), price) => "Refused: that part now costs {coins(price)}."
     :round_closed => "Refused: this round has closed. The next one starts soon."
-    :awaiting_host => "Refused: wait for the host."
   }
 }
 

@@ -56,7 +56,12 @@ spec fn is_reply(reader: Str, message: Str) -> Bool {
 // secrecy.stet proves that this gives no height away, so put anything new that a reply says in
 // here.
 fn Hall.answer(edit self, name: Str, order: Command) -> Text {
-  @obey(name, order) catch reason { report.refusal(reason, @game.players[name]) }
+  @obey(name, order) catch failure {
+    match failure {
+      game.Refusal(reason) => report.refusal(reason, @game.players[name])
+      NeedsHost(_) => copy report.wait_for_host
+    }
+  }
 }
 
 fn Hall.obey(edit self, name: Str, order: Command) -> Text {
@@ -93,10 +98,13 @@ fn Hall.obey(edit self, name: Str, order: Command) -> Text {
   }
 }
 
+// Play can't go on until the host starts a round, or resumes the one that's on hold.
+type NeedsHost {}
+
 // The game knows whether a round has closed, but not whether its clock is running. After a stop,
 // a hosted game's first round may still be open.
 fn Hall.check_clock(self) {
-  if @phase is :awaiting_host | :held(_) { fail game.Refusal.awaiting_host }
+  if @phase is :awaiting_host | :held(_) { fail NeedsHost {} }
   if @phase is :stopped { fail game.Refusal.round_closed }
 }
 
