@@ -1,7 +1,7 @@
 // Reads the lines that clients send. Upper and lower case are the same in all of them.
 import ./grid { Cell, Point, Portion, Rectangle }
 
-const max_name_size = 16
+pub const max_name_size = 16
 pub const key_bytes = 16  // A key is written as two hexadecimal digits for each of these.
 
 // Everyone sees a name, so it can't hold anything that a terminal would act on.
@@ -47,10 +47,17 @@ pub type Seconds = Int where 10 <= it <= 3600
 
 pub type HostCommand = start | hold | resume | time(Seconds) | who | status | scores | help | quit
 
-const not_a_command = "That isn't a command. For the list, type: help"
-
-// A line that can't be obeyed, with what to tell the client who sent it.
-pub data Mistake { advice: Text }
+// Why a line can't be obeyed. report.advice has what its sender is told.
+pub type Mistake =
+  | not_a_join
+  | bad_name
+  | name_of_several_words
+  | not_a_command
+  | bad_points
+  | bad_corners
+  | bad_offer
+  | bad_cells
+  | bad_seconds
 
 fn words_of(line: [u8]) -> List<Text> {
   line.utf8_lossy().lower_ascii().replace(",", " ").words().map(word => copy word)
@@ -65,17 +72,12 @@ pub fn parse_join(line: [u8]) -> Join fails Mistake {
   match words_of(line) {
     ["join", name] => Join { name: parse_name(name) }
     ["join", name, word] if PlayerKey.of(word) is some(key) => Join { name: parse_name(name), key }
-    ["join", _, _, ..] => {
-      fail Mistake { advice: "A name is one word. Type: join NAME, or to come back: join NAME KEY" }
-    }
-    else => fail Mistake { advice: "To play, type: join NAME" }
+    ["join", _, _, ..] => fail Mistake.name_of_several_words
+    else => fail Mistake.not_a_join
   }
 }
 
-fn parse_name(word: Str) -> Name {
-  Name.of(word)
-    else fail Mistake { advice: "A name has 1 to {max_name_size} letters, digits, - or _." }
-}
+fn parse_name(word: Str) -> Name { Name.of(word) else fail Mistake.bad_name }
 
 pub fn parse(line: [u8]) -> Command fails Mistake {
   words = words_of(line)
@@ -92,7 +94,7 @@ pub fn parse(line: [u8]) -> Command fails Mistake {
     ["scores"] => :scores
     ["help"] => :help
     ["quit"] => :quit
-    else => fail Mistake { advice: not_a_command }
+    else => fail Mistake.not_a_command
   }
 }
 
@@ -108,7 +110,7 @@ pub fn parse_host(line: [u8]) -> HostCommand fails Mistake {
     ["scores"] => :scores
     ["help"] => :help
     ["quit"] => :quit
-    else => fail Mistake { advice: not_a_command }
+    else => fail Mistake.not_a_command
   }
 }
 
@@ -117,13 +119,12 @@ fn parse_seconds(words: [Text]) -> Seconds {
     return seconds
   }
 
-  fail Mistake { advice: "Give 10 to 3600 seconds, as in: time 60" }
+  fail Mistake.bad_seconds
 }
 
 fn parse_points(words: [Text]) -> Set<Point> {
-  mistake = Mistake { advice: "Name points from A1 to P10, as in: probe C4 H7" }
-  if words.is_empty() { fail mistake }
-  Set.of(words.map(word => Point.from_name(word) else fail mistake))
+  if words.is_empty() { fail Mistake.bad_points }
+  Set.of(words.map(word => Point.from_name(word) else fail Mistake.bad_points))
 }
 
 fn parse_part(one: Str, other: Str) -> Portion {
@@ -131,35 +132,34 @@ fn parse_part(one: Str, other: Str) -> Portion {
     return :part(Rectangle.between(corner, opposite))
   }
 
-  fail Mistake { advice: "Name two corners from A1 to P10, as in: shared A1 H5" }
+  fail Mistake.bad_corners
 }
 
 fn parse_offer(word: Str) -> Int {
   if word.to_int() is some(offer) and offer >= 0 { return offer }
-  fail Mistake { advice: "Give the most that you'll pay, as in: shared 20" }
+  fail Mistake.bad_offer
 }
 
 fn parse_cells(words: [Text]) -> Set<Cell> {
-  mistake = Mistake { advice: "Name cells by their top left corners, A1 to O9, as in: bet C4 D4" }
-  if words.is_empty() { fail mistake }
-  Set.of(words.map(word => Point.from_name(word)?.cell() else fail mistake))
+  if words.is_empty() { fail Mistake.bad_cells }
+  Set.of(words.map(word => Point.from_name(word)?.cell() else fail Mistake.bad_cells))
 }
 
 expect parse_join(" JOIN  Ann ") == Join { name: "ann" }
 expect parse_join("join ann {"0F".repeat(16)}") == Join { name: "ann", key: "0f".repeat(16) }
-expect parse_join("join {"a".repeat(17)}") fails Mistake { .. }
-expect parse_join([0x6a, 0x6f, 0x69, 0x6e, 0x20, 0x1b, 0xff]) fails Mistake { .. }
+expect parse_join("join {"a".repeat(17)}") fails :bad_name
+expect parse_join([0x6a, 0x6f, 0x69, 0x6e, 0x20, 0x1b, 0xff]) fails :bad_name
 expect parse("Scores") == :scores
-expect parse("scores now") fails Mistake { .. }
+expect parse("scores now") fails :not_a_command
 expect parse("probe b1, B1") == :probe(Set.of([Point { column: 1, row: 0 }]))
-expect parse("probe") fails Mistake { .. }
-expect parse("probe A1 Z9") fails Mistake { .. }
+expect parse("probe") fails :bad_points
+expect parse("probe A1 Z9") fails :bad_points
 expect parse("bet o9") == :bet(Set.of([Cell { column: 14, row: 8 }]))
-expect parse(each("bet", "bet P1", "bet A1 A10")) fails Mistake { .. }
+expect parse(each("bet", "bet P1", "bet A1 A10")) fails :bad_cells
 expect parse("shared 20") == :buy_shared(:whole, 20)
-expect parse(each("shared -1", "shared map", "shared 99999999999999999999")) fails Mistake { .. }
+expect parse(each("shared -1", "shared map", "shared 99999999999999999999")) fails :bad_offer
 expect parse_host("TIME 10") == :time(10) and parse_host("time 3600") == :time(3600)
 
-expect parse_host(each("time", "time -60", "time 60.5", "time 1:30", "time 60 60")) fails Mistake {
-  ..,
-}
+expect parse_host(
+  each("time", "time -60", "time 60.5", "time 1:30", "time 60 60")
+) fails :bad_seconds

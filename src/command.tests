@@ -1,7 +1,5 @@
 import codec
 
-const advice = "A name is one word. Type: join NAME, or to come back: join NAME KEY"
-
 // What might follow a name: a key, something close to one, or any other word.
 type Word = key([u8; 16]) | digits(count: u8) | spoiled([u8; 16], at: u8) | surname(Name)
 
@@ -26,11 +24,11 @@ test "after a name, one word of 32 hexadecimal digits is a key, and all else get
     request = parse_join(line)
     expect request.name == name and request.key == second.text()
   } else {
-    expect parse_join(line) fails Mistake { advice }
+    expect parse_join(line) fails :name_of_several_words
   }
 }
 
 test "a second word gets the advice whatever the first is, and so do 31 or 33 digits" {
   words = each("Zoë Lee", "Lee, Ann", "ann {"0".repeat(31)}", "ann {"0".repeat(33)}")
-  expect parse_join("join {words}") fails Mistake { advice }
+  expect parse_join("join {words}") fails :name_of_several_words
 }

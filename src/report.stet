@@ -1,16 +1,49 @@
-// The words that players read. None of these texts ends with a newline.
+// All the words that players and the host are sent, apart from the map that chart.stet draws. None
+// of these texts ends with a newline.
 import ./chart
+import ./command { Mistake }
 import ./game { Game, Player, Receipt, Refusal, Settlement }
 import ./grid { Cell, Height, Point, Portion }
+import ./hall { JoinRefusal }
 import ./schedule { Phase }
 
 const line_width = 78
 
-pub const stopping = "The server is stopping."
-pub const goodbye = "Goodbye."
+pub const greeting = "Hidden Hill. To play, type: join NAME"
 pub const not_now = "Refused: not now."
 pub const wait_for_host = "Refused: wait for the host."
 pub const held = "The host has put the round on hold."
+
+// The last that a connection is sent.
+pub const goodbye = "Goodbye."
+pub const stopping = "The server is stopping."
+pub const server_full = "The server is full."
+pub const joined_elsewhere = "You've joined elsewhere."
+pub const fell_behind = "You fell too far behind."
+pub const silent_too_long = "You were silent for too long."
+pub const line_too_long = "That line is too long."
+
+const name_advice = "A name has 1 to {command.max_name_size} letters, digits, - or _."
+
+pub table advice(mistake: Mistake) -> Str {
+  :not_a_join            => "To play, type: join NAME"
+  :bad_name              => name_advice
+  :name_of_several_words => "A name is one word. Type: join NAME, or to come back: join NAME KEY"
+  :not_a_command         => "That isn't a command. For the list, type: help"
+  :bad_points            => "Name points from A1 to P10, as in: probe C4 H7"
+  :bad_corners           => "Name two corners from A1 to P10, as in: shared A1 H5"
+  :bad_offer             => "Give the most that you'll pay, as in: shared 20"
+  :bad_cells             => "Name cells by their top left corners, A1 to O9, as in: bet C4 D4"
+  :bad_seconds           => "Give 10 to 3600 seconds, as in: time 60"
+}
+
+pub table join_refusal(reason: JoinRefusal) -> Str {
+  :name_taken     => "That name is taken. If it's yours, type: join NAME KEY"
+  :wrong_key      => "That isn't the key for that name."
+  :wrong_host_key => "That isn't the host's key."
+  :full           => "The game is full."
+  :stopping       => stopping
+}
 
 fn coins(amount: Int) -> Text { amount.with_noun("coin", "coins") }
 
@@ -29,6 +62,8 @@ fn listing(items: [Text]) -> Text {
 pub fn welcome(name: Str, key: Str) -> Text {
   "Welcome, {name}. If you're cut off, come back with:\n  join {name} {key}\n\n{help()}\n"
 }
+
+pub fn welcome_back(name: Str) -> Text { "Welcome back, {name}." }
 
 pub fn help() -> Text {
   """

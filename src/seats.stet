@@ -2,6 +2,7 @@
 // so that a player reads them in the order they happened.
 import shared_state { Table, Tx, Visitor }
 import tasks
+import ./report
 
 const max_outbox_size = 256 << 10  // A client that falls further behind than this is disconnected.
 const output_added = tasks.Notify.new()
@@ -99,7 +100,7 @@ pub fn Seats.take_output(edit self, ticket: Ticket) -> Outbox {
   }
 
   if not @is_valid(ticket) {
-    return Outbox { text: "You've joined elsewhere.\n", is_last: true }
+    return Outbox { text: "{report.joined_elsewhere}\n", is_last: true }
   }
 
   replace(edit @taken.at_to_edit(ticket.name).outbox, Outbox {})
@@ -120,7 +121,7 @@ pub fn Seats.tell(edit self, edit tx: Tx, name: Str, message: Str) {
   edit outbox = @taken.at_to_edit(name).outbox
   if outbox.is_last { return }
   outbox.is_last = outbox.text.size + message.size > max_outbox_size
-  outbox.text.add(if outbox.is_last { "You fell too far behind.\n" } else { "{message}\n" })
+  outbox.text.add(if outbox.is_last { "{report.fell_behind}\n" } else { "{message}\n" })
   tx.wake_all(doorbell(name))
 }
 

@@ -37,11 +37,11 @@ pub fn handle_connection(edit connection: listener.Connection) {
 
   connection.write_timeout = arrival_write_timeout
   is_hosted = shared_state.read(Venue, state => state.is_hosted())
-  send(edit connection, "Hidden Hill. To play, type: join NAME\n")
+  send(edit connection, "{report.greeting}\n")
   loop {
     line = read_line_idly(edit connection)
     arrival = command.parse_arrival(line, is_hosted) catch mistake {
-      send(edit connection, "{mistake.advice}\n")
+      send(edit connection, "{report.advice(mistake)}\n")
       continue
     }
 
@@ -50,7 +50,7 @@ pub fn handle_connection(edit connection: listener.Connection) {
       :host(word) => state.admit_host(edit tx, word)
     }) catch reason {
       if reason is :wrong_host_key { venue.change((state, _) => state.note_guess()) }
-      send(edit connection, "{explain(reason)}\n")
+      send(edit connection, "{report.join_refusal(reason)}\n")
       if reason is :name_taken { continue }
       return
     }
@@ -79,14 +79,6 @@ spec fn is_own(ticket: Ticket) -> Bool {
 
 spec fn is_own_as_host(ticket: Ticket) -> Bool {
   any hall.Hall.admit_host(_, _, _) returned given { identical(given, ticket) }
-}
-
-table explain(reason: hall.JoinRefusal) -> Str {
-  :name_taken     => "That name is taken. If it's yours, type: join NAME KEY"
-  :wrong_key      => "That isn't the key for that name."
-  :wrong_host_key => "That isn't the host's key."
-  :full           => "The game is full."
-  :stopping       => report.stopping
 }
 
 // A player's or a host's connection is never marked idle, since a shutdown would then end it
@@ -125,10 +117,10 @@ fn send(edit connection: listener.Connection, text: Str) {
 // The listener calls this whenever a connection ends, unless handle_connection returned normally.
 pub fn send_goodbye(socket: net.Conn, reason: listener.EndReason) {
   goodbye = match reason {
-    :full => "The server is full."
+    :full => report.server_full
     :draining => report.stopping
-    :idle => "You were silent for too long."
-    :too_long => "That line is too long."
+    :idle => report.silent_too_long
+    :too_long => report.line_too_long
     :stopped(_) | :closed | :aborted => return
   }
 

@@ -110,7 +110,10 @@ pub fn Hall.hear_host(edit self, edit tx: Tx, ticket: Ticket, line: [u8]) {
   claim before Hall.tell_host(_, _, message) { Game.close called or is_fit_for_host(message) }
 
   if not @podium.is_valid(ticket) { return }
-  order = command.parse_host(line) catch mistake { return @tell_host(edit tx, mistake.advice) }
+  order = command.parse_host(line) catch mistake {
+    return @tell_host(edit tx, report.advice(mistake))
+  }
+
   match order {
     :start if @phase is :awaiting_host and not @seats.is_empty() => @start(edit tx)
     :hold if @phase.is_running() => @hold(edit tx)
@@ -127,7 +130,7 @@ spec fn is_fit_for_host(message: Str) -> Bool {
     or Hall.round_status returned message
     or report.clock_set returned message
     or message == report.held
-    or any command.parse_host(_) failed mistake { mistake.advice == message }
+    or any command.parse_host(_) failed mistake { report.advice(mistake) == message }
 }
 
 // Whether a round is under way, with just that long to run.

@@ -39,7 +39,7 @@ pub fn Hall.join(edit self, edit tx: Tx, request: Join) -> Ticket fails JoinRefu
   Join { name, key } = request
   greeting = if key is some(offered) {
     if not @is_key(name, offered) { fail JoinRefusal.wrong_key }
-    "Welcome back, {name}."
+    report.welcome_back(name)
   } else {
     report.welcome(name, @enroll(name))
   }

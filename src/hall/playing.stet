@@ -37,7 +37,10 @@ pub fn Hall.hear(edit self, edit tx: Tx, ticket: Ticket, line: [u8]) {
 
   if not @seats.is_valid(ticket) { return }
   name = ticket.name
-  order = command.parse(line) catch mistake { return @seats.tell(edit tx, name, mistake.advice) }
+  order = command.parse(line) catch mistake {
+    return @seats.tell(edit tx, name, report.advice(mistake))
+  }
+
   reply = @answer(name, order)
   @seats.tell(edit tx, name, reply)
   if order is :quit {
@@ -50,7 +53,7 @@ pub fn Hall.hear(edit self, edit tx: Tx, ticket: Ticket, line: [u8]) {
 
 spec fn is_reply(reader: Str, message: Str) -> Bool {
   Hall.answer(name: reader) returned message
-    or any command.parse(_) failed mistake { mistake.advice == message }
+    or any command.parse(_) failed mistake { report.advice(mistake) == message }
 }
 
 // secrecy.stet proves that this gives no height away, so put anything new that a reply says in
