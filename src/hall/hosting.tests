@@ -41,3 +41,30 @@ test "a guess is logged again at 10 seconds, and not before" {
   hall.note_guess()
   expect hall.unlogged.size == if is_due { 2 } else { 1 }
 }
+
+test "a new host is sent what the last had yet to be, unless that one had quit or left" {
+  parting = each("stays", "quits", "hangs up")
+  var class = hosted_class_on(Terrain(7)), tx = Tx.for_test()
+  first = class.hosts_ticket()
+  class.take_step(:direct(:start))
+  if parting == "quits" { class.hall.hear_host(edit tx, first, "quit") }
+  if parting == "hangs up" { class.hall.hang_up(first) }
+  class.hall.pass_time(3m)
+
+  class.host = class.hall.seat_host()
+  expect class.hall.take_output(first)
+    == Outbox { text: "You've joined elsewhere.\n", is_last: true }
+  output = class.hosts_output()
+  expect not output.is_last and output.text.ends_with("Round 2 starts when the host is ready.\n")
+  expect output.text.count("Round 1 has closed.") == if parting == "stays" { 1 } else { 0 }
+  expect output.text.count("You are the host.") == if parting == "stays" { 2 } else { 1 }
+  expect class.hosts_output() == Outbox {}
+}
+
+test "a host who never reads is cut off, and doesn't fill the memory" {
+  var class = hosted_class_on(Terrain(7))
+  for _ in 0..1000 { class.take_step(:direct(:ask(:help))) }
+  output = class.hosts_output()
+  expect output.is_last and output.text.ends_with("You fell too far behind.\n")
+  expect 255 << 10 < output.text.size < 257 << 10
+}
