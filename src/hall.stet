@@ -10,9 +10,10 @@ import ./command { Command, HostKey, Join }
 import ./game { Game }
 import ./grid { Cell, Height, Point, Portion }
 import ./journal
+import ./outbox { Outbox }
 import ./report
 import ./schedule { Phase, Timing }
-import ./seats { Outbox, Seats, Ticket }
+import ./seats { Seats, Ticket }
 import ./terrain { Terrain }
 
 const levels: [Height] = [400, 450, 500, 550, 600]

@@ -1,17 +1,12 @@
-// Who is connected, and what each of them has yet to be sent. Replies and notices share one outbox,
-// so that a player reads them in the order they happened.
+// Who is connected, and what each of them has yet to be sent.
 import shared_state { Table, Tx, Visitor }
 import tasks
-import ./report
+import ./outbox { Outbox }
 
-const max_outbox_size = 256 << 10  // A client that falls further behind than this is disconnected.
 const output_added = tasks.Notify.new()
 
 // One connection's right to play as `name`. It lapses when another connection takes that seat.
 pub type Ticket { pub readonly name: Text, number: Int }
-
-// What a client has yet to be sent. If `is_last` is set, its connection ends after that.
-pub data Outbox { text: Text = "", is_last: Bool = false }
 
 type Seat { ticket_number: Int, outbox: Outbox = Outbox {} }
 
@@ -25,8 +20,8 @@ pub type Seats { taken: Table<Text, Seat> = Table(), tickets_issued: Int = 0 }
 
 spec fn keeps_output(was: Seats, now: Seats) -> Bool {
   every name: Text {
-    if was.taken.get(name) is some(before) and not before.outbox.is_last {
-      now.taken.get(name) is some(after) and after.outbox.text.starts_with(before.outbox.text)
+    if was.taken.get(name) is some(before) {
+      outbox.keeps_text(before.outbox, now.taken.get(name)?.outbox)
     }
   }
 }
@@ -99,10 +94,7 @@ pub fn Seats.take_output(edit self, ticket: Ticket) -> Outbox {
     result.text == "You've joined elsewhere.\n"
   }
 
-  if not @is_valid(ticket) {
-    return Outbox { text: "{report.joined_elsewhere}\n", is_last: true }
-  }
-
+  if not @is_valid(ticket) { return outbox.for_lapsed_ticket() }
   replace(edit @taken.at_to_edit(ticket.name).outbox, Outbox {})
 }
 
@@ -112,16 +104,9 @@ pub fn Seats.tell(edit self, edit tx: Tx, name: Str, message: Str) {
     other == name or identical(@taken.get(other), (old @taken).get(other))
   }
 
-  // The message is queued after the earlier ones, unless its reader is leaving or too far behind.
-  spec was = (old @taken).at(name).outbox
-  claim if not was.is_last and was.text.size + message.size <= max_outbox_size {
-    @taken.at(name).outbox == Outbox { text: was.text + "{message}\n" }
-  }
+  claim outbox.queues((old @taken).at(name).outbox, @taken.at(name).outbox, message)
 
-  edit outbox = @taken.at_to_edit(name).outbox
-  if outbox.is_last { return }
-  outbox.is_last = outbox.text.size + message.size > max_outbox_size
-  outbox.text.add(if outbox.is_last { "{report.fell_behind}\n" } else { "{message}\n" })
+  @taken.at_to_edit(name).outbox.add(message)
   tx.wake_all(doorbell(name))
 }
 
