@@ -11,6 +11,7 @@ import ./game { Game }
 import ./grid { Cell, Height, Point, Portion }
 import ./journal
 import ./outbox { Outbox }
+import ./podium { HostTicket, Podium }
 import ./report
 import ./schedule { Phase, Timing }
 import ./seats { Seats, Ticket }
@@ -27,7 +28,7 @@ pub type Hall {
   now: MonotonicTime,                 // The time of the change that's being made.
   keys: Table<Text, Text> = Table(),  // What each of the game's players shows to come back.
   seats: Seats = Seats(),
-  podium: Seats = Seats(),              // The host's seat, if they're connected.
+  podium: Podium = Podium(),
   finished: Set<Text> = Set(),          // The players who are ready for this round to close.
   quitters: Table<Text, ()> = Table(),  // Those who said `quit`, and haven't come back.
   unlogged: List<journal.Entry> = [],
@@ -35,9 +36,6 @@ pub type Hall {
 }
   // Every player's name is guarded by a key.
   claim every name: Text { @keys.has(name) == @game.players.has(name) }
-
-  // No player's ticket can be taken for the host's.
-  claim not @seats.has(host_name)
 
   // These are the phases that would start a round without the host.
   claim not @is_hosted() or @phase is not :waiting | :paused(_)
@@ -81,12 +79,12 @@ pub type Hall {
 
   // A connection that has lost its seat never gets it back, whoever has the name by then.
   claim every method { seats.revives_no_ticket(old @seats, @seats) }
-  claim every method { seats.revives_no_ticket(old @podium, @podium) }
+  claim every method { podium.revives_no_ticket(old @podium, @podium) }
 
   // The host's key never changes, and only giving it makes a host.
   claim every method { @host_key == old @host_key }
   claim every method except [admit_host] {
-    every ticket: Ticket {
+    every ticket: HostTicket {
       if @podium.is_valid(ticket) { (old @podium).is_valid(ticket) }
     }
   }
@@ -138,7 +136,6 @@ spec fn is_not_charged(was: Game, now: Game, name: Str) -> Bool {
 pub fn Hall.visit_tables(edit self, edit visitor: Visitor) {
   @keys.visit(edit visitor)
   @seats.visit_tables(edit visitor)
-  @podium.visit_tables(edit visitor)
   @quitters.visit(edit visitor)
 }
 
@@ -154,14 +151,14 @@ fn random_level() -> Height { levels[Random.below(levels.size)] }
 
 fn Hall.announce(edit self, edit tx: Tx, message: Str) {
   @seats.tell_everyone(edit tx, message)
-  @tell_host(edit tx, message)
+  @podium.tell(edit tx, message)
 }
 
 fn Hall.tell_status(edit self, edit tx: Tx) {
   claim seats.same_tickets_are_valid(old @seats, @seats)
 
   for name in @seats.names() { @seats.tell(edit tx, name, @status(name)) }
-  @tell_host(edit tx, @round_status())
+  @podium.tell(edit tx, @round_status())
 }
 
 fn Hall.round_status(self) -> Text { report.round_status(@game.value, @phase, @now) }
@@ -174,10 +171,6 @@ fn Hall.record(edit self, take event: journal.Event) {
 
 pub fn Hall.take_unlogged(edit self) -> List<journal.Entry> { replace(edit @unlogged, []) }
 
-pub fn Hall.has_output(self, ticket: Ticket) -> Bool {
-  if is_hosts(ticket) { @podium.has_output(ticket) } else { @seats.has_output(ticket) }
-}
+pub fn Hall.has_output(self, ticket: Ticket) -> Bool { @seats.has_output(ticket) }
 
-pub fn Hall.take_output(edit self, ticket: Ticket) -> Outbox {
-  if is_hosts(ticket) { @podium.take_output(ticket) } else { @seats.take_output(ticket) }
-}
+pub fn Hall.take_output(edit self, ticket: Ticket) -> Outbox { @seats.take_output(ticket) }

@@ -54,7 +54,7 @@ pub type HostedStep = play(Step) | direct(Direction)
 
 // A hall with three players, p0 to p2, and a host if it's hosted. It keeps each player's latest
 // ticket, so a player who has left goes on trying a lapsed one.
-pub type Class { hall: Hall, tickets: List<Ticket>, host: Ticket? = none }
+pub type Class { hall: Hall, tickets: List<Ticket>, host: HostTicket? = none }
 
 fn class_in(take hall: Hall) -> Class {
   tickets = List.filled_by(3, who => hall.admit("p{who}"))
@@ -70,12 +70,12 @@ pub fn hosted_class_on(take landscape: Terrain) -> Class {
   class
 }
 
-fn Hall.seat_host(edit self) -> Ticket {
+fn Hall.seat_host(edit self) -> HostTicket {
   var tx = Tx.for_test()
   @admit_host(edit tx, "theodolite")
 }
 
-fn Class.hosts_ticket(self) -> Ticket { @host else panic("this class has no host") }
+fn Class.hosts_ticket(self) -> HostTicket { @host else panic("this class has no host") }
 
 fn Class.say(edit self, who: Who, line: Str) { @hall.say(@tickets[who], line) }
 
@@ -88,7 +88,7 @@ fn Class.reply_to(edit self, who: Who, line: Str) -> Text {
   @output(who).text
 }
 
-pub fn Class.hosts_output(edit self) -> Outbox { @hall.take_output(@hosts_ticket()) }
+pub fn Class.hosts_output(edit self) -> Outbox { @hall.take_host_output(@hosts_ticket()) }
 
 pub fn Class.play(edit self, step: Step) {
   match step {
@@ -110,21 +110,25 @@ pub fn Class.play(edit self, step: Step) {
   }
 }
 
-fn Hall.direct(edit self, ticket: Ticket, direction: Direction) {
-  var tx = Tx.for_test()
-  @hear_host(edit tx, ticket, match direction {
+fn Direction.line(self) -> Text {
+  match self {
     :start => "start"
     :hold => "hold"
     :resume => "resume"
     :time(seconds) => "time {seconds}"
     :ask(question) => "{question.name}"
-  })
+  }
+}
+
+fn Hall.direct(edit self, ticket: HostTicket, line: Str) {
+  var tx = Tx.for_test()
+  @hear_host(edit tx, ticket, line)
 }
 
 pub fn Class.take_step(edit self, step: HostedStep) {
   match step {
     :play(move) => @play(move)
-    :direct(direction) => @hall.direct(@hosts_ticket(), direction)
+    :direct(direction) => @hall.direct(@hosts_ticket(), direction.line())
   }
 }
 

@@ -9,13 +9,15 @@ import ./command { HostKey }
 import ./game
 import ./hall
 import ./hangup
+import ./podium
 import ./schedule
 import ./seats
 import ./talk
 import ./venue
 
 // The only way to get a ticket is to join or to host, and it takes one to spend coins.
-claim never uses seats.Seats.sit except [hall.Hall.join, hall.Hall.admit_host]
+claim never uses seats.Seats.sit except [hall.Hall.join]
+claim never uses podium.Podium.sit except [hall.Hall.admit_host]
 claim never uses hall.Hall.obey except [hall.Hall.hear]
 claim never uses hall.Hall.hear except [talk.handle_connection]
 claim never uses hall.Hall.hear_host except [talk.handle_connection]

@@ -4,7 +4,7 @@ import ./chart
 import ./command { Mistake }
 import ./game { Game, Player, Receipt, Refusal, Settlement }
 import ./grid { Cell, Height, Point, Portion }
-import ./hall { JoinRefusal }
+import ./hall { HostRefusal, JoinRefusal }
 import ./schedule { Phase }
 
 const line_width = 78
@@ -38,11 +38,15 @@ pub table advice(mistake: Mistake) -> Str {
 }
 
 pub table join_refusal(reason: JoinRefusal) -> Str {
-  :name_taken     => "That name is taken. If it's yours, type: join NAME KEY"
-  :wrong_key      => "That isn't the key for that name."
-  :wrong_host_key => "That isn't the host's key."
-  :full           => "The game is full."
-  :stopping       => stopping
+  :name_taken => "That name is taken. If it's yours, type: join NAME KEY"
+  :wrong_key  => "That isn't the key for that name."
+  :full       => "The game is full."
+  :stopping   => stopping
+}
+
+pub table host_refusal(reason: HostRefusal) -> Str {
+  :wrong_key => "That isn't the host's key."
+  :stopping  => stopping
 }
 
 fn coins(amount: Int) -> Text { amount.with_noun("coin", "coins") }

@@ -1,4 +1,4 @@
-// Who is connected, and what each of them has yet to be sent.
+// Which players are connected, and what each of them has yet to be sent.
 import shared_state { Table, Tx, Visitor }
 import tasks
 import ./outbox { Outbox }

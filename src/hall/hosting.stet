@@ -2,21 +2,18 @@
 // in the game.
 part of hall
 
-// The name on the host's ticket. No player can have it, since a player's is one word.
-const host_name = "the host"
-
 const guess_log_interval = 10s
-
-pub fn is_hosts(ticket: Ticket) -> Bool { ticket.name == host_name }
 
 pub fn Hall.is_hosted(self) -> Bool { @host_key is not none }
 
+pub type HostRefusal = wrong_key | stopping
+
 // The only way to get the host's ticket. An earlier host's then lapses.
-pub fn Hall.admit_host(edit self, edit tx: Tx, word: Str) -> Ticket fails JoinRefusal {
+pub fn Hall.admit_host(edit self, edit tx: Tx, word: Str) -> HostTicket fails HostRefusal {
   claim succeeds == (@host_key is some(key) and key == word and @phase is not :stopped)
   claim if succeeds {
-    is_hosts(result) and @podium.is_valid(result) and every ticket: Ticket {
-      if is_hosts(ticket) and (old @podium).is_valid(ticket) { @podium.has_lapsed(ticket) }
+    @podium.is_valid(result) and every ticket: HostTicket {
+      if (old @podium).is_valid(ticket) { @podium.has_lapsed(ticket) }
     }
   } else {
     identical(self, old self)
@@ -25,13 +22,13 @@ pub fn Hall.admit_host(edit self, edit tx: Tx, word: Str) -> Ticket fails JoinRe
   // The host isn't a player.
   claim identical(self, Hall { ..old self, podium: @podium })
 
-  if @phase is :stopped { fail JoinRefusal.stopping }
+  if @phase is :stopped { fail HostRefusal.stopping }
   is_right = @host_key is some(key) and sha256.constant_time_eq(key, word)
-  if not is_right { fail JoinRefusal.wrong_host_key }
+  if not is_right { fail HostRefusal.wrong_key }
 
-  ticket = @podium.sit(edit tx, host_name)
-  @tell_host(edit tx, report.host_welcome())
-  @tell_host(edit tx, @round_status())
+  ticket = @podium.sit(edit tx)
+  @podium.tell(edit tx, report.host_welcome())
+  @podium.tell(edit tx, @round_status())
   ticket
 }
 
@@ -46,13 +43,20 @@ pub fn Hall.note_guess(edit self) {
   @record(:wrong_host_key)
 }
 
-// What's said while no host is connected isn't kept.
-fn Hall.tell_host(edit self, edit tx: Tx, message: Str) {
-  if @podium.has(host_name) { @podium.tell(edit tx, host_name, message) }
+pub fn Hall.leave_podium(edit self, ticket: HostTicket) {
+  claim identical(self, Hall { ..old self, podium: @podium })
+
+  @podium.leave(ticket)
+}
+
+pub fn Hall.has_host_output(self, ticket: HostTicket) -> Bool { @podium.has_output(ticket) }
+
+pub fn Hall.take_host_output(edit self, ticket: HostTicket) -> Outbox {
+  @podium.take_output(ticket)
 }
 
 // Answers a line from the host.
-pub fn Hall.hear_host(edit self, edit tx: Tx, ticket: Ticket, line: [u8]) {
+pub fn Hall.hear_host(edit self, edit tx: Tx, ticket: HostTicket, line: [u8]) {
   claim if not (old @podium).is_valid(ticket) { identical(self, old self) }
 
   // As for the hall's other methods, except that the host may open a round once the last has
@@ -107,11 +111,11 @@ pub fn Hall.hear_host(edit self, edit tx: Tx, ticket: Ticket, line: [u8]) {
 
   // Until the round closes, the host is told only an answer, a notice about the clock, or what was
   // wrong with their line.
-  claim before Hall.tell_host(_, _, message) { Game.close called or is_fit_for_host(message) }
+  claim before Podium.tell(_, _, message) { Game.close called or is_fit_for_host(message) }
 
   if not @podium.is_valid(ticket) { return }
   order = command.parse_host(line) catch mistake {
-    return @tell_host(edit tx, report.advice(mistake))
+    return @podium.tell(edit tx, report.advice(mistake))
   }
 
   match order {
@@ -119,10 +123,10 @@ pub fn Hall.hear_host(edit self, edit tx: Tx, ticket: Ticket, line: [u8]) {
     :hold if @phase.is_running() => @hold(edit tx)
     :resume if @phase is :held(_) => @resume(edit tx)
     :time(seconds) if @phase.is_under_way() => @set_clock(edit tx, seconds)
-    else => @tell_host(edit tx, @answer_host(order))
+    else => @podium.tell(edit tx, @answer_host(order))
   }
 
-  if order is :quit { @podium.dismiss(ticket.name) }
+  if order is :quit { @podium.dismiss() }
 }
 
 spec fn is_fit_for_host(message: Str) -> Bool {

@@ -4,13 +4,15 @@ test "neither a player's ticket nor a replaced host's directs the game" (
 ) {
   var class = hosted_class_on(Terrain(7))
   for step in steps { class.take_step(step) }
-  impostors = [class.hall.admit("host"), class.hosts_ticket()] + class.tickets
+  players = [class.hall.admit("host")] + class.tickets
+  replaced = class.hosts_ticket()
   host = class.hall.seat_host()
   before = copy class.hall
-  for ticket in impostors { class.hall.direct(ticket, direction) }
+  for ticket in players { class.hall.say(ticket, direction.line()) }
+  class.hall.direct(replaced, direction.line())
   expect class.hall.phase == before.phase and class.hall.unlogged == before.unlogged
 
-  class.hall.hang_up(impostors[1])
+  class.hall.leave_podium(replaced)
   expect class.hall.podium.is_valid(host)
 }
 
@@ -27,7 +29,7 @@ test "once a hosted hall has stopped, no host gets in, and nothing is sold or st
     if step is not :play(:arrive(_)) { class.take_step(step) }
   }
 
-  expect class.hall.seat_host() fails JoinRefusal.stopping
+  expect class.hall.seat_host() fails HostRefusal.stopping
   expect class.hall.game.players == stopped.game.players and class.hall.unlogged == stopped.unlogged
   output = class.hosts_output()
   expect output.is_last and output.text.ends_with("The server is stopping.\n")
@@ -44,15 +46,15 @@ test "a guess is logged again at 10 seconds, and not before" {
 
 test "a new host is sent what the last had yet to be, unless that one had quit or left" {
   parting = each("stays", "quits", "hangs up")
-  var class = hosted_class_on(Terrain(7)), tx = Tx.for_test()
+  var class = hosted_class_on(Terrain(7))
   first = class.hosts_ticket()
   class.take_step(:direct(:start))
-  if parting == "quits" { class.hall.hear_host(edit tx, first, "quit") }
-  if parting == "hangs up" { class.hall.hang_up(first) }
+  if parting == "quits" { class.hall.direct(first, "quit") }
+  if parting == "hangs up" { class.hall.leave_podium(first) }
   class.hall.pass_time(3m)
 
   class.host = class.hall.seat_host()
-  expect class.hall.take_output(first)
+  expect class.hall.take_host_output(first)
     == Outbox { text: "You've joined elsewhere.\n", is_last: true }
   output = class.hosts_output()
   expect not output.is_last and output.text.ends_with("Round 2 starts when the host is ready.\n")

@@ -3,7 +3,7 @@ part of hall
 
 const max_players = 500
 
-pub type JoinRefusal = name_taken | wrong_key | wrong_host_key | full | stopping
+pub type JoinRefusal = name_taken | wrong_key | full | stopping
 
 // The only way to get a player's ticket: with a new name, or with the key that was given for it.
 pub fn Hall.join(edit self, edit tx: Tx, request: Join) -> Ticket fails JoinRefusal {
@@ -12,7 +12,6 @@ pub fn Hall.join(edit self, edit tx: Tx, request: Join) -> Ticket fails JoinRefu
   spec has_stopped = (old @phase) is :stopped
   claim if is_known { succeeds == (has_key and not has_stopped) }
   claim if succeeds { result.name == request.name and @seats.is_valid(result) }
-  claim if succeeds { not is_hosts(result) }
 
   // A newcomer needs only a place. Until the game is full, nobody is forgotten to make one.
   spec is_full = (old @keys).size() >= max_players
@@ -100,9 +99,6 @@ pub fn Hall.leave(edit self, edit tx: Tx, ticket: Ticket) {
     if (old @seats).is_valid(held) { @seats.has_lapsed(held) == identical(held, ticket) }
   }
 
-  claim if is_hosts(ticket) { identical(self, Hall { ..old self, podium: @podium }) }
-
-  if is_hosts(ticket) { return @podium.leave(ticket) }
   @seats.leave(ticket)
   @close_if_all_finished(edit tx)
 }

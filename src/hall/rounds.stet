@@ -63,7 +63,7 @@ fn Hall.close_round(edit self, edit tx: Tx) {
     @seats.tell(edit tx, name, [announcement, scores, outcome].join("\n"))
   }
 
-  @tell_host(edit tx, [announcement, scores].join("\n"))
+  @podium.tell(edit tx, [announcement, scores].join("\n"))
 }
 
 fn Hall.close_and_pause(edit self, edit tx: Tx) {
@@ -84,7 +84,7 @@ pub fn Hall.stop(edit self, edit tx: Tx) {
   @enter(edit tx, :stopped)
   @announce(edit tx, report.stopping)
   for name in @seats.names() { @seats.dismiss(name) }
-  if @podium.has(host_name) { @podium.dismiss(host_name) }
+  @podium.dismiss()
 }
 
 // A round waits for whoever is here, and for whoever has a stake and has been cut off.
