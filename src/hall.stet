@@ -40,33 +40,16 @@ pub type Hall {
   // These are the phases that would start a round without the host.
   claim not @is_hosted() or @phase is not :waiting | :paused(_)
 
-  // Only the host or a stop interferes with a hosted game's clock. Apart from those, the exceptions
-  // are the helpers that make a change once their callers have allowed it.
-  claim every method except [
-    hear_host,
-    start,
-    hold,
-    resume,
-    set_clock,
-    stop,
-    enter,
-    start_round,
-    close_and_pause,
-  ] { leaves_clock_alone(old self, self) }
+  // The next two are about the pub methods, which are the only ways into the hall, so each covers
+  // the helpers that those call.
 
-  // Nothing is bought, bet or settled on hold, or while a round has yet to be started.
-  claim every method except [
-    hear_host,
-    start,
-    resume,
-    stop,
-    open_next_round,
-    close_round,
-    close_and_pause,
-    probe,
-    buy_shared,
-    bet,
-  ] {
+  // Only a line from the host or a stop interferes with a hosted game's clock. The claims on
+  // `hear_host` say just what each of the host's commands may do to it.
+  claim every pub method except [hear_host, stop] { leaves_clock_alone(old self, self) }
+
+  // Nothing is bought, bet or settled on hold, or while a round has yet to be started. The host may
+  // end that wait, by `start` or `resume`, and a stop settles a round that's on hold.
+  claim every pub method except [hear_host, stop] {
     if (old @phase) is :held(_) | :awaiting_host { game.stands_still(old @game, @game) }
   }
 

@@ -43,8 +43,9 @@ claim never uses hall.Hall.close_round except [
   hall.Hall.close_if_all_finished,
 ]
 
-// Only the venue tells the hall the time, or stops it.
+// Only the venue tells the hall the time, collects its log or stops it.
 claim never uses hall.Hall.catch_up except [venue.change]
+claim never uses hall.Hall.take_unlogged except [venue.change]
 claim never uses hall.Hall.stop except [venue.run]
 
 // Nothing else forgets a player.
