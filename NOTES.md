@@ -4,7 +4,7 @@
 None.
 
 ## Rules that must always hold
-1. My map is drawn only from points that were revealed to me, never from the hidden surface. Until a round closes, nothing else that I'm told depends on any other height, either.
+1. My map is drawn only from points that were revealed to me, never from the hidden surface. Until a round closes, nothing else that I'm told depends on a height that wasn't revealed to me.
 2. My coins never go below zero. A purchase or a bet that I can't pay for is refused whole, and costs me nothing.
 3. Each of my bets is settled exactly once, against the true surface, when its round closes, and if I'm connected and reading, I'm told my results. That holds even if the server is stopped during the round or just as it closes, by Ctrl-C, SIGTERM, SIGHUP or closing its terminal. A stop closes a round that's running or on hold, and otherwise settles nothing. No next round is announced or opened, nobody else gets in, and the last thing that I'm sent is `The server is stopping.` A client that isn't reading, a log that can't be written and a repeated SIGHUP hold up none of this.
 4. Each round has a new landscape, and a point that I've bought tells me the same, true height for the whole of that round.
@@ -27,7 +27,7 @@ None.
 - The log never shows a height, a point, a cell or any key.
 
 ### Buying and betting
-- Coins carry over from round to round, and they're the score. A player with fewer than 50 is topped up to 50 when the next round opens.
+- A player with fewer than 50 coins is topped up to 50 when the next round opens.
 - Players with the same number of coins share a place in the scores.
 - A player has at most one bet on a cell, and can't take it back. Naming a cell or a point again costs nothing.
 - A badly formed command, such as `time 9` or one with a single bad point or cell, does nothing. It gets its advice at any moment, in place of a refusal.
@@ -50,9 +50,8 @@ None.
 - Joining with a key, or hosting, disconnects that player's or the host's earlier connection, which is told `You've joined elsewhere.` Whatever it had yet to be sent goes to the new one.
 - A wrong key gets just `That isn't the key for that name.`, and a wrong host's key `That isn't the host's key.` Either closes the connection.
 - When the game is full, a newcomer replaces any one absent player who has never paid a coin, or is refused if there's none. A purchase that was refused or cost nothing isn't paying.
-- A client is disconnected if it's silent for 5 minutes before joining or hosting, sends a line of over 1,024 bytes, or stops reading what it's sent, so that nothing more can be sent for 60 seconds (10 before joining or hosting).
+- A client is disconnected if it's silent for 5 minutes before joining or hosting, sends a line of over 1,024 bytes without its ending, or stops reading what it's sent, so that nothing more can be sent for 60 seconds (10 before joining or hosting).
 - A silent connection that gives way in a full server usually does so after 5 seconds, when it's told `You were silent for too long.` Only one that hasn't sent a whole line may give way in under 5. Part of a line breaks a silence. If none can give way, the new one gets `The server is full.`
-- A server that's process 1, as in a container, ignores SIGHUP. Log lines that still aren't read when the server exits are lost.
 
 ### A hosted game
 - The host's key is in ASCII, and is never sent. One of the wrong form makes the server exit with code 2.

@@ -192,3 +192,23 @@ test "only a player with under 50 coins is topped up, and not until the next rou
     expect scores_in(say("ann", "scores")) == "1. cy 148 2. bob 51 3. ann 50"
   })
 }
+
+test "the game that README.md begins with runs as shown" with scenarios {
+  with_server(() => {
+    welcome = join("ann")
+    level = level_in(welcome)
+    expect welcome.ends_with(
+      "\nRound 1: find the {level} m contour. 3:00 left. You have 150 coins.\n"
+    )
+    expect say("ann", "probe C2 G2 K2 C5 G5 K5").ends_with("\nYou paid 12 coins, and have 138.\n")
+    expect say("ann", "map").starts_with("The {level} m contour, guessed from 6 points:\n")
+    expect say("ann", "bet E2 I2") == "2 new bets. You paid 10 coins, and have 128.\n"
+
+    results = say("ann", "done")
+    heading = "Everyone is done.\nRound 1 has closed. The {level} m contour ran through:"
+    crossed = listed_under(results, heading) else panic("no contour")
+    coins = 128 + 15 * crossed.count(cell => cell is "E2" | "I2")
+    expect scores_in(results) == "1. ann {coins}"
+    expect results.ends_with("\nRound 2 starts in 0:20. You have {coins} coins.\n")
+  })
+}
