@@ -28,12 +28,12 @@ claim never uses hall.Hall.hold except [hall.Hall.hear_host]
 claim never uses hall.Hall.resume except [hall.Hall.hear_host]
 claim never uses hall.Hall.set_clock except [hall.Hall.hear_host]
 
-// Only a command buys heights, even in a copy of the game, and secrecy.stet covers its answer.
+// Only a command buys heights, even in a copy of the game, and hall/secrecy.stet covers its answer.
 claim never uses game.Game.probe except [hall.Hall.obey]
 claim never uses game.Game.buy_shared except [hall.Hall.obey]
 
 // Nothing else closes a game. This doesn't stop the hall from closing a copy of itself to see how
-// the round would end, so hall.tests checks what players are told unasked.
+// the round would end, so hall/secrecy.tests checks what players are told unasked.
 claim never uses game.Game.close except [hall.Hall.close_round]
 
 // Only the clock, a stop, or the players being done closes a round.

@@ -1,6 +1,6 @@
 // Plays a round of the built server over real sockets, with as many players as it allows, and stops
 // it during the next, first without a host and then with one. Tests of behavior and races are in
-// src/main.tests.
+// src/scenes/.
 import exec
 import ./harness { Client, point_names }
 

@@ -104,7 +104,7 @@ test "a game with no host's key logs no guess" with scenarios {
 type Knock = wrong_host_key | right_host_key | wrong_player_key | new_player
 
 // A knock may arrive a millisecond late, so a second here is a little long, to keep clear of a tie.
-// hall.tests has the exact boundary.
+// hall/hosting.tests has the exact boundary.
 test "a wrong host's key is logged at once, unless one was less than 10 seconds before" (
   knocks: List<(Seconds, Knock)>,
 ) with scenarios {
