@@ -139,7 +139,8 @@ proved, and what its proof leaves out comes after it.
 
 - **Your coins never go below zero, and only your own commands spend them. A purchase or a bet gets
   just what you named, at its price and within your offer, or else it changes nothing.** The prices
-  themselves, and that a quote matches them, are only tested.
+  themselves are only tested. So is that a quote matches them, and that the server passes on every
+  purchase and bet that you can pay for.
 - **A height that you buy is the true one, and you keep it for the round.** Looking it up in the
   landscape is only tested, and so is that each round has a new one.
 - **No answer gives you a height that you haven't bought, or gives the host any.** This is about one
@@ -149,11 +150,11 @@ proved, and what its proof leaves out comes after it.
 - **A bet stays until its round closes, and is then settled once, against the true surface. Stopping
   the game closes a round that's under way.** That a round isn't closed twice is checked on every
   call. That a signal stops the game, and that your results reach you, are only tested.
-- **If you have a point or a bet, the round can't close early until you've said `done` or `quit`.**
-  That a `done` lapses with its round is only tested. So is that a round otherwise lasts until its
-  deadline, and that players can't move the deadline in a game with no host.
-- **Only your key gets your name back, and once you've paid for anything, you're never forgotten.**
-  That keys are random and reach only their owners is only tested.
+- **If you have a point or a bet, the round waits for your `done` or `quit` before it closes
+  early.** That a `done` lapses with its round is only tested. So is that a round otherwise lasts
+  until its deadline, and that players can't move the deadline in a game with no host.
+- **While the game remembers you, only your key gets your name, and once you've paid for anything,
+  you're never forgotten.** That keys are random and reach only their owners is only tested.
 - **Only someone who gave the host's key can start, hold, resume or retime a round, and they can't
   set your time to under 10 seconds. Nothing is bought, bet or settled on hold, unless the server is
   stopped.** That the key is never shown, and that guesses are logged, are only tested.
